@@ -26,6 +26,10 @@ pub fn Frame.nest(self, inner: Frame) -> Frame {
   Frame { foot: @place(inner.foot), across: @carry(inner.across), up: @carry(inner.up) }
 }
 
+pub fn Frame.shrunk(self, factor: F64) -> Frame {
+  Frame { foot: @foot, across: @across * factor, up: @up * factor }
+}
+
 fn Frame.carry(self, step: Point) -> Point {
   Point { x: @across.x * step.x + @up.x * step.y, y: @across.y * step.x + @up.y * step.y }
 }

@@ -61,11 +61,12 @@ pub fn Placement.scale(self) -> F64 {
   F64(@size) / 100.0
 }
 
-pub fn Placement.frame(self) -> Frame {
-  angle = F64(@turn).to_radians()
-  up = Point { x: angle.sin(), y: angle.cos() } * @scale()
+// A copy can be part of the way to its place. At an `opening` of 0 it still lies on the whole.
+pub fn Placement.frame(self, opening: F64 = 1.0) -> Frame {
+  angle = (F64(@turn) * opening).to_radians()
+  up = Point { x: angle.sin(), y: angle.cos() } * @scale().pow(opening)
   right = Point { x: up.y, y: -up.x }
-  Frame { foot: @foot(), across: if @is_mirrored { -right } else { right }, up }
+  Frame { foot: @foot() * opening, across: if @is_mirrored { -right } else { right }, up }
 }
 
 // The whole placement as one number, which orders placements and stands for one in a link.
