@@ -19,10 +19,10 @@ pub fn cells_of(placements: Arrangement) -> Cells {
   plant = grow(placements, scoring_detail)
   var cells: Cells = List.filled(cell_count, false)
   for fork in plant.forks {
-    for stalk in plant.stalks { cover_stalk(edit cells, stalk, fork.frame) }
+    for stalk in plant.stalks { cover_stalk(edit cells, stalk, fork) }
   }
 
-  for sprig in plant.buds { cover(edit cells, sprig.bud()) }
+  for bud in plant.buds { cover(edit cells, bud.disc) }
   cells
 }
 

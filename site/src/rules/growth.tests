@@ -5,18 +5,20 @@ const fork: Arrangement = [
   Placement { x: 100, y: 400, size: 50, is_mirrored: true },
 ]
 
-fn bud_feet(plant: Plant) -> List<(Int, Int)> {
-  feet = plant.buds.map(bud => bud.frame.foot)
+fn fork_feet(repeats: F64) -> List<(Int, Int)> {
+  feet = grow(fork, rough, repeats).forks.map(frame => frame.foot)
   feet.map(foot => (foot.x.round().to_int_clamped(), foot.y.round().to_int_clamped())).sorted()
 }
 
 expect grow([], rough) == Plant {}
-expect bud_feet(grow(fork, rough, repeats: 0.0)) == [(0, 0)]
-expect bud_feet(grow(fork, rough, repeats: 0.5)) == [(-50, 200), (50, 200)]
-expect bud_feet(grow(fork, rough, repeats: 1.0)) == [(-100, 400), (100, 400)]
+expect fork_feet(0.0) == []
+expect fork_feet(1.0) == [(0, 0)]
+expect fork_feet(2.0) == [(-100, 400), (0, 0), (100, 400)]
 
-expect bud_feet(grow(fork, rough, repeats: 2.0))
-  == [(-300, 350), (-300, 450), (50, 600), (150, 600)]
+expect fork_feet(3.0)
+  == [(-300, 350), (-300, 450), (-100, 400), (0, 0), (50, 600), (100, 400), (150, 600)]
+
+expect grow(fork, rough, repeats: 0.5).forks.map(frame => frame.scale()) == [0.5]
 
 test "growth stops at the finest scale" {
   // Five halvings are the fewest that come to less than 0.05.

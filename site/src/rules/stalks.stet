@@ -21,7 +21,7 @@ pub fn stalks_of(placements: [Placement]) -> List<Stalk> {
 
 // A trunk is thicker the more it carries and the further it carries it. The load is added up in
 // whole numbers, so that the order of the copies can't change how it rounds.
-fn trunk_radius(placements: [Placement]) -> F64 {
+pub fn trunk_radius(placements: [Placement]) -> F64 {
   load = placements.sum(placement => placement.size * placement.foot().length().to_int_clamped())
   min(4.0 + F64(load) / 1400.0, 55.0)
 }

@@ -1,0 +1,14 @@
+import ./grid { cells_of, grid_side }
+import ./score { judge }
+
+test "every species stays clear of the board's top and sides" {
+  cells = cells_of(Species.all[each(0..12)].secret())
+  for i in 0..grid_side {
+    expect not (cells[i] or cells[i * grid_side] or cells[i * grid_side + grid_side - 1])
+  }
+}
+
+test "every species can be matched in full, with its copies placed in reverse" {
+  secret = Species.all[each(0..12)].secret()
+  expect judge(cells_of(secret), secret.reversed()).percent() == 100
+}
