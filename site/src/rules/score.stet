@@ -3,7 +3,7 @@ import ./arrangement { Arrangement }
 import ./grid { Cells, cell_count, cells_of }
 
 // The percentages that earn one, two and three stars. One star is a win.
-pub const star_marks = [75, 85, 93]
+pub const star_marks = [80, 90, 95]
 pub const winning_mark = star_marks[0]
 
 // A missed cell is only in the target, and a spilled one is only in the player's plant.
@@ -38,11 +38,11 @@ pub fn Score.percent(self) -> Int {
 }
 
 pub fn Score.is_win(self) -> Bool {
-  claim result == (@matched > 0 and @matched >= 3 * (@missed + @spilled))
+  claim result == (@matched > 0 and @matched >= 4 * (@missed + @spilled))
 
   // Nobody wins by covering a part of the target, or by burying it under a much larger plant.
   spec target_size = @matched + @missed
-  claim if result { 4 * @missed <= target_size and 3 * @spilled <= target_size }
+  claim if result { 5 * @missed <= target_size and 4 * @spilled <= target_size }
 
   @percent() >= winning_mark
 }

@@ -6,9 +6,9 @@ expect compare(span(0, 10), span(3, 15)) == Score { matched: 7, missed: 3, spill
 expect compare(span(0, 10), span(3, 15)).percent() == 46
 expect compare(span(0, 0), span(0, 0)).percent() == 0
 
-expect Score { matched: 750, missed: 125, spilled: 125 }.is_win()
-expect not Score { matched: 750, missed: 125, spilled: 126 }.is_win()
-expect [74, 75, 84, 85, 92, 93].map(stars_for) == [0, 1, 1, 2, 2, 3]
+expect Score { matched: 800, missed: 100, spilled: 100 }.is_win()
+expect not Score { matched: 800, missed: 100, spilled: 101 }.is_win()
+expect [79, 80, 89, 90, 94, 95].map(stars_for) == [0, 1, 1, 2, 2, 3]
 
 test "an arrangement that isn't the target's own wins if it grows the same plant" {
   left = Placement { x: -130, y: 370, size: 60, turn: -35 }

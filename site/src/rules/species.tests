@@ -12,3 +12,17 @@ test "every species can be matched in full, with its copies placed in reverse" {
   secret = Species.all[each(0..12)].secret()
   expect judge(cells_of(secret), secret.reversed()).percent() == 100
 }
+
+test "a slightly unsteady hand still wins" {
+  secret = Species.all[each(0..12)].secret()
+  unsteady = secret.map(placement => placement.moved(3, -2).with_turn(placement.turn - 1))
+  expect judge(cells_of(secret), unsteady).is_win()
+}
+
+test "leaving out any one copy loses" {
+  secret = Species.all[each(0..12)].secret()
+  target = cells_of(secret)
+  for left_out in secret {
+    expect not judge(target, secret.filter(placement => placement != left_out)).is_win()
+  }
+}
