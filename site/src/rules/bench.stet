@@ -1,0 +1,125 @@
+// The bench holds an arrangement while it's being edited, with its selection and its history.
+import extra/undo { History }
+import ./arrangement { Arrangement, most_copies }
+import ./placement { Placement }
+
+// A change to one copy.
+pub type Tweak = move(right: Int, up: Int) | resize(size: Int) | turn(degrees: Int) | mirror
+
+// While a drag lasts, `before_drag` has the copies as they were when it began.
+pub type Bench {
+  pub readonly copies: Arrangement,
+  pub readonly selected: Size?,
+  before_drag: Arrangement? = none,
+  last_tweak: Tweak? = none,
+  history: History<Arrangement>,
+}
+  claim if @selected is some(index) { index < @copies.size }
+  claim if @before_drag is some(before) { before.size == @copies.size }
+
+pub fn Bench.new(copies: Arrangement) -> Bench {
+  Bench { copies, selected: last_index(copies), history: History<Arrangement>.new() }
+}
+
+pub fn Bench.selection(self) -> Placement? { @copies[try @selected] }
+pub fn Bench.has_room(self) -> Bool { @copies.size < most_copies }
+pub fn Bench.is_dragging(self) -> Bool { @before_drag is not none }
+pub fn Bench.can_undo(self) -> Bool { @history.can_undo() }
+pub fn Bench.can_redo(self) -> Bool { @history.can_redo() }
+
+pub fn Bench.select(edit self, index: Int) {
+  if index < 0 or index >= @copies.size { return }
+  @settle()
+  @selected = index
+}
+
+pub fn Bench.deselect(edit self) {
+  @settle()
+  @selected = none
+}
+
+// The new copy is moved along if it would hide another's foot.
+pub fn Bench.add(edit self, placement: Placement) {
+  if not @has_room() { return }
+  var added = placement
+  step = if placement.x > 0 { -60 } else { 60 }
+  for _ in @copies {
+    if @copies.any(other => other.foot() == added.foot()) { added = added.moved(step, 0) }
+  }
+
+  @replace(@copies + [added])
+}
+
+pub fn Bench.remove(edit self) {
+  index = @selected else return
+  var rest: List<Placement> = @copies
+  _ = rest.remove(index)
+  @replace(rest)
+}
+
+pub fn Bench.replace(edit self, take copies: Arrangement) {
+  @settle()
+  if copies == @copies { return }
+  @history.record(@copies)
+  @selected = last_index(copies)
+  @copies = copies
+}
+
+// A run of like tweaks, as from a slider or a held key, is one step to undo.
+pub fn Bench.tweak(edit self, tweak: Tweak) {
+  index = @selected else return
+  changed = tweaked(@copies[index], tweak)
+  if changed == @copies[index] { return }
+  if not @is_dragging() and not continues(@last_tweak, tweak) { @history.record(@copies) }
+  @copies[index] = changed
+  @last_tweak = tweak
+}
+
+// All the tweaks from now until the bench settles are one step to undo.
+pub fn Bench.begin_drag(edit self) {
+  @settle()
+  @before_drag = @copies
+}
+
+pub fn Bench.cancel_drag(edit self) {
+  if @before_drag.take() is some(before) { @copies = before }
+  @last_tweak = none
+}
+
+// Ends any drag or run of tweaks, and keeps what it did.
+pub fn Bench.settle(edit self) {
+  if @before_drag.take() is some(before) and before != @copies { @history.record(before) }
+  @last_tweak = none
+}
+
+pub fn Bench.undo(edit self) {
+  @settle()
+  @history.undo(edit @copies)
+  @selected = kept_selection(@selected, @copies)
+}
+
+pub fn Bench.redo(edit self) {
+  @settle()
+  @history.redo(edit @copies)
+  @selected = kept_selection(@selected, @copies)
+}
+
+fn tweaked(placement: Placement, tweak: Tweak) -> Placement {
+  match tweak {
+    :move(right, up) => placement.moved(right, up)
+    :resize(size) => placement.with_size(size)
+    :turn(degrees) => placement.with_turn(degrees)
+    :mirror => placement.mirrored()
+  }
+}
+
+fn continues(last: Tweak?, next: Tweak) -> Bool {
+  earlier = last else return false
+  (earlier, next) is (:move(_, _), :move(_, _)) | (:resize(_), :resize(_)) | (:turn(_), :turn(_))
+}
+
+fn kept_selection(selected: Size?, copies: [Placement]) -> Size? {
+  if selected is some(index) and index < copies.size { index } else { last_index(copies) }
+}
+
+fn last_index(copies: [Placement]) -> Size? { Size.of(copies.size - 1) }
