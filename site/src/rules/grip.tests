@@ -1,0 +1,38 @@
+// This grows a bare pole, which is 800 high.
+const pole: List<Placement> = [Placement { x: 0, y: 400, size: 50 }]
+
+const upright = Placement { x: 0, y: 100, size: 50 }
+const lying = Placement { x: -200, y: 300, size: 50, turn: 90 }
+
+fn held_at(selected: Int, x: F64, y: F64) -> (Int, Part)? {
+  var bench = Bench([upright, lying])
+  bench.select(selected)
+  grip_at(bench, Silhouette(pole), Point { x, y }, 25.0).map(grip => (grip.index, grip.part))
+}
+
+expect held_at(0, -100.0, 300.0) == some((1, :body))
+expect held_at(0, 300.0, 700.0) is none
+
+// The two copies cross here.
+expect held_at(0, 0.0, 300.0) == some((0, :body))
+expect held_at(1, 0.0, 300.0) == some((1, :body))
+
+// Only the selected copy has a handle.
+expect held_at(0, 0.0, 515.0) == some((0, :handle))
+expect held_at(1, 0.0, 515.0) == some((0, :body))
+
+test "a body follows the pointer from where it was picked up" {
+  grip = Grip { index: 0, part: :body, start: upright, from: Point { x: 5.0, y: 300.0 } }
+  expect grip.pull(upright.moved(10, 0), Point { x: 45.0, y: 280.0 }) == [:move(30, -20)]
+}
+
+test "a handle turns and resizes a copy about its foot" {
+  grip = Grip { index: 0, part: :handle, start: upright, from: handle_of(upright) }
+  expect grip.pull(upright, Point { x: 255.0, y: 100.0 }) == [:resize(30), :turn(90)]
+}
+
+test "a handle is always on the board, and clear of its foot" (placement: Placement) {
+  handle = handle_of(placement)
+  expect -470.0 <= handle.x <= 470.0 and -30.0 <= handle.y <= 910.0
+  expect (handle - placement.foot()).length() >= 80.0
+}
