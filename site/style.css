@@ -1,5 +1,35 @@
 @import "stet/look";
 
-/* The build works out the page's colors from this one. `stet doc PAGE-PARTS.look` has the other settings, and the classes. */
-@palette { color: #2a5bd7 }
-canvas { background: #101c16; margin: 4px }
+@palette { color: #b5d96b }
+
+/* This sheet lays out the page. Each view's own styles are beside it, in src/views. */
+:root {
+  --font-heading: "Iowan Old Style", "Palatino Linotype", Palatino, Georgia, "Liberation Serif", serif;
+  --panel-radius: 16px;
+  --cream: #f6f0dc;
+  --leaf: #b5d96b;
+}
+
+:root, .page { --background: #111b15 }
+
+canvas {
+  display: block;
+  width: 100%;
+  aspect-ratio: 1;
+  border-radius: var(--panel-radius);
+}
+
+.page {
+  max-width: 70rem;
+  margin-inline: auto;
+  padding: 0.75rem 1.25rem;
+}
+
+.masthead h1 { margin: 0; font-size: 1.5rem; font-weight: 600; color: var(--cream) }
+.masthead em { font-weight: 400; color: var(--leaf) }
+
+main {
+  display: grid;
+  grid-template: "board garden" / minmax(0, 1fr) minmax(0, 1fr);
+  gap: 0.75rem 1.25rem;
+}

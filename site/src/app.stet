@@ -1,21 +1,15 @@
-import browser
-import ./paint/foliage { paint_plant }
-import ./paint/pen { fresh_pen }
-import ./rules/growth { Detail, grow }
-import ./rules/species { Species }
-
-const detail = Detail { finest: 0.012, most_buds: 30_000 }
+// A game in which a plant is covered with small copies of itself, and regrown from them.
+import ./views/board { Board }
+import ./views/garden { Garden }
 
 view Page() {
-  <main>
-    for kind in Species.all {
-      <canvas
-        width="440"
-        height="440"
-        role="img"
-        aria-label={kind.title}
-        on.mount={paint_plant(fresh_pen(element), grow(kind.secret(), detail), kind.coloring)}
-      ></canvas>
-    }
-  </main>
+  <div class="page dark">
+    <header class="masthead">
+      <h1>"Cauliflower " <em>"made of"</em> " Cauliflowers"</h1>
+    </header>
+    <main>
+      <Board/>
+      <Garden/>
+    </main>
+  </div>
 }

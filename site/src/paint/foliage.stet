@@ -3,16 +3,26 @@ import browser
 import math { tau }
 import ../rules/coloring { Coloring }
 import ../rules/frame { Point }
-import ../rules/growth { Plant }
+import ../rules/growth { Detail, Plant }
 import ../rules/stalks { Stalk, stalk_steps }
 import ./pen { Pen, draw_within, fill_circle }
 
+// A sketch is quick enough to paint on every frame, and a portrait is for a plant that's at rest.
+pub const sketch = Detail { finest: 0.025, most_buds: 4000 }
+pub const portrait = Detail { finest: 0.012, most_buds: 30_000 }
+
 const tone_count = 40
-const layer_count = 6
+const layer_count = 9
 
 pub fn paint_plant(pen: Pen, plant: Plant, coloring: Coloring) {
   paint_stalks(pen, plant, coloring)
   paint_buds(pen, plant, coloring)
+}
+
+// Fills the whole plant with the pen's color.
+pub fn fill_plant(pen: Pen, plant: Plant) {
+  fill_stalks(pen, plant)
+  for bud in plant.buds { fill_circle(pen, bud.disc.center, bud.disc.radius) }
 }
 
 // Thinner and paler layers make the stalks look round. Twigs are too small for that to show.
@@ -62,7 +72,7 @@ fn blend(from: Int, to: Int, along: F64) -> Text {
 }
 
 // One path round all the stalks, which goes up one side of each and down the other.
-fn outline_of(stalks: [Stalk], thickness: F64) -> Path2D {
+pub fn outline_of(stalks: [Stalk], thickness: F64 = 1.0) -> Path2D {
   path = Path2D()
   for stalk in stalks {
     for step in 0..=stalk_steps by 8 {

@@ -4,16 +4,32 @@ import math { tau }
 import ../rules/frame { Frame, Point }
 import ../rules/placement { board_left, board_size, board_top }
 
+const most_pixels = 1600
+
 pub type Pen = CanvasRenderingContext2D
 
-// Wipes a square canvas, and returns a pen that draws on it in the board's own units.
+// Wipes a square canvas and fits it to the screen. The pen draws on it in the board's own units.
 pub fn fresh_pen(canvas: HTMLCanvasElement) -> Pen {
+  pixels = (F64(canvas.client_width) * window.device_pixel_ratio).to_int_clamped(1, most_pixels)
+  if canvas.width != pixels or canvas.height != pixels {
+    canvas.width = pixels
+    canvas.height = pixels
+  }
+
+  pen_over(canvas, Point { x: F64(board_left), y: F64(board_top) }, F64(board_size))
+}
+
+// Wipes a square canvas, and has it show the square that has this top left corner and side.
+pub fn pen_over(canvas: HTMLCanvasElement, corner: Point, side: F64) -> Pen {
   pen = canvas.get_context("2d") else panic("a canvas has a 2D context")
-  zoom = F64(canvas.width) / F64(board_size)
+  zoom = F64(canvas.width) / side
   pen.reset()
-  pen.set_transform(zoom, 0, 0, -zoom, -F64(board_left) * zoom, F64(board_top) * zoom)
+  pen.set_transform(zoom, 0, 0, -zoom, -corner.x * zoom, corner.y * zoom)
   pen
 }
+
+// The size of a CSS pixel in the board's units, for marks that are the same size on any screen.
+pub fn pixel_of(pen: Pen) -> F64 { F64(board_size) / F64(max(pen.canvas.client_width, 1)) }
 
 // Whatever `draw` draws as the whole plant comes out as the copy that has this frame.
 pub fn draw_within(pen: Pen, frame: Frame, draw: fn()) {

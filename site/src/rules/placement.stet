@@ -30,6 +30,9 @@ pub data Placement {
   is_mirrored: Bool = false,
 }
 
+// Where a copy stands when it's added.
+pub const fresh_copy = Placement { x: 220, y: 220, size: 45, turn: 20 }
+
 pub fn Placement.moved(self, right: Int, up: Int) -> Placement {
   Placement {
     ..self,

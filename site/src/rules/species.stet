@@ -1,7 +1,7 @@
 // The plants to match, from the easiest to the hardest.
 import ./arrangement { Arrangement }
 import ./coloring { Coloring }
-import ./placement { Across, CopySize, Height, Placement, Turn }
+import ./placement { Across, CopySize, Height, Placement, Turn, fresh_copy }
 
 pub table Species | title: Str        | coloring: Coloring {
   cauliflower     | "Cauliflower"     | :cream
@@ -44,6 +44,27 @@ pub fn Species.secret(self) -> Arrangement {
     ]
     :fiddlehead => [at(-130, 270, 79, 27), at(-100, 140, 38, -65), at(0, 120, 34, 40)]
     :kale => [at(-55, 280, 74, 38), flipped(-70, 230, 52, -60), flipped(60, 110, 34, 80)]
+  }
+}
+
+// The copies that are on the board at first. The first two plants are lessons: one needs only
+// dragging, and the other only the handles.
+pub fn Species.opening(self) -> Arrangement {
+  secret = @secret()
+  match self {
+    :cauliflower => [
+      secret[3],
+      secret[1],
+      secret[0],
+      secret[4].moved(-30, -170),
+      secret[2].moved(40, -140),
+    ]
+    :broccoli => [
+      secret[1],
+      secret[2].with_size(30).with_turn(75),
+      secret[0].with_size(30).with_turn(-75),
+    ]
+    else => [fresh_copy]
   }
 }
 

@@ -1,0 +1,41 @@
+// Steps that page tests share. Positions are in the board's units, with y pointing up.
+import test_tabs { BrowserTab, TestColor, css, open_tab, wait }
+
+// Opens the page, and waits until it has been painted.
+pub fn open_game(address: Str = "/") -> BrowserTab {
+  tab = open_tab(address)
+  wait(50ms)
+  tab
+}
+
+pub fn pixels(tab: BrowserTab, canvas: Str, x: Int, y: Int) -> (F64, F64) {
+  zoom = tab.bounding_box(css(canvas)).width / 1000.0
+  (F64(x + 500) * zoom, F64(940 - y) * zoom)
+}
+
+pub fn point_at(tab: BrowserTab, x: Int, y: Int) {
+  (left, top) = pixels(tab, "#board", x, y)
+  tab.point_at(css("#board"), left, top)
+}
+
+// Presses at one point, and moves to another without letting go.
+pub fn pull(tab: BrowserTab, from: (Int, Int), to: (Int, Int)) {
+  point_at(tab, from.0, from.1)
+  tab.pointer_down()
+  point_at(tab, to.0, to.1)
+}
+
+pub fn drag(tab: BrowserTab, from: (Int, Int), to: (Int, Int)) {
+  pull(tab, from, to)
+  tab.pointer_up()
+}
+
+pub fn color_at(tab: BrowserTab, canvas: Str, x: Int, y: Int) -> TestColor {
+  wait(50ms)
+  (left, top) = pixels(tab, canvas, x, y)
+  tab.color_at(css(canvas), left, top)
+}
+
+pub fn is_painted(tab: BrowserTab, canvas: Str, x: Int, y: Int) -> Bool {
+  color_at(tab, canvas, x, y).a > 0
+}

@@ -1,0 +1,93 @@
+// Paints the board: the target's silhouette, the copies that lie on it, and their handles.
+import browser
+import math { tau }
+import ../rules/bench { Bench }
+import ../rules/frame { Frame, Point }
+import ../rules/grip { handle_of }
+import ../rules/placement { Placement }
+import ../rules/stalks { stalks_of }
+import ./foliage { outline_of }
+import ./pen { Pen, draw_within, fill_circle, pixel_of }
+import ./stamp { Stamp }
+
+const ink = "#1e2b24"
+const trunk_color = "#a9b592"
+
+pub const copy_colors: List<Literal> = [
+  "#f2a93b", "#4fb3e8", "#8cc152", "#b58cf0", "#f2705a", "#36c4ab", "#f08cc0", "#d6c52e",
+]
+
+pub fn paint_collage(pen: Pen, stamp: Stamp, bench: Bench) {
+  pen.image_smoothing_quality = :medium
+  stamp.press(pen, Frame {}, ink)
+  pen.global_alpha = 0.6
+  pen.fill_style = trunk_color
+  pen.fill(outline_of(stalks_of(bench.copies)))
+
+  pen.global_alpha = 0.66
+  for index, placed in bench.copies {
+    if bench.selected != index { stamp.press(pen, placed.frame(), copy_colors[index]) }
+  }
+
+  pen.global_alpha = 0.78
+  if bench.selected is some(index) {
+    stamp.press(pen, bench.copies[index].frame(), copy_colors[index])
+  }
+
+  pen.global_alpha = 1.0
+}
+
+pub fn paint_handles(pen: Pen, bench: Bench) {
+  if bench.selection() is some(placed) { paint_lever(pen, placed) }
+  for index, placed in bench.copies { paint_foot(pen, placed.foot(), index) }
+}
+
+fn paint_foot(pen: Pen, foot: Point, index: Int) {
+  draw_mark(pen, foot, () => {
+    paint_button(pen, 10.0, copy_colors[index])
+    pen.fill_style = ink
+    pen.font = "bold 12px system-ui, sans-serif"
+    pen.text_align = :center
+    pen.fill_text("{index + 1}", 0, 4.5)
+  })
+}
+
+fn paint_lever(pen: Pen, placed: Placement) {
+  (foot, handle) = (placed.foot(), handle_of(placed))
+  pen.begin_path()
+  pen.move_to(foot.x, foot.y)
+  pen.line_to(handle.x, handle.y)
+  stroke_with(pen, ink, 3.5 * pixel_of(pen))
+  stroke_with(pen, "white", 1.5 * pixel_of(pen))
+  draw_mark(pen, handle, () => {
+    paint_button(pen, 13.0, "white")
+    paint_turning_arrow(pen)
+  })
+}
+
+fn paint_turning_arrow(pen: Pen) {
+  pen.begin_path()
+  pen.arc(0, 0, 6, 0.05 * tau, 0.93 * tau)
+  pen.move_to(6, -7)
+  pen.line_to(6, -2)
+  pen.line_to(1, -2)
+  stroke_with(pen, ink, 1.7)
+}
+
+fn paint_button(pen: Pen, radius: F64, color: Str) {
+  pen.fill_style = color
+  fill_circle(pen, Point {}, radius)
+  stroke_with(pen, ink, 1.5)
+}
+
+fn stroke_with(pen: Pen, color: Str, width: F64) {
+  pen.stroke_style = color
+  pen.line_width = width
+  pen.stroke()
+}
+
+// Has `draw` work in CSS pixels about a point of the board, with y pointing down.
+fn draw_mark(pen: Pen, at: Point, draw: fn()) {
+  pixel = pixel_of(pen)
+  draw_within(pen, Frame { foot: at, across: Point { x: pixel }, up: Point { y: -pixel } }, draw)
+}

@@ -1,0 +1,97 @@
+// The board, where copies are dragged over the target's silhouette.
+import browser
+import ../game
+import ../paint/collage { paint_collage, paint_handles }
+import ../paint/foliage { portrait }
+import ../paint/pen { fresh_pen }
+import ../paint/stamp { Stamp, blank_canvas }
+import ../rules/frame { Point }
+import ../rules/grip { Grip, grip_at }
+import ../rules/growth { grow }
+import ../rules/placement { board_left, board_size, board_top }
+import ../rules/silhouette { Silhouette }
+import ./viewport
+
+// How many pixels a press may miss a handle by.
+const mouse_reach = 15.0
+const finger_reach = 22.0
+
+data Hold { pointer: Int, grip: Grip }
+
+var latest_hold: Hold? = none
+var is_over_copy = false
+var target_stamp: Stamp? = none
+
+// The bench can end a drag by itself, as it does for Undo.
+live hold = if game.bench.is_dragging() { @latest_hold } else { none }
+live whole = game.puzzle.secret()
+live shape = Silhouette(@whole)
+
+pub view Board() {
+  var stamp_canvas = blank_canvas()
+
+  task cut_stamp {
+    restart on @whole
+
+    @target_stamp = Stamp(@stamp_canvas, grow(@whole, portrait), @shape)
+  }
+
+  task paint {
+    restart on @whole, game.copies, game.bench.selected, viewport.size
+
+    _ = await Window.next_frame()
+    pen = fresh_pen(document.element("canvas#board"))
+    paint_collage(pen, @target_stamp else return, game.bench)
+    paint_handles(pen, game.bench)
+  }
+
+  <canvas
+    id="board"
+    role="img"
+    aria-label="The silhouette, with {game.copies.size.with_noun("copy", "copies")} on it"
+    class.can-grab={@is_over_copy}
+    class.grabbing={@hold is not none}
+    on.pointerdown={press(event)}
+    on.pointermove={move(event)}
+    on.pointerup={if is_holding(event) { game.change(it => it.settle()) }}
+    on.pointercancel={if is_holding(event) { game.change(it => it.cancel_drag()) }}
+  ></canvas>
+}
+
+fn is_holding(event: PointerEvent) -> Bool { @hold?.pointer == event.id }
+
+fn press(event: PointerEvent) {
+  is_second_finger = @hold is not none and not is_holding(event)
+  if event.button != 0 or is_second_finger { return }
+  held = grip_under(event) else {
+    game.change(it => it.deselect())
+    return
+  }
+
+  @latest_hold = Hold { pointer: event.id, grip: held }
+  game.change(it => {
+    it.select(held.index)
+    it.begin_drag()
+  })
+}
+
+fn move(event: PointerEvent) {
+  current = @hold else {
+    @is_over_copy = grip_under(event) is not none
+    return
+  }
+
+  if not is_holding(event) { return }
+  placed = game.bench.selection() else return
+  for tweak in current.grip.pull(placed, point_under(event)) { game.change(it => it.tweak(tweak)) }
+}
+
+fn grip_under(event: PointerEvent) -> Grip? {
+  reach = if event.touch { finger_reach } else { mouse_reach }
+  grip_at(game.bench, @shape, point_under(event), reach * F64(board_size) / event.width)
+}
+
+fn point_under(event: PointerEvent) -> Point {
+  pixel = F64(board_size) / event.width
+  Point { x: F64(board_left) + event.x * pixel, y: F64(board_top) - event.y * pixel }
+}

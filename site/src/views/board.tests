@@ -1,0 +1,35 @@
+import test_tabs { BrowserTab, TestColor, css }
+import ../helpers { color_at, drag, is_painted, open_game, pixels }
+
+with test_tabs
+
+test "the silhouette is dark where no copy covers it, and a copy has its own color" {
+  tab = open_game()
+  expect color_at(tab, "#board", 290, 660) == TestColor { r: 0x1e, g: 0x2b, b: 0x24, a: 255 }
+  drag(tab, (170, 230), (130, 370))
+  covered = color_at(tab, "#board", 290, 660)
+  expect covered.r > 180 and covered.g < 120
+}
+
+test "dragging a copy moves it on the board, and its branch in the garden" {
+  tab = open_game()
+  expect not is_painted(tab, "#board", -390, 70) and not is_painted(tab, "#plant", -390, 70)
+  drag(tab, (170, 230), (-400, 0))
+  expect is_painted(tab, "#board", -390, 70) and is_painted(tab, "#plant", -390, 70)
+}
+
+fn slide(tab: BrowserTab, finger: Int, from: (Int, Int), to: (Int, Int)) {
+  (start, end) = (pixels(tab, "#board", from.0, from.1), pixels(tab, "#board", to.0, to.1))
+  tab.finger_down(css("#board"), start.0, start.1, finger)
+  tab.finger_move(css("#board"), end.0, end.1, finger)
+}
+
+test "a second finger is ignored, and an interrupted touch puts the copy back" {
+  tab = open_game()
+  slide(tab, 1, (170, 230), (-400, 0))
+  slide(tab, 2, (0, 420), (400, 800))
+  tab.finger_up(2)
+  expect is_painted(tab, "#board", -390, 70)
+  tab.cancel_touch()
+  expect not is_painted(tab, "#board", -390, 70)
+}
