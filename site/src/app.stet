@@ -1,15 +1,20 @@
 // A game in which a plant is covered with small copies of itself, and regrown from them.
+import widgets/tooltips { Tooltips }
+import ./commands { press_key }
 import ./views/board { Board }
 import ./views/garden { Garden }
+import ./views/tools { Tools }
 
 view Page() {
-  <div class="page dark">
+  <div class="page dark" on.keydown={press_key(event)}>
     <header class="masthead">
       <h1>"Cauliflower " <em>"made of"</em> " Cauliflowers"</h1>
     </header>
     <main>
       <Board/>
+      <Tools/>
       <Garden/>
     </main>
+    <Tooltips/>
   </div>
 }

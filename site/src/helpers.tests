@@ -39,3 +39,8 @@ pub fn color_at(tab: BrowserTab, canvas: Str, x: Int, y: Int) -> TestColor {
 pub fn is_painted(tab: BrowserTab, canvas: Str, x: Int, y: Int) -> Bool {
   color_at(tab, canvas, x, y).a > 0
 }
+
+// The selected copy's size and turn, as the sliders show them.
+pub fn readings(tab: BrowserTab) -> List<Text> { tab.texts(css(".amount")) }
+
+pub fn copy_count(tab: BrowserTab) -> Int { tab.count(css("button.copy")) }

@@ -33,6 +33,10 @@ pub fn Bench.select(edit self, index: Int) {
   @selected = index
 }
 
+pub fn Bench.select_next(edit self) {
+  @select(if @selected is some(index) { (index + 1) % @copies.size } else { 0 })
+}
+
 pub fn Bench.deselect(edit self) {
   @settle()
   @selected = none

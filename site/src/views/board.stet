@@ -48,6 +48,7 @@ pub view Board() {
   <canvas
     id="board"
     role="img"
+    tabindex="0"
     aria-label="The silhouette, with {game.copies.size.with_noun("copy", "copies")} on it"
     class.can-grab={@is_over_copy}
     class.grabbing={@hold is not none}

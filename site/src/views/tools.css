@@ -1,0 +1,28 @@
+.tools { grid-area: tools; display: grid; gap: 0.6rem; align-content: start }
+.line { display: flex; flex-wrap: wrap; align-items: center; gap: 0.45rem }
+.history { display: flex; margin-inline-start: auto }
+
+.copy {
+  display: grid;
+  place-items: center;
+  width: 1.75rem;
+  height: 1.75rem;
+  min-height: 0;
+  padding: 0;
+  border-radius: 50%;
+  color: #1e2b24;
+  font-weight: 700;
+}
+
+.copy[aria-pressed="true"] { box-shadow: 0 0 0 2px var(--background), 0 0 0 4px var(--cream) }
+
+.slider {
+  flex: 1 1 5rem;
+  grid-template-columns: 1fr auto;
+  gap: 0;
+  margin-inline-end: 0.5rem;
+  color: var(--muted-foreground);
+}
+
+.slider input { grid-column: 1 / -1; width: 100%; margin: 0 }
+.amount { color: var(--cream); font-variant-numeric: tabular-nums }
