@@ -7,6 +7,7 @@
   --font-heading: "Iowan Old Style", "Palatino Linotype", Palatino, Georgia, "Liberation Serif", serif;
   --panel-radius: 16px;
   --cream: #f6f0dc;
+  --gold: #ffd35c;
   --leaf: #b5d96b;
 }
 
@@ -30,6 +31,6 @@ canvas {
 
 main {
   display: grid;
-  grid-template: "board garden" / minmax(0, 1fr) minmax(0, 1fr);
+  grid-template: "board garden" "tools score" / minmax(0, 1fr) minmax(0, 1fr);
   gap: 0.75rem 1.25rem;
 }

@@ -1,8 +1,10 @@
 // A game in which a plant is covered with small copies of itself, and regrown from them.
 import widgets/tooltips { Tooltips }
 import ./commands { press_key }
+import ./game
 import ./views/board { Board }
 import ./views/garden { Garden }
+import ./views/scoreboard { Scoreboard }
 import ./views/tools { Tools }
 
 view Page() {
@@ -14,6 +16,7 @@ view Page() {
       <Board/>
       <Tools/>
       <Garden/>
+      <Scoreboard score={game.score}/>
     </main>
     <Tooltips/>
   </div>

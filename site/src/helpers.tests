@@ -44,3 +44,11 @@ pub fn is_painted(tab: BrowserTab, canvas: Str, x: Int, y: Int) -> Bool {
 pub fn readings(tab: BrowserTab) -> List<Text> { tab.texts(css(".amount")) }
 
 pub fn copy_count(tab: BrowserTab) -> Int { tab.count(css("button.copy")) }
+
+pub fn percent(tab: BrowserTab) -> Text { tab.texts(css("#percent")).join("") }
+
+// Drags the first plant's two stray copies home.
+pub fn solve_cauliflower(tab: BrowserTab) {
+  drag(tab, (170, 230), (130, 370))
+  drag(tab, (120, 90), (150, 260))
+}

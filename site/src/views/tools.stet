@@ -39,7 +39,7 @@ pub view Tools() {
         disabled={@selection is none}
         on.click={perform(:mirror)}
       >
-        <Icon name={icons.flip_horizontal_2}/>"Mirror"
+        <Icon name={icons.flip_vertical_2}/>"Mirror"
       </button>
       <IconButton label="Remove" disabled={@selection is none} on.click={perform(:remove)}>
         <Icon name={icons.trash_2}/>

@@ -1,0 +1,54 @@
+.scoreboard {
+  grid-area: score;
+  display: grid;
+  grid-template: "match meter" "match tally" "verdict verdict" / 6rem minmax(0, 1fr);
+  align-content: start;
+  gap: 0.15rem 0.75rem;
+  font-variant-numeric: tabular-nums lining-nums;
+}
+
+p { margin: 0 }
+
+.match { grid-area: match; color: var(--muted-foreground) }
+.match strong { display: block; font: 600 2.5rem/1 var(--font-heading); color: var(--cream) }
+.won .match strong { color: var(--leaf) }
+
+.meter {
+  grid-area: meter;
+  position: relative;
+  height: 0.6rem;
+  margin-top: 1.15rem;
+  border-radius: 1rem;
+  background: #ffffff1c;
+}
+
+.fill { height: 100%; border-radius: inherit; background: #cfc8a8; transition: width 120ms }
+.won .fill { background: var(--leaf) }
+
+.mark {
+  position: absolute;
+  bottom: 100%;
+  translate: -50%;
+  font-size: 1.1rem;
+  line-height: 1.1;
+  color: #ffffff50;
+  transition: color 200ms, scale 400ms cubic-bezier(0.3, 4, 0.6, 1);
+}
+
+.mark.earned { color: var(--gold); scale: 1.2 }
+
+.tally { grid-area: tally; display: flex; flex-wrap: wrap; align-items: center; gap: 0 0.9rem }
+.tally button { margin-inline-start: auto }
+.count i { display: inline-block; width: 0.7em; height: 0.7em; margin-inline-end: 0.4em }
+
+.verdict {
+  grid-area: verdict;
+  display: flex;
+  align-items: center;
+  justify-content: space-between;
+  gap: 0.75rem;
+  min-height: 2.25rem;
+  color: var(--muted-foreground);
+}
+
+.won .verdict p { color: var(--cream); font-weight: 600 }

@@ -1,0 +1,50 @@
+// How well the plant in the garden matches its target.
+import icons { Icon }
+import ../paint/cells { missed_color, spilled_color }
+import ../rules/score { Score, star_marks, stars_for, winning_mark }
+import ./garden
+
+pub view Scoreboard(score: Score) {
+  live percent = score.percent()
+
+  <section class="scoreboard" class.won={score.is_win()} aria-label="Score">
+    <p class="match"><strong id="percent">"{@percent}%"</strong> " match"</p>
+    <Meter percent={@percent}/>
+    <div class="tally">
+      <span class="count">
+        <i style.background-color={missed_color}></i>"{score.missed} missed"
+      </span>
+      <span class="count">
+        <i style.background-color={spilled_color}></i>"{score.spilled} spilled"
+      </span>
+      <button
+        class="ghost small"
+        aria-pressed={garden.shows_cells}
+        on.click={garden.toggle_cells()}
+      >
+        <Icon name={icons.grid_3x3}/>"Show cells"
+      </button>
+    </div>
+    <div class="verdict">
+      <p id="verdict" role="status">{verdict(stars_for(@percent))}</p>
+    </div>
+  </section>
+}
+
+view Meter(percent: Int) {
+  <div class="meter" aria-hidden="true">
+    <div class="fill" style.width="{percent}%"></div>
+    for mark in star_marks {
+      <span class="mark" class.earned={percent >= mark} style.left="{mark}%">"★"</span>
+    }
+  </div>
+}
+
+fn verdict(stars: Int) -> Text {
+  match stars {
+    0 => "Reach {winning_mark}% to win."
+    1 => "It took root! {star_marks[1]}% earns a second star."
+    2 => "A fine specimen! {star_marks[2]}% earns a third star."
+    else => "Best in show!"
+  }
+}

@@ -1,0 +1,33 @@
+import test_tabs { TestColor, css }
+import ../helpers { color_at, drag, open_game, solve_cauliflower }
+import ../rules/grid { cells_of }
+import ../rules/species { Species }
+
+with test_tabs
+
+test "dragging the two stray florets home wins" {
+  tab = open_game()
+  expect tab.texts(css("#verdict")) == ["Reach 80% to win."] and tab.count(css(".earned")) == 0
+  solve_cauliflower(tab)
+  expect helpers.percent(tab) == "100%"
+  expect tab.texts(css(".count")) == ["0 missed", "0 spilled"]
+  expect tab.texts(css("#verdict")) == ["Best in show!"] and tab.count(css(".earned")) == 3
+}
+
+test "with no copies, every cell of the target is missed" {
+  tab = open_game()
+  for _ in 0..5 { tab.click("Remove") }
+  wanted = cells_of(Species.cauliflower.secret()).count(cell => cell)
+  expect helpers.percent(tab) == "0%"
+  expect tab.texts(css(".count")) == ["{wanted} missed", "0 spilled"]
+}
+
+test "the grid shows missed cells in blue, and spilled ones in orange" {
+  tab = open_game()
+  drag(tab, (170, 230), (-400, 0))
+  tab.click("Show cells")
+  expect color_at(tab, "#plant", 390, 590) == TestColor { r: 0x5a, g: 0xb8, b: 0xff, a: 255 }
+  expect color_at(tab, "#plant", -390, 10) == TestColor { r: 0xff, g: 0x8a, b: 0x4c, a: 255 }
+  tab.click("Show cells")
+  expect color_at(tab, "#plant", 390, 590).a == 0
+}
