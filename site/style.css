@@ -20,17 +20,29 @@ canvas {
   border-radius: var(--panel-radius);
 }
 
+/* The two squares are as large as they can be with their controls still in the window. */
 .page {
-  max-width: 70rem;
+  --square: max(25rem, 100dvh - 16rem);
+  display: grid;
+  grid-template: "masthead masthead" "shelf main" / 11rem minmax(0, 1fr);
+  gap: 0.75rem 1.25rem;
+  max-width: calc(2 * var(--square) + 16rem);
   margin-inline: auto;
   padding: 0.75rem 1.25rem;
 }
 
-.masthead h1 { margin: 0; font-size: 1.5rem; font-weight: 600; color: var(--cream) }
+.masthead { grid-area: masthead; display: flex; align-items: center; gap: 0.5rem }
+.masthead h1 { flex: 1; margin: 0; font-size: 1.65rem; font-weight: 600; color: var(--cream) }
 .masthead em { font-weight: 400; color: var(--leaf) }
 
 main {
+  grid-area: main;
   display: grid;
-  grid-template: "board garden" "tools score" / minmax(0, 1fr) minmax(0, 1fr);
+  grid-template: "brief brief" "board garden" "tools score" / minmax(0, 1fr) minmax(0, 1fr);
+  align-content: start;
   gap: 0.75rem 1.25rem;
+}
+
+@media (width < 62rem) {
+  .page { grid-template: "masthead" "shelf" "main" / minmax(0, 1fr) }
 }

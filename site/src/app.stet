@@ -3,8 +3,10 @@ import widgets/tooltips { Tooltips }
 import ./commands { press_key }
 import ./game
 import ./views/board { Board }
+import ./views/brief { Brief }
 import ./views/garden { Garden }
 import ./views/scoreboard { Scoreboard }
+import ./views/shelf { Shelf }
 import ./views/tools { Tools }
 
 view Page() {
@@ -12,7 +14,9 @@ view Page() {
     <header class="masthead">
       <h1>"Cauliflower " <em>"made of"</em> " Cauliflowers"</h1>
     </header>
+    <Shelf/>
     <main>
+      <Brief/>
       <Board/>
       <Tools/>
       <Garden/>

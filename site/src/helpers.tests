@@ -52,3 +52,5 @@ pub fn solve_cauliflower(tab: BrowserTab) {
   drag(tab, (170, 230), (130, 370))
   drag(tab, (120, 90), (150, 260))
 }
+
+pub fn choose(tab: BrowserTab, title: Str) { tab.click(css("nav .name", text: title)) }

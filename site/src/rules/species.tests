@@ -26,3 +26,8 @@ test "leaving out any one copy loses" {
     expect not judge(target, secret.filter(placement => placement != left_out)).is_win()
   }
 }
+
+test "no species is won before the player has moved" {
+  kind = Species.all[each(0..12)]
+  expect not judge(cells_of(kind.secret()), kind.opening()).is_win()
+}

@@ -24,7 +24,7 @@ var target_stamp: Stamp? = none
 
 // The bench can end a drag by itself, as it does for Undo.
 live hold = if game.bench.is_dragging() { @latest_hold } else { none }
-live whole = game.puzzle.secret()
+live whole = game.puzzle.secret
 live shape = Silhouette(@whole)
 
 pub view Board() {

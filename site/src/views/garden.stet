@@ -14,7 +14,7 @@ pub fn toggle_cells() { @shows_cells = not @shows_cells }
 
 pub view Garden() {
   task keep_painted {
-    restart on game.copies, @shows_cells, viewport.size
+    restart on game.puzzle, game.copies, @shows_cells, viewport.size
 
     _ = await Window.next_frame()
     paint(sketch)

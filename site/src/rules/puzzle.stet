@@ -1,0 +1,42 @@
+// Whatever is on the board to be played.
+import ./arrangement { Arrangement }
+import ./coloring { Coloring }
+import ./species { Species }
+
+pub type Origin = species(Species)
+
+// The target is grown from `secret`, and `opening` is on the board at first.
+pub data Puzzle {
+  origin: Origin,
+  title: Text,
+  tip: Text,
+  coloring: Coloring,
+  secret: Arrangement,
+  opening: Arrangement,
+}
+
+pub fn Puzzle.of_species(kind: Species) -> Puzzle {
+  Puzzle {
+    origin: :species(kind),
+    title: kind.title,
+    tip: tip_for(kind),
+    coloring: kind.coloring,
+    secret: kind.secret(),
+    opening: kind.opening(),
+  }
+}
+
+table tip_for(kind: Species) -> Str {
+  :cauliflower => "Each floret is a small cauliflower. Drag copies 4 and 5 up to cover the dark."
+  :broccoli    => "Select a copy, and pull its white handle to turn and resize it."
+  :romanesco   => "Add copies of your own. All that's above the lowest branches is just one."
+  :fern        => "Pluck a fern's two lowest fronds, and what's left is a slightly smaller fern."
+  :yarrow      => "Put each copy's numbered foot on a stalk first, and then aim its handle."
+  :staghorn    => "One of these branches is a mirror image of the whole."
+  :kelp        => "It leans left, then right, then left. What does a mirror do to a mirror image?"
+  :sea_fan     => "Look for the lopsided crown in each branch, and see which way it faces."
+  :radish      => "Its two arms grow from almost the same spot."
+  :anise       => "Nothing says that a copy has to point up."
+  :fiddlehead  => "One large copy, turned a little, winds itself into a spiral."
+  :kale        => "A spiral, two mirrors and a good deal of overlap. Good luck."
+}

@@ -1,0 +1,22 @@
+import test_tabs { css }
+import ../helpers { choose, copy_count, is_painted, open_game }
+
+with test_tabs
+
+test "choosing a plant changes the silhouette and the copies, and Back returns" {
+  tab = open_game()
+  tab.click("Mirror")
+  expect is_painted(tab, "#board", -400, 550)
+  choose(tab, "Fern")
+  expect tab.address() == "/?plant=fern" and tab.texts(css("h2")) == ["Fern"]
+  expect tab.texts(css("#par")) == ["made of 3 copies of itself"]
+  expect tab.texts(css("[aria-current] .name")) == ["Fern"]
+  expect not is_painted(tab, "#board", -400, 550)
+  expect copy_count(tab) == 1 and tab.is_disabled("Undo")
+  tab.back()
+  expect tab.texts(css("h2")) == ["Cauliflower"] and copy_count(tab) == 5
+}
+
+test "an address that names no known plant opens the first" {
+  expect open_game("/?plant=triffid").texts(css("h2")) == ["Cauliflower"]
+}
