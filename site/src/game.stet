@@ -1,12 +1,21 @@
 // The state of the game that's being played.
+import storage
 import ./addresses { puzzle_at_address }
+import ./rules/arrangement { Arrangement }
 import ./rules/bench { Bench }
 import ./rules/grid { cells_of }
-import ./rules/score { judge }
+import ./rules/journal { Journal }
+import ./rules/puzzle { Origin }
+import ./rules/score { judge, stars_for }
+
+live saved = storage.slot("journal", Journal())
 
 // These two change together, so that one puzzle's copies are never judged against another.
 pub var puzzle = puzzle_at_address()
-pub var bench = Bench(@puzzle.opening)
+pub var bench = Bench(resumed_copies())
+
+// A tab saves only what it has changed, so that an idle one doesn't overwrite another's work.
+var noted_copies = @bench.copies
 
 pub live copies = @bench.copies
 pub live target = cells_of(@puzzle.secret)
@@ -18,10 +27,26 @@ task follow_address {
   restart on @addressed
 
   @puzzle = @addressed
-  @bench = Bench(@puzzle.opening)
+  @bench = Bench(resumed_copies())
+  @noted_copies = @bench.copies
 }
 
-pub fn change(make_change: fn(edit Bench)) { make_change(edit @bench) }
+fn resumed_copies() -> Arrangement {
+  @saved.value.copies(@puzzle.origin.key()) else @puzzle.opening
+}
+
+pub fn best_stars(origin: Origin) -> Int { stars_for(@saved.value.best(origin.key())) }
+
+pub fn change(make_change: fn(edit Bench)) {
+  make_change(edit @bench)
+  if not @bench.is_dragging() and @copies != @noted_copies { save() }
+}
+
+fn save() {
+  (key, latest, percent) = (@puzzle.origin.key(), @copies, @score.percent())
+  @saved.change(it => it.note(key, latest, percent))
+  @noted_copies = latest
+}
 
 pub fn start_over() {
   opening = @puzzle.opening

@@ -1,5 +1,6 @@
 // A placement says where one copy of the whole plant goes. It holds only whole numbers, so it can
 // be saved or sent to a friend exactly.
+import json { Json }
 import ./frame { Frame, Point }
 
 // The board is a square, and the plant's root is a little above the middle of its bottom edge.
@@ -29,6 +30,8 @@ pub data Placement {
   turn: Turn = 0,
   is_mirrored: Bool = false,
 }
+
+pub Placement is Json
 
 // Where a copy stands when it's added.
 pub const fresh_copy = Placement { x: 220, y: 220, size: 45, turn: 20 }

@@ -5,6 +5,13 @@ import ./species { Species }
 
 pub type Origin = species(Species)
 
+// The name that progress on a puzzle is saved under.
+pub fn Origin.key(self) -> Text {
+  match self {
+    :species(kind) => kind.name
+  }
+}
+
 // The target is grown from `secret`, and `opening` is on the board at first.
 pub data Puzzle {
   origin: Origin,

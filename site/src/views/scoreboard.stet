@@ -1,5 +1,7 @@
 // How well the plant in the garden matches its target.
 import icons { Icon }
+import ../addresses { link_after }
+import ../game
 import ../paint/cells { missed_color, spilled_color }
 import ../rules/score { Score, star_marks, stars_for, winning_mark }
 import ./garden
@@ -27,6 +29,11 @@ pub view Scoreboard(score: Score) {
     </div>
     <div class="verdict">
       <p id="verdict" role="status">{verdict(stars_for(@percent))}</p>
+      if score.is_win() {
+        <a class="button primary" href={link_after(game.puzzle.origin)}>
+          "Next plant"<Icon name={icons.arrow_right}/>
+        </a>
+      }
     </div>
   </section>
 }

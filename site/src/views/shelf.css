@@ -19,6 +19,8 @@ a[aria-current] { background: #b5d96b22; color: var(--cream) }
 
 canvas { grid-area: picture; width: clamp(2rem, 5.4vh, 3.25rem); border-radius: 0 }
 .name { grid-area: name; align-self: end }
+.stars { grid-area: stars; align-self: start; font-size: 0.75rem; color: #ffffff30 }
+.lit { color: var(--gold) }
 
 @media (width < 62rem) {
   nav { grid-auto-flow: column; overflow-x: auto; scrollbar-width: thin }

@@ -2,7 +2,7 @@
 import browser
 import ../addresses { species_link }
 import ../game
-import ../paint/foliage { paint_plant }
+import ../paint/foliage { fill_plant, paint_plant }
 import ../paint/pen { fresh_pen }
 import ../rules/growth { Detail, grow }
 import ../rules/species { Species }
@@ -16,12 +16,29 @@ pub view Shelf() {
 }
 
 view Packet(kind: Species) {
+  live stars = game.best_stars(:species(kind))
+
   <a href={species_link(kind)} aria-current={if game.puzzle.origin == :species(kind) { "page" }}>
-    <canvas aria-hidden="true" on.mount={paint_thumbnail(element, kind)}></canvas>
+    <canvas
+      key={@stars}
+      aria-hidden="true"
+      on.mount={paint_thumbnail(element, kind, @stars)}
+    ></canvas>
     <span class="name">{kind.title}</span>
+    <span class="stars" role="img" aria-label={@stars.with_noun("star", "stars")}>
+      for star in 1..=3 { <span class.lit={star <= @stars}>"★"</span> }
+    </span>
   </a>
 }
 
-fn paint_thumbnail(canvas: HTMLCanvasElement, kind: Species) {
-  paint_plant(fresh_pen(canvas), grow(kind.secret(), thumbnail), kind.coloring)
+// A plant is only a silhouette until it has been won.
+fn paint_thumbnail(canvas: HTMLCanvasElement, kind: Species, stars: Int) {
+  pen = fresh_pen(canvas)
+  plant = grow(kind.secret(), thumbnail)
+  if stars > 0 {
+    paint_plant(pen, plant, kind.coloring)
+  } else {
+    pen.fill_style = "#587061"
+    fill_plant(pen, plant)
+  }
 }

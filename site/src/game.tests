@@ -1,0 +1,55 @@
+import test_tabs { BrowserTab, css }
+import ./helpers { choose, copy_count, open_game, percent, pull, readings, solve_cauliflower }
+
+with test_tabs
+
+fn stars_of(tab: BrowserTab, name: Str) -> Text { tab.name_of(css("a[href$={name}] .stars")) }
+
+test "a win earns stars that outlast starting over, and leads to the next plant" {
+  tab = open_game()
+  expect not tab.is_visible("Next plant") and stars_of(tab, "cauliflower") == "0 stars"
+  solve_cauliflower(tab)
+  tab.click("Next plant")
+  expect tab.texts(css("h2")) == ["Broccoli"]
+  choose(tab, "Cauliflower")
+  expect percent(tab) == "100%"
+  tab.click("Start over")
+  tab.reload()
+  expect not tab.is_visible("Next plant")
+  expect stars_of(tab, "cauliflower") == "3 stars" and stars_of(tab, "broccoli") == "0 stars"
+}
+
+test "a reload keeps finished changes, but not a drag that's under way" {
+  tab = open_game()
+  tab.type("Turn", "0")
+  pull(tab, (170, 630), (425, 230))
+  expect readings(tab) == ["30%", "90°"]
+  tab.reload()
+  expect readings(tab) == ["47%", "0°"]
+}
+
+test "tabs that are open together keep each other's work" {
+  (first, second, idle) = (open_game(), open_game("/?plant=fern"), open_game())
+  first.click("Remove")
+  second.click("Add a copy")
+  idle.click("Copy 1")
+  idle.reload()
+  expect copy_count(idle) == 4
+  choose(idle, "Fern")
+  expect copy_count(idle) == 2
+}
+
+fn journal_with_size(size: Int) -> Text {
+  placed = `{"x":0,"y":100,"turn":0,"is_mirrored":false,"size":` + "{size}" + `}`
+  `{"entries":{"fern":{"best":0,"copies":[` + placed + `]}}}`
+}
+
+test "a saved copy that's as large as the whole is refused" {
+  tab = open_game("/?plant=fern")
+  tab.store(:local, "journal", journal_with_size(90))
+  tab.reload()
+  expect readings(tab) == ["90%", "0°"]
+  tab.store(:local, "journal", journal_with_size(100))
+  tab.reload()
+  expect readings(tab) == ["45%", "20°"]
+}
