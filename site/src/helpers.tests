@@ -1,9 +1,11 @@
 // Steps that page tests share. Positions are in the board's units, with y pointing up.
-import test_tabs { BrowserTab, TestColor, css, open_tab, wait }
+import test_tabs { BrowserTab, TestColor, css, open_blank_tab, wait }
 
-// Opens the page, and waits until it has been painted.
+// Opens the page with its plant fully grown, and waits until it has been painted.
 pub fn open_game(address: Str = "/") -> BrowserTab {
-  tab = open_tab(address)
+  tab = open_blank_tab()
+  tab.set_reduced_motion(true)
+  tab.visit(address)
   wait(50ms)
   tab
 }

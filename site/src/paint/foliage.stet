@@ -1,9 +1,9 @@
 // Paints a grown plant.
 import browser
-import math { tau }
+import math { pi }
 import ../rules/coloring { Coloring }
 import ../rules/frame { Point }
-import ../rules/growth { Detail, Plant }
+import ../rules/growth { Bud, Detail, Plant, toward_sun }
 import ../rules/stalks { Stalk, stalk_steps }
 import ./pen { Pen, draw_within, fill_circle }
 
@@ -13,6 +13,9 @@ pub const portrait = Detail { finest: 0.012, most_buds: 30_000 }
 
 const tone_count = 40
 const layer_count = 9
+
+// A young plant's few buds are shaded one by one. An older one's are too many, and too small.
+const most_rounded_buds = 700
 
 pub fn paint_plant(pen: Pen, plant: Plant, coloring: Coloring) {
   paint_stalks(pen, plant, coloring)
@@ -46,9 +49,24 @@ fn fill_stalks(pen: Pen, plant: Plant, thickness: F64 = 1.0, finest: F64 = 0.0) 
 fn paint_buds(pen: Pen, plant: Plant, coloring: Coloring) {
   bud_tones = tones(coloring.shade, coloring.middle, coloring.sunlit)
   for bud in plant.buds {
-    pen.fill_style = bud_tones[tone_at(bud.light)]
+    if plant.buds.size <= most_rounded_buds {
+      pen.fill_style = rounded_shading(pen, bud, bud_tones)
+    } else {
+      pen.fill_style = bud_tones[tone_at(bud.light)]
+    }
+
     fill_circle(pen, bud.disc.center, bud.disc.radius)
   }
+}
+
+fn rounded_shading(pen: Pen, bud: Bud, bud_tones: [Text]) -> CanvasGradient {
+  radius = bud.disc.radius
+  glint = bud.disc.center + toward_sun * (0.45 * radius)
+  contrast = min(radius / 60.0, 1.0)
+  shading = pen.create_radial_gradient(glint.x, glint.y, 0, glint.x, glint.y, 1.45 * radius)
+  shading.add_color_stop(0, bud_tones[tone_at(bud.light + contrast)])
+  shading.add_color_stop(1, bud_tones[tone_at(bud.light - contrast)])
+  shading
 }
 
 fn tone_at(light: F64) -> Int {
@@ -71,32 +89,37 @@ fn blend(from: Int, to: Int, along: F64) -> Text {
   "rgb({channels.join(" ")})"
 }
 
-// One path round all the stalks, which goes up one side of each and down the other.
+// One path round all the stalks. It goes up the right side of each, over its end, and down the
+// left.
 pub fn outline_of(stalks: [Stalk], thickness: F64 = 1.0) -> Path2D {
   path = Path2D()
   for stalk in stalks {
-    for step in 0..=stalk_steps by 8 {
-      edge = edge_of(stalk, step, thickness)
-      if step == 0 { path.move_to(edge.x, edge.y) } else { path.line_to(edge.x, edge.y) }
-    }
-
-    for step in 0..=stalk_steps by 8 {
-      edge = edge_of(stalk, stalk_steps - step, -thickness)
-      path.line_to(edge.x, edge.y)
-    }
-
-    path.arc(0, 0, stalk.discs[0].radius * thickness, tau / 2.0, tau)
+    path.move_to(0, 0)
+    for step in 0..stalk_steps by 8 { add_edge(path, stalk, step, thickness) }
+    add_cap(path, stalk, stalk_steps, thickness, 0.0)
+    for step in 0..stalk_steps by 8 { add_edge(path, stalk, stalk_steps - step, -thickness) }
+    add_cap(path, stalk, 0, thickness, pi)
   }
 
   path
 }
 
-// `side` is 1 for the right edge, and -1 for the left.
-fn edge_of(stalk: Stalk, step: Int, side: F64) -> Point {
-  disc = stalk.discs[step]
+// `side` is above 0 for the right edge, and below 0 for the left.
+fn add_edge(path: Path2D, stalk: Stalk, step: Int, side: F64) {
+  (disc, angle) = (stalk.discs[step], angle_to_right(stalk, step))
+  edge = disc.center + Point { x: angle.cos(), y: angle.sin() } * (side * disc.radius)
+  path.line_to(edge.x, edge.y)
+}
+
+// Adds a half circle, which begins `past` radians round from the right edge.
+fn add_cap(path: Path2D, stalk: Stalk, step: Int, thickness: F64, past: F64) {
+  (disc, start) = (stalk.discs[step], angle_to_right(stalk, step) + past)
+  path.arc(disc.center.x, disc.center.y, disc.radius * thickness, start, start + pi)
+}
+
+fn angle_to_right(stalk: Stalk, step: Int) -> F64 {
   heading = stalk.discs[min(step + 1, stalk_steps)].center - stalk.discs[max(step - 1, 0)].center
-  angle = heading.bearing().to_radians()
-  disc.center + Point { x: angle.cos(), y: -angle.sin() } * (side * disc.radius)
+  0.0 - heading.bearing().to_radians()
 }
 
 expect blend(0x000a14, 0xc81400, 0.5) == "rgb(100 15 10)"

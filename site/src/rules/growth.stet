@@ -22,7 +22,7 @@ pub data Plant {
 // Even the largest copy is too small to see after this many repeats.
 const most_repeats = 64.0
 
-const toward_sun = Point { x: -0.5, y: 0.85 }
+pub const toward_sun = Point { x: -0.5, y: 0.85 }
 
 // With fewer `repeats` the plant is younger. A fraction leaves the last repeat partly unfolded.
 pub fn grow(arrangement: Arrangement, detail: Detail, repeats: F64 = most_repeats) -> Plant {

@@ -6,6 +6,6 @@ header {
   gap: 0 0.6rem;
 }
 
-h2 { margin: 0; font-size: 1.35rem; color: var(--cream); overflow-wrap: anywhere }
+h2 { margin: 0; font: 600 1.4rem/1.3 var(--font-heading); color: var(--cream); overflow-wrap: anywhere }
 #par { color: var(--muted-foreground) }
 p { flex-basis: 100%; margin: 0; font-size: 1rem; color: var(--leaf) }

@@ -1,11 +1,14 @@
 // The garden, where the player's placements grow into a plant.
 import browser
+import icons { Icon }
+import ../commands { keep_arrows }
 import ../game
 import ../paint/cells { paint_cells }
 import ../paint/foliage { paint_plant, portrait, sketch }
 import ../paint/pen { fresh_pen }
 import ../rules/grid { cells_of }
-import ../rules/growth { Detail, grow }
+import ../rules/growth { Plant, grow }
+import ../timelapse
 import ./viewport
 
 pub var shows_cells = false
@@ -14,22 +17,53 @@ pub fn toggle_cells() { @shows_cells = not @shows_cells }
 
 pub view Garden() {
   task keep_painted {
-    restart on game.puzzle, game.copies, @shows_cells, viewport.size
+    restart on game.puzzle, game.copies, timelapse.repeats, @shows_cells, viewport.size
 
-    _ = await Window.next_frame()
-    paint(sketch)
+    await next_draw()
+    if timelapse.repeats is some(repeats) {
+      paint(grow(game.copies, sketch, repeats))
+      return
+    }
+
+    paint(grow(game.copies, sketch))
     await sleep(200ms)
     await until not game.bench.is_dragging()
-    paint(portrait)
+    paint(grow(game.copies, portrait))
   }
 
-  <div class="garden">
-    <canvas id="plant" role="img" aria-label="The plant that grows from your copies"></canvas>
+  <canvas id="plant" role="img" aria-label="The plant that grows from your copies"></canvas>
+  if game.copies.is_empty() { <p class="bare">"Nothing grows here yet. Add a copy."</p> }
+  <GrowthControls/>
+}
+
+view GrowthControls() {
+  live count = timelapse.repeats?.ceil().to_int() else timelapse.full_repeats
+
+  <div class="growth">
+    <button class="small" on.click={timelapse.replay()}><Icon name={icons.sprout}/>"Regrow"</button>
+    <label>
+      <span id="repeats">
+        if timelapse.repeats is none {
+          "Fully grown"
+        } else {
+          {@count.with_noun("repeat", "repeats")}
+        }
+      </span>
+      <input
+        type="range"
+        aria-label="Repeats"
+        min="0"
+        max={timelapse.full_repeats}
+        value={@count}
+        on.input={timelapse.show(value)}
+        on.keydown={keep_arrows(event)}
+      />
+    </label>
   </div>
 }
 
-fn paint(detail: Detail) {
+fn paint(plant: Plant) {
   pen = fresh_pen(document.element("canvas#plant"))
-  paint_plant(pen, grow(game.copies, detail), game.puzzle.coloring)
+  paint_plant(pen, plant, game.puzzle.coloring)
   if @shows_cells { paint_cells(pen, game.target, cells_of(game.copies)) }
 }
