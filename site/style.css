@@ -6,12 +6,13 @@
 :root {
   --font-heading: "Iowan Old Style", "Palatino Linotype", Palatino, Georgia, "Liberation Serif", serif;
   --panel-radius: 16px;
+  --night: #111b15;
   --cream: #f6f0dc;
   --gold: #ffd35c;
   --leaf: #b5d96b;
 }
 
-:root, .page { --background: #111b15 }
+:root, body, .page { background: var(--night) }
 
 canvas {
   display: block;

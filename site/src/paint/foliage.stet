@@ -28,14 +28,15 @@ pub fn fill_plant(pen: Pen, plant: Plant) {
   for bud in plant.buds { fill_circle(pen, bud.disc.center, bud.disc.radius) }
 }
 
-// Thinner and paler layers make the stalks look round. Twigs are too small for that to show.
+// Thinner and paler layers make the stalks look round. Small ones need few layers, or none.
 fn paint_stalks(pen: Pen, plant: Plant, coloring: Coloring) {
   pen.fill_style = blend(coloring.stalk, coloring.shade, 0.25)
   fill_stalks(pen, plant)
   for layer in 1..layer_count {
     inward = F64(layer) / F64(layer_count)
     pen.fill_style = blend(coloring.stalk, coloring.sunlit, 0.55 * inward - 0.05)
-    fill_stalks(pen, plant, thickness: 1.0 - inward.pow(1.3), finest: 0.06)
+    finest = if layer % 4 == 0 { 0.08 } else { 0.25 }
+    fill_stalks(pen, plant, thickness: 1.0 - inward.pow(1.3), finest: finest)
   }
 }
 

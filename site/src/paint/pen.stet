@@ -10,17 +10,22 @@ pub type Pen = CanvasRenderingContext2D
 
 // Wipes a square canvas and fits it to the screen. The pen draws on it in the board's own units.
 pub fn fresh_pen(canvas: HTMLCanvasElement) -> Pen {
-  pixels = (F64(canvas.client_width) * window.device_pixel_ratio).to_int_clamped(1, most_pixels)
+  corner = Point { x: F64(board_left), y: F64(board_top) }
+  pen_over(canvas, screen_pixels(canvas), corner, F64(board_size))
+}
+
+// How many of the screen's own pixels there are across a canvas.
+pub fn screen_pixels(canvas: HTMLCanvasElement) -> Int {
+  (F64(canvas.client_width) * window.device_pixel_ratio).to_int_clamped(1, most_pixels)
+}
+
+// Wipes a canvas and sizes it, and has it show the square that has this top left corner and side.
+pub fn pen_over(canvas: HTMLCanvasElement, pixels: Int, corner: Point, side: F64) -> Pen {
   if canvas.width != pixels or canvas.height != pixels {
     canvas.width = pixels
     canvas.height = pixels
   }
 
-  pen_over(canvas, Point { x: F64(board_left), y: F64(board_top) }, F64(board_size))
-}
-
-// Wipes a square canvas, and has it show the square that has this top left corner and side.
-pub fn pen_over(canvas: HTMLCanvasElement, corner: Point, side: F64) -> Pen {
   pen = canvas.get_context("2d") else panic("a canvas has a 2D context")
   zoom = F64(canvas.width) / side
   pen.reset()

@@ -6,32 +6,23 @@ import ../rules/silhouette { Silhouette }
 import ./foliage { fill_plant }
 import ./pen { Pen, draw_within, pen_over }
 
-const stamp_pixels = 1200
-
 // The silhouette's bounds are rough, and a plant's finest tips reach a little past them.
 const padding = 0.06
 
 pub type Stamp { pen: Pen, corner: Point, side: F64 }
 
-// Whatever was on `canvas` is lost.
-pub fn Stamp.new(canvas: HTMLCanvasElement, plant: Plant, shape: Silhouette) -> Stamp {
+// The stamp takes over `canvas`, and makes it `pixels` wide.
+pub fn Stamp.new(canvas: HTMLCanvasElement, pixels: Int, plant: Plant, shape: Silhouette) -> Stamp {
   (low, high) = shape.bounds()
   extent = max(max(high.x - low.x, high.y - low.y), 100.0)
   corner = Point { x: low.x - padding * extent, y: high.y + padding * extent }
   side = (1.0 + 2.0 * padding) * extent
-  pen = pen_over(canvas, corner, side)
+  pen = pen_over(canvas, pixels, corner, side)
   fill_plant(pen, plant)
 
   // From now on, a fill only recolors what's there.
   pen.global_composite_operation = :source_in
   Stamp { pen, corner, side }
-}
-
-pub fn blank_canvas() -> HTMLCanvasElement {
-  canvas = document.create_element("canvas")
-  canvas.width = stamp_pixels
-  canvas.height = stamp_pixels
-  canvas
 }
 
 pub fn Stamp.press(self, pen: Pen, frame: Frame, color: Str) {

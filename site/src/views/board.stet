@@ -3,11 +3,11 @@ import browser
 import ../game
 import ../paint/collage { paint_collage, paint_handles }
 import ../paint/foliage { portrait }
-import ../paint/pen { fresh_pen }
-import ../paint/stamp { Stamp, blank_canvas }
+import ../paint/pen { fresh_pen, screen_pixels }
+import ../paint/stamp { Stamp }
 import ../rules/frame { Point }
 import ../rules/grip { Grip, grip_at }
-import ../rules/growth { grow }
+import ../rules/growth { Detail, grow }
 import ../rules/placement { board_left, board_size, board_top }
 import ../rules/silhouette { Silhouette }
 import ./viewport
@@ -20,6 +20,7 @@ data Hold { pointer: Int, grip: Grip }
 
 var latest_hold: Hold? = none
 var is_over_copy = false
+var stamp_canvas = document.create_element("canvas")
 var target_stamp: Stamp? = none
 
 // The bench can end a drag by itself, as it does for Undo.
@@ -28,21 +29,18 @@ live whole = game.puzzle.secret
 live shape = Silhouette(@whole)
 
 pub view Board() {
-  var stamp_canvas = blank_canvas()
+  task keep_stamp_cut {
+    restart on @whole, viewport.size
 
-  task cut_stamp {
-    restart on @whole
-
-    @target_stamp = Stamp(@stamp_canvas, grow(@whole, portrait), @shape)
+    await next_draw()
+    cut_stamp(portrait)
   }
 
-  task paint {
-    restart on @whole, game.copies, game.bench.selected, viewport.size
+  task keep_painted {
+    restart on game.copies, game.bench.selected
 
-    _ = await Window.next_frame()
-    pen = fresh_pen(document.element("canvas#board"))
-    paint_collage(pen, @target_stamp else return, game.bench)
-    paint_handles(pen, game.bench)
+    await next_draw()
+    paint()
   }
 
   <canvas
@@ -57,6 +55,18 @@ pub view Board() {
     on.pointerup={if is_holding(event) { game.change(it => it.settle()) }}
     on.pointercancel={if is_holding(event) { game.change(it => it.cancel_drag()) }}
   ></canvas>
+}
+
+fn cut_stamp(detail: Detail) {
+  pixels = screen_pixels(document.element("canvas#board"))
+  @target_stamp = Stamp(@stamp_canvas, pixels, grow(@whole, detail), @shape)
+  paint()
+}
+
+fn paint() {
+  pen = fresh_pen(document.element("canvas#board"))
+  paint_collage(pen, @target_stamp else return, game.bench)
+  paint_handles(pen, game.bench)
 }
 
 fn is_holding(event: PointerEvent) -> Bool { @hold?.pointer == event.id }

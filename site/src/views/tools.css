@@ -14,7 +14,7 @@
   font-weight: 700;
 }
 
-.copy[aria-pressed="true"] { box-shadow: 0 0 0 2px var(--background), 0 0 0 4px var(--cream) }
+.copy[aria-pressed="true"] { box-shadow: 0 0 0 2px var(--night), 0 0 0 4px var(--cream) }
 
 .slider {
   flex: 1 1 5rem;
