@@ -4,7 +4,9 @@ import ./addresses { puzzle_at_address }
 import ./rules/arrangement { Arrangement }
 import ./rules/bench { Bench }
 import ./rules/grid { cells_of }
+import ./rules/hint { is_found, next_hint }
 import ./rules/journal { Journal }
+import ./rules/placement { Placement }
 import ./rules/puzzle { Origin }
 import ./rules/score { judge, stars_for }
 
@@ -16,6 +18,8 @@ pub var bench = Bench(resumed_copies())
 
 // A tab saves only what it has changed, so that an idle one doesn't overwrite another's work.
 var noted_copies = @bench.copies
+
+pub var hint: Placement? = none
 
 pub live copies = @bench.copies
 pub live target = cells_of(@puzzle.secret)
@@ -29,6 +33,7 @@ task follow_address {
   @puzzle = @addressed
   @bench = Bench(resumed_copies())
   @noted_copies = @bench.copies
+  @hint = none
 }
 
 fn resumed_copies() -> Arrangement {
@@ -39,7 +44,13 @@ pub fn best_stars(origin: Origin) -> Int { stars_for(@saved.value.best(origin.ke
 
 pub fn change(make_change: fn(edit Bench)) {
   make_change(edit @bench)
-  if not @bench.is_dragging() and @copies != @noted_copies { save() }
+  if @bench.is_dragging() or @copies == @noted_copies { return }
+  save()
+  if @hint is some(wanted) and is_found(wanted, @copies) { @hint = none }
+}
+
+pub fn toggle_hint() {
+  @hint = if @hint is none { next_hint(@puzzle.secret, @copies) } else { none }
 }
 
 fn save() {

@@ -11,15 +11,24 @@ import ./pen { Pen, draw_within, fill_circle, pixel_of }
 import ./stamp { Stamp }
 
 const ink = "#1e2b24"
+const hint_color = "#ff2d95"
 const trunk_color = "#a9b592"
 
 pub const copy_colors: List<Literal> = [
   "#f2a93b", "#4fb3e8", "#8cc152", "#b58cf0", "#f2705a", "#36c4ab", "#f08cc0", "#d6c52e",
 ]
 
-pub fn paint_collage(pen: Pen, stamp: Stamp, bench: Bench) {
+pub fn paint_collage(pen: Pen, stamp: Stamp, bench: Bench, hint: Placement?) {
   pen.image_smoothing_quality = :medium
   stamp.press(pen, Frame {}, ink)
+  if hint is some(wanted) { stamp.press(pen, wanted.frame(), hint_color) }
+  paint_copies(pen, stamp, bench)
+  if hint is some(wanted) { paint_rings(pen, wanted) }
+  paint_handles(pen, bench)
+}
+
+// The selected copy goes on top.
+fn paint_copies(pen: Pen, stamp: Stamp, bench: Bench) {
   pen.global_alpha = 0.6
   pen.fill_style = trunk_color
   pen.fill(outline_of(stalks_of(bench.copies)))
@@ -37,7 +46,19 @@ pub fn paint_collage(pen: Pen, stamp: Stamp, bench: Bench) {
   pen.global_alpha = 1.0
 }
 
-pub fn paint_handles(pen: Pen, bench: Bench) {
+// These show where a copy's foot and its handle belong.
+fn paint_rings(pen: Pen, wanted: Placement) {
+  for center in [wanted.foot(), handle_of(wanted)] {
+    draw_mark(pen, center, () => {
+      pen.begin_path()
+      pen.arc(0, 0, 17, 0, tau)
+      stroke_with(pen, "white", 6.0)
+      stroke_with(pen, hint_color, 3.0)
+    })
+  }
+}
+
+fn paint_handles(pen: Pen, bench: Bench) {
   if bench.selection() is some(placed) { paint_lever(pen, placed) }
   for index, placed in bench.copies { paint_foot(pen, placed.foot(), index) }
 }

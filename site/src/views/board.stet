@@ -1,7 +1,7 @@
 // The board, where copies are dragged over the target's silhouette.
 import browser
 import ../game
-import ../paint/collage { paint_collage, paint_handles }
+import ../paint/collage { paint_collage }
 import ../paint/foliage { portrait }
 import ../paint/pen { fresh_pen, screen_pixels }
 import ../paint/stamp { Stamp }
@@ -37,7 +37,7 @@ pub view Board() {
   }
 
   task keep_painted {
-    restart on game.copies, game.bench.selected
+    restart on game.copies, game.bench.selected, game.hint
 
     await next_draw()
     paint()
@@ -65,8 +65,7 @@ fn cut_stamp(detail: Detail) {
 
 fn paint() {
   pen = fresh_pen(document.element("canvas#board"))
-  paint_collage(pen, @target_stamp else return, game.bench)
-  paint_handles(pen, game.bench)
+  paint_collage(pen, @target_stamp else return, game.bench, game.hint)
 }
 
 fn is_holding(event: PointerEvent) -> Bool { @hold?.pointer == event.id }

@@ -1,11 +1,20 @@
 header {
   grid-area: brief;
-  display: flex;
-  flex-wrap: wrap;
-  align-items: baseline;
-  gap: 0 0.6rem;
+  display: grid;
+  grid-template-columns: minmax(0, 1fr) auto;
+  align-items: center;
+  column-gap: 0.6rem;
 }
 
+.title { display: flex; flex-wrap: wrap; align-items: baseline; column-gap: 0.6rem }
 h2 { margin: 0; font: 600 1.4rem/1.3 var(--font-heading); color: var(--cream); overflow-wrap: anywhere }
 #par { color: var(--muted-foreground) }
-p { flex-basis: 100%; margin: 0; font-size: 1rem; color: var(--leaf) }
+
+p { grid-column: 1 / -1; margin: 0 }
+#tip { font-size: 1rem; color: var(--leaf) }
+#tip.hint { color: #ff9ccb }
+
+/* The board mustn't move when a hint takes the place of a longer tip. */
+@media (width < 62rem) {
+  #tip { min-height: 2lh; font-size: 0.9rem }
+}

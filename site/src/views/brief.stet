@@ -1,10 +1,21 @@
-// The puzzle's name, and advice on how to begin.
+// The puzzle's name, and advice on how to go about it.
+import icons { Icon }
 import ../game
+import ../rules/hint { describe }
 
 pub view Brief() {
   <header>
-    <h2>{game.puzzle.title}</h2>
-    <span id="par">"made of {game.puzzle.secret.size.with_noun("copy", "copies")} of itself"</span>
-    <p id="tip">{game.puzzle.tip}</p>
+    <div class="title">
+      <h2>{game.puzzle.title}</h2>
+      <span id="par">
+        "made of {game.puzzle.secret.size.with_noun("copy", "copies")} of itself"
+      </span>
+    </div>
+    <button class="small" aria-pressed={game.hint is not none} on.click={game.toggle_hint()}>
+      <Icon name={icons.lightbulb}/>"Hint"
+    </button>
+    <p id="tip" class.hint={game.hint is not none} aria-live="polite">
+      {game.hint.map(describe) else game.puzzle.tip}
+    </p>
   </header>
 }
