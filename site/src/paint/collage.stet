@@ -10,7 +10,7 @@ import ./foliage { outline_of }
 import ./pen { Pen, draw_within, fill_circle, pixel_of }
 import ./stamp { Stamp }
 
-const ink = "#1e2b24"
+pub const ink = "#1e2b24"
 const hint_color = "#ff2d95"
 const trunk_color = "#a9b592"
 

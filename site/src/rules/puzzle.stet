@@ -1,14 +1,20 @@
 // Whatever is on the board to be played.
 import ./arrangement { Arrangement }
+import ./challenge { Challenge }
 import ./coloring { Coloring }
+import ./placement { fresh_copy }
 import ./species { Species }
 
-pub type Origin = species(Species)
+pub const unnamed = "Mystery vegetable"
+const most_name_bytes = 120
+
+pub type Origin = species(Species) | challenge(Challenge)
 
 // The name that progress on a puzzle is saved under.
 pub fn Origin.key(self) -> Text {
   match self {
     :species(kind) => kind.name
+    :challenge(received) => received.code()
   }
 }
 
@@ -30,6 +36,17 @@ pub fn Puzzle.of_species(kind: Species) -> Puzzle {
     coloring: kind.coloring,
     secret: kind.secret(),
     opening: kind.opening(),
+  }
+}
+
+pub fn Puzzle.of_challenge(received: Challenge, name: Str) -> Puzzle {
+  Puzzle {
+    origin: :challenge(received),
+    title: if name.is_blank() { unnamed } else { name.first_bytes(most_name_bytes) },
+    tip: "A friend grew this. Drag copies over it, and pull their handles until they cover it.",
+    coloring: received.coloring,
+    secret: received.secret,
+    opening: [fresh_copy],
   }
 }
 

@@ -1,10 +1,16 @@
 // The puzzle's name, and advice on how to go about it.
 import icons { Icon }
+import ../addresses { is_link_damaged }
 import ../game
 import ../rules/hint { describe }
 
 pub view Brief() {
   <header>
+    if is_link_damaged() {
+      <p class="alert warning" role="alert">
+        "That challenge's link is damaged, so ask for it again. Meanwhile, here's another plant."
+      </p>
+    }
     <div class="title">
       <h2>{game.puzzle.title}</h2>
       <span id="par">

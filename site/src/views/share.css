@@ -1,0 +1,2 @@
+canvas { width: min(14rem, 28vh); margin-inline: auto; background: var(--cream) }
+#notice { min-height: 1lh; color: var(--leaf) }

@@ -1,0 +1,56 @@
+import test_tabs { css, role }
+import ../helpers { copy_count, drag, is_painted, open_game, percent, readings }
+
+with test_tabs
+
+fn address_in(link: Str) -> Text { "/?{link.cut('?').1 else ""}" }
+
+test "a friend gets the silhouette and its name, and can win it" {
+  tab = open_game("/?plant=fern")
+  drag(tab, (220, 220), (0, 400))
+  tab.type("Turn", "-90")
+  tab.click("Add a copy")
+  tab.click("Challenge a friend")
+
+  // The turned copy has its own turned copy, whose foot is 45% of 400 to the left.
+  expect is_painted(tab, "#preview", -180, 400) and not is_painted(tab, "#preview", -300, 100)
+  tab.type("Name your plant", " Salt & pépper #1 ")
+  tab.click("Copy the link")
+  expect tab.is_visible("Copied. Now send it to someone.")
+  link = tab.value("Link")
+  expect tab.copied() == link and link.starts_with("http")
+
+  friend = open_game(address_in(link))
+  expect friend.texts(css("h2")) == ["Salt & pépper #1"] and friend.count(role(:alert)) == 0
+  expect friend.texts(css("#par")) == ["made of 2 copies of itself"]
+  expect copy_count(friend) == 1 and readings(friend) == ["45%", "20°"]
+  expect is_painted(friend, "#board", -180, 400) and not is_painted(friend, "#plant", -180, 400)
+
+  // The friend places the same two copies in the other order.
+  friend.click("Add a copy")
+  drag(friend, (160, 220), (0, 400))
+  friend.type("Turn", "-90")
+  expect percent(friend) == "100%"
+  friend.reload()
+  expect percent(friend) == "100%"
+}
+
+test "typing a name doesn't set off the shortcuts" {
+  tab = open_game()
+  tab.click("Challenge a friend")
+  tab.type("Name your plant", "a new melon")
+  tab.press("escape")
+  expect tab.count(role(:dialog)) == 0
+  expect copy_count(tab) == 5 and tab.is_disabled("Undo")
+}
+
+test "an empty board can't be sent" {
+  tab = open_game("/?plant=fern")
+  tab.click("Remove")
+  expect tab.is_disabled("Challenge a friend")
+}
+
+test "a damaged link says so, and opens the first plant" {
+  tab = open_game("/?challenge=865e-te")
+  expect tab.has_text(role(:alert), "damaged") and tab.texts(css("h2")) == ["Cauliflower"]
+}
