@@ -5,6 +5,7 @@ import ./game
 import ./views/board { Board }
 import ./views/brief { Brief }
 import ./views/garden { Garden }
+import ./views/greenhouse { GreenhouseControls }
 import ./views/scoreboard { Scoreboard }
 import ./views/share { ShareButton }
 import ./views/shelf { Shelf }
@@ -22,7 +23,11 @@ view Page() {
       <Board/>
       <Tools/>
       <Garden/>
-      <Scoreboard score={game.score}/>
+      if game.puzzle.has_target() {
+        <Scoreboard score={game.score}/>
+      } else {
+        <GreenhouseControls/>
+      }
     </main>
     <Tooltips/>
   </div>

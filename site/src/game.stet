@@ -3,14 +3,16 @@ import storage
 import ./addresses { puzzle_at_address }
 import ./rules/arrangement { Arrangement }
 import ./rules/bench { Bench }
+import ./rules/coloring { Coloring }
 import ./rules/grid { cells_of }
 import ./rules/hint { is_found, next_hint }
 import ./rules/journal { Journal }
 import ./rules/placement { Placement }
-import ./rules/puzzle { Origin }
+import ./rules/puzzle { Origin, greenhouse }
 import ./rules/score { judge, stars_for }
 
 live saved = storage.slot("journal", Journal())
+live chosen_coloring = storage.slot("coloring", greenhouse.coloring)
 
 // These two change together, so that one puzzle's copies are never judged against another.
 pub var puzzle = puzzle_at_address()
@@ -22,6 +24,7 @@ var noted_copies = @bench.copies
 pub var hint: Placement? = none
 
 pub live copies = @bench.copies
+pub live coloring = if @puzzle.has_target() { @puzzle.coloring } else { @chosen_coloring.value }
 pub live target = cells_of(@puzzle.secret)
 pub live score = judge(@target, @copies)
 
@@ -49,6 +52,8 @@ pub fn change(make_change: fn(edit Bench)) {
   if @hint is some(wanted) and is_found(wanted, @copies) { @hint = none }
 }
 
+pub fn choose_coloring(choice: Coloring) { @chosen_coloring.set(choice) }
+
 pub fn toggle_hint() {
   @hint = if @hint is none { next_hint(@puzzle.secret, @copies) } else { none }
 }
@@ -62,4 +67,10 @@ fn save() {
 pub fn start_over() {
   opening = @puzzle.opening
   change(it => it.replace(opening))
+}
+
+// Waits for the player to pause, so that slow painting doesn't get in their way.
+pub fn pause() {
+  await sleep(200ms)
+  await until not @bench.is_dragging()
 }

@@ -8,10 +8,11 @@ const most_pixels = 1600
 
 pub type Pen = CanvasRenderingContext2D
 
-// Wipes a square canvas and fits it to the screen. The pen draws on it in the board's own units.
-pub fn fresh_pen(canvas: HTMLCanvasElement) -> Pen {
+// Wipes a square canvas and fits it to the screen, unless it's given a size. The pen draws on it
+// in the board's own units.
+pub fn fresh_pen(canvas: HTMLCanvasElement, pixels: Int? = none) -> Pen {
   corner = Point { x: F64(board_left), y: F64(board_top) }
-  pen_over(canvas, screen_pixels(canvas), corner, F64(board_size))
+  pen_over(canvas, pixels else screen_pixels(canvas), corner, F64(board_size))
 }
 
 // How many of the screen's own pixels there are across a canvas.

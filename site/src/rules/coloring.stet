@@ -1,3 +1,5 @@
+import json { Json }
+
 // A plant's colors, as 0xRRGGBB. They have no bearing on its shape or its score.
 pub table Coloring | label: Str | stalk: Int | shade: Int | middle: Int | sunlit: Int {
   cream            | "Cream"    | 0x9dbb6a   | 0x6d6a38   | 0xdccfa0    | 0xfffdf0
@@ -8,3 +10,5 @@ pub table Coloring | label: Str | stalk: Int | shade: Int | middle: Int | sunlit
   violet           | "Violet"   | 0xa3509c   | 0x40277a   | 0xa065d6    | 0xffd0f2
   teal             | "Teal"     | 0x3f9a90   | 0x14506b   | 0x35b8b0    | 0xd2fff0
 }
+
+pub Coloring is Json

@@ -2,20 +2,26 @@
 import ./arrangement { Arrangement }
 import ./challenge { Challenge }
 import ./coloring { Coloring }
-import ./placement { fresh_copy }
+import ./placement { Placement, fresh_copy }
 import ./species { Species }
 
 pub const unnamed = "Mystery vegetable"
 const most_name_bytes = 120
 
-pub type Origin = species(Species) | challenge(Challenge)
+pub type Origin = species(Species) | challenge(Challenge) | greenhouse
 
 // The name that progress on a puzzle is saved under.
 pub fn Origin.key(self) -> Text {
   match self {
     :species(kind) => kind.name
     :challenge(received) => received.code()
+    :greenhouse => "greenhouse"
   }
+}
+
+pub fn Origin.next_species(self) -> Species? {
+  :species(kind) = self else return none
+  Species.all.get(Int(kind) + 1)
 }
 
 // The target is grown from `secret`, and `opening` is on the board at first.
@@ -49,6 +55,21 @@ pub fn Puzzle.of_challenge(received: Challenge, name: Str) -> Puzzle {
     opening: [fresh_copy],
   }
 }
+
+pub const greenhouse = Puzzle {
+  origin: :greenhouse,
+  title: "Greenhouse",
+  tip: "There's nothing to match here. Invent a vegetable, and then challenge a friend.",
+  coloring: :coral,
+  secret: [],
+  opening: [
+    Placement { x: 30, y: 250, size: 72, turn: 14, is_mirrored: true },
+    Placement { x: -90, y: 190, size: 46, turn: -52 },
+    Placement { x: 110, y: 130, size: 34, turn: 70 },
+  ],
+}
+
+pub fn Puzzle.has_target(self) -> Bool { not @secret.is_empty() }
 
 table tip_for(kind: Species) -> Str {
   :cauliflower => "Each floret is a small cauliflower. Drag copies 4 and 5 up to cover the dark."

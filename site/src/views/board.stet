@@ -2,7 +2,7 @@
 import browser
 import ../game
 import ../paint/collage { paint_collage }
-import ../paint/foliage { portrait }
+import ../paint/foliage { portrait, sketch }
 import ../paint/pen { fresh_pen, screen_pixels }
 import ../paint/stamp { Stamp }
 import ../rules/frame { Point }
@@ -25,7 +25,9 @@ var target_stamp: Stamp? = none
 
 // The bench can end a drag by itself, as it does for Undo.
 live hold = if game.bench.is_dragging() { @latest_hold } else { none }
-live whole = game.puzzle.secret
+
+// With no target, the copies are of the player's own plant, and change as it does.
+live whole = if game.puzzle.has_target() { game.puzzle.secret } else { game.copies }
 live shape = Silhouette(@whole)
 
 pub view Board() {
@@ -33,6 +35,8 @@ pub view Board() {
     restart on @whole, viewport.size
 
     await next_draw()
+    cut_stamp(sketch)
+    await game.pause()
     cut_stamp(portrait)
   }
 

@@ -5,6 +5,8 @@ import ../game
 import ../rules/hint { describe }
 
 pub view Brief() {
+  live par = game.puzzle.secret.size.with_noun("copy", "copies")
+
   <header>
     if is_link_damaged() {
       <p class="alert warning" role="alert">
@@ -13,13 +15,15 @@ pub view Brief() {
     }
     <div class="title">
       <h2>{game.puzzle.title}</h2>
-      <span id="par">
-        "made of {game.puzzle.secret.size.with_noun("copy", "copies")} of itself"
-      </span>
+      if game.puzzle.has_target() {
+        <span id="par">"made of {@par} of itself"</span>
+      }
     </div>
-    <button class="small" aria-pressed={game.hint is not none} on.click={game.toggle_hint()}>
-      <Icon name={icons.lightbulb}/>"Hint"
-    </button>
+    if game.puzzle.has_target() {
+      <button class="small" aria-pressed={game.hint is not none} on.click={game.toggle_hint()}>
+        <Icon name={icons.lightbulb}/>"Hint"
+      </button>
+    }
     <p id="tip" class.hint={game.hint is not none} aria-live="polite">
       {game.hint.map(describe) else game.puzzle.tip}
     </p>

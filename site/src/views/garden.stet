@@ -17,7 +17,12 @@ pub fn toggle_cells() { @shows_cells = not @shows_cells }
 
 pub view Garden() {
   task keep_painted {
-    restart on game.puzzle, game.copies, timelapse.repeats, @shows_cells, viewport.size
+    restart on game.puzzle,
+      game.coloring,
+      game.copies,
+      timelapse.repeats,
+      @shows_cells,
+      viewport.size
 
     await next_draw()
     if timelapse.repeats is some(repeats) {
@@ -26,8 +31,7 @@ pub view Garden() {
     }
 
     paint(grow(game.copies, sketch))
-    await sleep(200ms)
-    await until not game.bench.is_dragging()
+    await game.pause()
     paint(grow(game.copies, portrait))
   }
 
@@ -64,6 +68,6 @@ view GrowthControls() {
 
 fn paint(plant: Plant) {
   pen = fresh_pen(document.element("canvas#plant"))
-  paint_plant(pen, plant, game.puzzle.coloring)
+  paint_plant(pen, plant, game.coloring)
   if @shows_cells { paint_cells(pen, game.target, cells_of(game.copies)) }
 }

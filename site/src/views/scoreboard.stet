@@ -1,6 +1,6 @@
 // How well the plant in the garden matches its target.
 import icons { Icon }
-import ../addresses { link_after }
+import ../addresses { greenhouse_link, species_link }
 import ../game
 import ../paint/cells { missed_color, spilled_color }
 import ../rules/score { Score, star_marks, stars_for, winning_mark }
@@ -29,13 +29,19 @@ pub view Scoreboard(score: Score) {
     </div>
     <div class="verdict">
       <p id="verdict" role="status">{verdict(stars_for(@percent))}</p>
-      if score.is_win() {
-        <a class="button primary" href={link_after(game.puzzle.origin)}>
-          "Next plant"<Icon name={icons.arrow_right}/>
-        </a>
-      }
+      if score.is_win() { <Onward/> }
     </div>
   </section>
+}
+
+view Onward() {
+  if game.puzzle.origin.next_species() is some(kind) {
+    <a class="button primary" href={species_link(kind)}>
+      "Next plant"<Icon name={icons.arrow_right}/>
+    </a>
+  } else {
+    <a class="button primary" href={greenhouse_link()}>"Grow your own"</a>
+  }
 }
 
 view Meter(percent: Int) {

@@ -24,7 +24,7 @@ view ShareDialog(on.close) {
   var name = ""
   var notice = ""
   var page_address = "{window.location.origin}{window.location.pathname}"
-  live sent = Challenge { secret: game.copies, coloring: game.puzzle.coloring }
+  live sent = Challenge { secret: game.copies, coloring: game.coloring }
   live link = "{@page_address}{challenge_link(@sent, @name)}"
 
   action copy_link() {

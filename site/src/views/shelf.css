@@ -17,7 +17,9 @@ a {
 a:hover { background: #ffffff0d }
 a[aria-current] { background: #b5d96b22; color: var(--cream) }
 
-canvas { grid-area: picture; width: clamp(2rem, 5.4vh, 3.25rem); border-radius: 0 }
+canvas, .emblem { grid-area: picture; width: clamp(2rem, 5.4vh, 3.25rem); border-radius: 0 }
+.emblem { display: grid; place-items: center; aspect-ratio: 1; font-size: 1.5rem; color: var(--leaf) }
+small { grid-area: stars; align-self: start; font-size: 0.75rem }
 .name { grid-area: name; align-self: end }
 .stars { grid-area: stars; align-self: start; font-size: 0.75rem; color: #ffffff30 }
 .lit { color: var(--gold) }

@@ -1,6 +1,7 @@
 // The list of plants to choose from.
 import browser
-import ../addresses { species_link }
+import icons { Icon }
+import ../addresses { greenhouse_link, species_link }
 import ../game
 import ../paint/foliage { fill_plant, paint_plant }
 import ../paint/pen { fresh_pen }
@@ -12,6 +13,11 @@ const thumbnail = Detail { finest: 0.04, most_buds: 900 }
 pub view Shelf() {
   <nav aria-label="Plants">
     for kind in Species.all { <Packet kind={kind}/> }
+    <a href={greenhouse_link()} aria-current={if game.puzzle.origin == :greenhouse { "page" }}>
+      <span class="emblem"><Icon name={icons.sprout}/></span>
+      <span class="name">"Greenhouse"</span>
+      <small>"Grow your own"</small>
+    </a>
   </nav>
 }
 
