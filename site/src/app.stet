@@ -6,6 +6,7 @@ import ./views/board { Board }
 import ./views/brief { Brief }
 import ./views/garden { Garden }
 import ./views/greenhouse { GreenhouseControls }
+import ./views/help { HelpButton }
 import ./views/scoreboard { Scoreboard }
 import ./views/share { ShareButton }
 import ./views/shelf { Shelf }
@@ -15,6 +16,7 @@ view Page() {
   <div class="page dark" on.keydown={press_key(event)}>
     <header class="masthead">
       <h1>"Cauliflower " <em>"made of"</em> " Cauliflowers"</h1>
+      <HelpButton/>
       <ShareButton key={game.puzzle.origin.key()}/>
     </header>
     <Shelf/>
