@@ -47,3 +47,17 @@ main {
 @media (width < 62rem) {
   .page { grid-template: "masthead" "shelf" "main" / minmax(0, 1fr) }
 }
+
+/* On a phone the garden goes above the board, where a dragging hand doesn't hide it. */
+@media (width < 40rem) {
+  :root { --panel-radius: 12px }
+  .page { gap: 0.5rem; padding: 0.5rem 0.75rem 1.5rem }
+  .masthead { gap: 0.25rem }
+  .masthead h1 { font-size: 1.1rem }
+  .caption { position: absolute; width: 1px; overflow: hidden; clip-path: inset(50%) }
+
+  main {
+    grid-template-areas: "brief brief" "garden score" "board board" "tools tools" "growth growth";
+    gap: 0.6rem 0.75rem;
+  }
+}

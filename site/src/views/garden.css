@@ -25,3 +25,9 @@ label {
 }
 
 input { width: 7rem; margin: 0 }
+
+@media (width < 40rem) {
+  .growth { grid-area: growth; align-items: center; gap: 0.75rem; padding: 0 }
+  label { flex: 1; background: none }
+  input { width: 100% }
+}

@@ -52,3 +52,14 @@ p { margin: 0 }
 }
 
 .won .verdict p { color: var(--cream); font-weight: 600 }
+
+/* Here the score is above the board, so its height is fixed, or it would move the board mid-drag. */
+@media (width < 40rem) {
+  .scoreboard { display: block; position: relative; height: 11rem; font-size: 0.8rem }
+  .match strong { display: inline; font-size: 1.75rem }
+  .mark { font-size: 0.6rem; margin-bottom: 0.1rem }
+  .meter { margin-block: 1rem 0.35rem }
+  .tally { display: grid; grid-template-columns: 1fr auto; gap: 0; line-height: 1.35 }
+  .tally button { grid-area: 1 / 2 / 3 }
+  .verdict { display: grid; justify-content: stretch; gap: 0.3rem; margin-top: 0.3rem; line-height: 1.25 }
+}

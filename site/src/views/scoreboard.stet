@@ -24,7 +24,7 @@ pub view Scoreboard(score: Score) {
         aria-pressed={garden.shows_cells}
         on.click={garden.toggle_cells()}
       >
-        <Icon name={icons.grid_3x3}/>"Show cells"
+        <Icon name={icons.grid_3x3}/><span class="caption">"Show cells"</span>
       </button>
     </div>
     <div class="verdict">

@@ -11,7 +11,16 @@ import ../rules/species { Species }
 const thumbnail = Detail { finest: 0.04, most_buds: 900 }
 
 pub view Shelf() {
-  <nav aria-label="Plants">
+  // On a narrow screen the shelf scrolls sideways, and the chosen plant may be out of sight.
+  task show_chosen {
+    restart on game.puzzle
+
+    await next_draw()
+    chosen = document.query_selector("nav [aria-current]")?.as<HTMLElement>() else return
+    Window.scroll("shelf", chosen.offset_left - chosen.offset_width, 0)
+  }
+
+  <nav id="shelf" aria-label="Plants">
     for kind in Species.all { <Packet kind={kind}/> }
     <a href={greenhouse_link()} aria-current={if game.puzzle.origin == :greenhouse { "page" }}>
       <span class="emblem"><Icon name={icons.sprout}/></span>
