@@ -36,7 +36,7 @@ test "tabs that are open together keep each other's work" {
   idle.reload()
   expect copy_count(idle) == 4
   choose(idle, "Fern")
-  expect copy_count(idle) == 2
+  expect copy_count(idle) == 3
 }
 
 fn journal_with_size(size: Int) -> Text {
@@ -51,5 +51,5 @@ test "a saved copy that's as large as the whole is refused" {
   expect readings(tab) == ["90%", "0°"]
   tab.store(:local, "journal", journal_with_size(100))
   tab.reload()
-  expect readings(tab) == ["45%", "20°"]
+  expect readings(tab) == ["55%", "20°"]
 }

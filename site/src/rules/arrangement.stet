@@ -5,6 +5,12 @@ pub const most_copies = 8
 
 pub type Arrangement = List<Placement> where it.size <= most_copies
 
+// Most puzzles open with this, since two copies are the fewest that branch.
+pub const seedling: Arrangement = [
+  Placement { x: -130, y: 200, size: 55, turn: -25 },
+  Placement { x: 130, y: 240, size: 55, turn: 20 },
+]
+
 // The same placements, in an order that owes nothing to how they were placed.
 pub fn in_standard_order(placements: Arrangement) -> Arrangement {
   claim is_permutation(result, placements)

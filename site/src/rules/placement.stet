@@ -34,7 +34,7 @@ pub data Placement {
 pub Placement is Json
 
 // Where a copy stands when it's added.
-pub const fresh_copy = Placement { x: 220, y: 220, size: 45, turn: 20 }
+pub const fresh_copy = Placement { x: 0, y: 400, size: 45 }
 
 pub fn Placement.moved(self, right: Int, up: Int) -> Placement {
   Placement {

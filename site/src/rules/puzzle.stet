@@ -1,8 +1,8 @@
 // Whatever is on the board to be played.
-import ./arrangement { Arrangement }
+import ./arrangement { Arrangement, seedling }
 import ./challenge { Challenge }
 import ./coloring { Coloring }
-import ./placement { Placement, fresh_copy }
+import ./placement { Placement }
 import ./species { Species }
 
 pub const unnamed = "Mystery vegetable"
@@ -52,7 +52,7 @@ pub fn Puzzle.of_challenge(received: Challenge, name: Str) -> Puzzle {
     tip: "A friend grew this. Drag copies over it, and pull their handles until they cover it.",
     coloring: received.coloring,
     secret: received.secret,
-    opening: [fresh_copy],
+    opening: seedling,
   }
 }
 
@@ -74,7 +74,7 @@ pub fn Puzzle.has_target(self) -> Bool { not @secret.is_empty() }
 table tip_for(kind: Species) -> Str {
   :cauliflower => "Each floret is a small cauliflower. Drag copies 4 and 5 up to cover the dark."
   :broccoli    => "Select a copy, and pull its white handle to turn and resize it."
-  :romanesco   => "Add copies of your own. All that's above the lowest branches is just one."
+  :romanesco   => "Cover the two lowest branches, and then add one large copy for all the rest."
   :fern        => "Pluck a fern's two lowest fronds, and what's left is a slightly smaller fern."
   :yarrow      => "Put each copy's numbered foot on a stalk first, and then aim its handle."
   :staghorn    => "One of these branches is a mirror image of the whole."

@@ -1,7 +1,7 @@
 // The plants to match, from the easiest to the hardest.
-import ./arrangement { Arrangement }
+import ./arrangement { Arrangement, seedling }
 import ./coloring { Coloring }
-import ./placement { Across, CopySize, Height, Placement, Turn, fresh_copy }
+import ./placement { Across, CopySize, Height, Placement, Turn }
 
 pub table Species | title: Str        | coloring: Coloring {
   cauliflower     | "Cauliflower"     | :cream
@@ -64,7 +64,7 @@ pub fn Species.opening(self) -> Arrangement {
       secret[2].with_size(30).with_turn(75),
       secret[0].with_size(30).with_turn(-75),
     ]
-    else => [fresh_copy]
+    else => seedling
   }
 }
 

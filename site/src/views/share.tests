@@ -7,9 +7,8 @@ fn address_in(link: Str) -> Text { "/?{link.cut('?').1 else ""}" }
 
 test "a friend gets the silhouette and its name, and can win it" {
   tab = open_game("/?plant=fern")
-  drag(tab, (220, 220), (0, 400))
-  tab.type("Turn", "-90")
   tab.click("Add a copy")
+  tab.type("Turn", "-90")
   tab.click("Challenge a friend")
 
   // The turned copy has its own turned copy, whose foot is 45% of 400 to the left.
@@ -22,14 +21,19 @@ test "a friend gets the silhouette and its name, and can win it" {
 
   friend = open_game(address_in(link))
   expect friend.texts(css("h2")) == ["Salt & pépper #1"] and friend.count(role(:alert)) == 0
-  expect friend.texts(css("#par")) == ["made of 2 copies of itself"]
-  expect copy_count(friend) == 1 and readings(friend) == ["45%", "20°"]
+  expect friend.texts(css("#par")) == ["made of 3 copies of itself"]
+  expect copy_count(friend) == 2 and readings(friend) == ["55%", "20°"]
   expect is_painted(friend, "#board", -180, 400) and not is_painted(friend, "#plant", -180, 400)
 
-  // The friend places the same two copies in the other order.
+  // The friend places the last two copies in the other order.
   friend.click("Add a copy")
-  drag(friend, (160, 220), (0, 400))
+  drag(friend, (0, 400), (300, 100))
+  drag(friend, (130, 240), (0, 400))
+  friend.type("Size", "45")
   friend.type("Turn", "-90")
+  drag(friend, (300, 100), (130, 240))
+  friend.type("Size", "55")
+  friend.type("Turn", "20")
   expect percent(friend) == "100%"
   friend.reload()
   expect percent(friend) == "100%"
@@ -46,7 +50,7 @@ test "typing a name doesn't set off the shortcuts" {
 
 test "an empty board can't be sent" {
   tab = open_game("/?plant=fern")
-  tab.click("Remove")
+  for _ in 0..2 { tab.click("Remove") }
   expect tab.is_disabled("Challenge a friend")
 }
 
