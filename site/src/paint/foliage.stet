@@ -9,10 +9,13 @@ import ./pen { Pen, draw_within, fill_circle }
 
 // A sketch is quick enough to paint on every frame, and a portrait is for a plant that's at rest.
 pub const sketch = Detail { finest: 0.025, most_buds: 4000 }
-pub const portrait = Detail { finest: 0.012, most_buds: 30_000 }
+pub const portrait = Detail { finest: 0.01, most_buds: 30_000 }
 
 const tone_count = 40
 const layer_count = 9
+
+// Several very large copies make a thicket of thick stalks, which would be slow to layer.
+const most_layered_forks = 600
 
 // A young plant's few buds are shaded one by one. An older one's are too many, and too small.
 const most_rounded_buds = 700
@@ -36,6 +39,7 @@ fn paint_stalks(pen: Pen, plant: Plant, coloring: Coloring) {
     inward = F64(layer) / F64(layer_count)
     pen.fill_style = blend(coloring.stalk, coloring.sunlit, 0.55 * inward - 0.05)
     finest = if layer % 4 == 0 { 0.08 } else { 0.25 }
+    if plant.forks.count(fork => fork.scale() >= finest) > most_layered_forks { continue }
     fill_stalks(pen, plant, thickness: 1.0 - inward.pow(1.3), finest: finest)
   }
 }
