@@ -14,6 +14,13 @@
 
 :root, body, .page { background: var(--night) }
 
+h2 { font: 600 1.4rem/1.3 var(--font-heading); color: var(--cream) }
+dialog { background: #19271e }
+
+button:not(.primary, .ghost, .plain) { background: #26382c }
+button:not(.primary, .plain):enabled:hover { background: #31483a }
+button[aria-pressed="true"]:not(.primary, .plain):enabled { background: var(--cream); color: var(--night) }
+
 canvas {
   display: block;
   width: 100%;

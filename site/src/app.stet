@@ -1,4 +1,5 @@
 // A game in which a plant is covered with small copies of itself, and regrown from them.
+import site
 import widgets/tooltips { Tooltips }
 import ./commands { press_key }
 import ./game
@@ -11,6 +12,8 @@ import ./views/scoreboard { Scoreboard }
 import ./views/share { ShareButton }
 import ./views/shelf { Shelf }
 import ./views/tools { Tools }
+
+const config = site.Config { base: "./" }
 
 view Page() {
   <div class="page dark" on.keydown={press_key(event)}>

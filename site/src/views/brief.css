@@ -7,7 +7,7 @@ header {
 }
 
 .title { display: flex; flex-wrap: wrap; align-items: baseline; column-gap: 0.6rem }
-h2 { margin: 0; font: 600 1.4rem/1.3 var(--font-heading); color: var(--cream); overflow-wrap: anywhere }
+h2 { margin: 0; overflow-wrap: anywhere }
 #par { color: var(--muted-foreground) }
 
 p { grid-column: 1 / -1; margin: 0 }

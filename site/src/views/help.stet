@@ -1,12 +1,17 @@
 // The rules of the game, and its keys.
+import browser
 import icons { Icon }
 import widgets/dialog { Dialog }
 import widgets/shortcuts
 import ../commands { commands }
+import ../paint/foliage { paint_plant, sketch }
+import ../paint/pen { fresh_pen }
 import ../rules/arrangement { most_copies }
 import ../rules/grid { grid_side }
+import ../rules/growth { grow }
 import ../rules/placement { largest_size, smallest_size }
 import ../rules/score { winning_mark }
+import ../rules/species { Species }
 
 pub view HelpButton() {
   var is_open = false
@@ -30,6 +35,9 @@ pub view HelpButton() {
 
 view Rules() {
   <div class="wide stack">
+    <div class="stages">
+      for repeats in [1, 2, 5] { <Stage repeats={repeats}/> }
+    </div>
     <p>
       <strong>"Cover the silhouette. "</strong>
       "Drag a copy to move it, and pull its white handle to turn and resize it. "
@@ -48,4 +56,17 @@ view Rules() {
       "Any arrangement that's close enough wins, in any order."
     </p>
   </div>
+}
+
+view Stage(repeats: Int) {
+  <figure>
+    <canvas aria-hidden="true" on.mount={await paint_stage(element, repeats)}></canvas>
+    <figcaption>{repeats.with_noun("repeat", "repeats")}</figcaption>
+  </figure>
+}
+
+fn paint_stage(canvas: HTMLCanvasElement, repeats: Int) {
+  // The canvas has no size until its dialog has opened.
+  await next_draw()
+  paint_plant(fresh_pen(canvas), grow(Species.cauliflower.secret(), sketch, F64(repeats)), :cream)
 }

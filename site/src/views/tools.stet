@@ -10,10 +10,10 @@ live selection = game.bench.selection()
 pub view Tools() {
   <section class="tools" aria-label="Tools">
     <div class="line">
-      <CopyPicker/>
       <button class="small" disabled={not game.bench.has_room()} on.click={perform(:add)}>
         <Icon name={icons.plus}/>"Add a copy"
       </button>
+      <CopyPicker/>
       <History/>
     </div>
     <div class="line">
