@@ -42,3 +42,11 @@ test "a picture is saved as a PNG" {
   expect becomes_true(5s, () => tab.downloads().size == 1)
   expect tab.downloads()[0].name == "plant.png" and tab.downloads()[0].body.be32(16) == 2000
 }
+
+test "the scoring grid doesn't follow the player into the greenhouse" {
+  tab = open_game()
+  tab.click("Show cells")
+  expect is_painted(tab, "#plant", -450, 890)
+  choose(tab, "Greenhouse")
+  expect not is_painted(tab, "#plant", -450, 890)
+}

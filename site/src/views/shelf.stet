@@ -7,13 +7,14 @@ import ../paint/foliage { fill_plant, paint_plant }
 import ../paint/pen { fresh_pen }
 import ../rules/growth { Detail, grow }
 import ../rules/species { Species }
+import ./viewport
 
 const thumbnail = Detail { finest: 0.04, most_buds: 900 }
 
 pub view Shelf() {
   // On a narrow screen the shelf scrolls sideways, and the chosen plant may be out of sight.
   task show_chosen {
-    restart on game.puzzle
+    restart on game.puzzle, viewport.size
 
     await next_draw()
     chosen = document.query_selector("nav [aria-current]")?.as<HTMLElement>() else return
