@@ -33,3 +33,16 @@ test "a second finger is ignored, and an interrupted touch puts the copy back" {
   tab.cancel_touch()
   expect not is_painted(tab, "#board", -390, 70)
 }
+
+test "a mirrored copy is drawn mirrored" {
+  tab = open_game("/?plant=fiddlehead")
+  tab.type("Turn", "0")
+  drag(tab, (130, 240), (400, 0))
+
+  // The whole plant's stem passes through (-130, 270), and this copy is 55% of it.
+  expect is_painted(tab, "#board", 329, 148)
+  tab.click("Mirror")
+  expect is_painted(tab, "#board", 471, 148) and not is_painted(tab, "#board", 190, 130)
+  tab.click("Mirror")
+  expect is_painted(tab, "#board", 190, 130)
+}

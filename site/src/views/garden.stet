@@ -69,5 +69,7 @@ view GrowthControls() {
 fn paint(plant: Plant) {
   pen = fresh_pen(document.element("canvas#plant"))
   paint_plant(pen, plant, game.coloring)
-  if @shows_cells and game.puzzle.has_target() { paint_cells(pen, game.target, cells_of(game.copies)) }
+  if @shows_cells and game.puzzle.has_target() {
+    paint_cells(pen, game.target, cells_of(game.copies))
+  }
 }

@@ -1,5 +1,5 @@
 import test_tabs { css }
-import ../helpers { copy_count, drag, is_painted, open_game, point_at, pull, readings }
+import ../helpers { copy_count, drag, is_painted, open_game, percent, point_at, pull, readings }
 
 with test_tabs
 
@@ -68,4 +68,14 @@ test "a press on bare paper selects nothing" {
   tab = open_game()
   drag(tab, (-450, 880), (-400, 800))
   expect tab.count(css(".copy[aria-pressed=true]")) == 0 and readings(tab) == ["–", "–"]
+}
+
+test "each arrow key nudges a copy four units its own way" {
+  tab = open_game()
+  drag(tab, (170, 230), (138, 362))
+  for key in ["left", "left", "up", "up"] { tab.press(key) }
+  drag(tab, (120, 90), (142, 268))
+  expect percent(tab) != "100%"
+  for key in ["right", "right", "down", "down"] { tab.press(key) }
+  expect percent(tab) == "100%"
 }
