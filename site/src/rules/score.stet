@@ -31,7 +31,9 @@ pub fn compare(target: Cells, grown: Cells) -> Score {
 
 // The matched cells, as a percentage of those that either plant covers, rounded down.
 pub fn Score.percent(self) -> Int {
+  spec covered = @matched + @missed + @spilled
   claim 0 <= result <= 100
+  claim covered == 0 or result * covered <= 100 * @matched < (result + 1) * covered
   claim (result == 100) == (@matched > 0 and @missed == 0 and @spilled == 0)
 
   if @matched == 0 { 0 } else { 100 * @matched / (@matched + @missed + @spilled) }
