@@ -1,0 +1,12 @@
+expect Origin.species(:fern).next_species() == :yarrow
+expect Origin.species(:kale).next_species() is none
+
+test "no two puzzles share their saved progress" {
+  var keys = Set.of([Origin.greenhouse.key()])
+  for kind in Species.all {
+    keys.add(Origin.species(kind).key())
+    keys.add(Origin.challenge(Challenge { secret: kind.secret(), coloring: :green }).key())
+  }
+
+  expect keys.size == 25
+}
