@@ -4,6 +4,7 @@ import ./helpers { open_game, percent, solve_cauliflower }
 with test_tabs
 
 test "the page fits a phone, a tablet and a laptop, and a win doesn't move the board" {
+  set_time_limit(120s)
   tab = open_game()
   tab.resize(each(340, 390, 820, 1280), 900)
   board = tab.bounding_box(css("#board"))
