@@ -26,12 +26,7 @@ pub fn cells_of(placements: Arrangement) -> Cells {
   cells
 }
 
-pub fn cell_center(cell: Int) -> Point {
-  Point {
-    x: F64(board_left) + (F64(cell % grid_side) + 0.5) * cell_size,
-    y: F64(board_top) - (F64(cell / grid_side) + 0.5) * cell_size,
-  }
-}
+pub fn cell_center(cell: Int) -> Point { center_of(cell % grid_side, cell / grid_side) }
 
 // The discs of a small stalk are closer together, so most of them can be skipped.
 fn cover_stalk(edit cells: Cells, stalk: Stalk, frame: Frame) {
@@ -39,25 +34,39 @@ fn cover_stalk(edit cells: Cells, stalk: Stalk, frame: Frame) {
   for i in 0..stalk.discs.size by stride { cover(edit cells, stalk.discs[i].within(frame)) }
 }
 
-// A disc covers the cell that its center is in, and each cell whose center is in the disc.
+// A disc covers the cell that its center is in, and each cell whose center is in the disc. A cell
+// that's off the board counts as the nearest one on it, so a spill can't be hidden out there.
 fn cover(edit cells: Cells, disc: Disc) {
   (center, radius) = (disc.center, disc.radius)
-  cells[row_at(center.y) * grid_side + column_at(center.x)] = true
+  (own_column, own_row) = (column_at(center.x), row_at(center.y))
+  (nearest_column, nearest_row) = (on_grid(own_column), on_grid(own_row))
+  cells[nearest_row * grid_side + nearest_column] = true
   if radius < cell_size / 2.0 { return }
 
-  for row in row_at(center.y + radius)..=row_at(center.y - radius) {
-    for column in column_at(center.x - radius)..=column_at(center.x + radius) {
-      cell = row * grid_side + column
-      if (cell_center(cell) - center).length() <= radius { cells[cell] = true }
+  // Of all the rows or columns that one at the edge stands for, the disc is widest in its own.
+  for row in on_grid(row_at(center.y + radius))..=on_grid(row_at(center.y - radius)) {
+    tried_row = if row == nearest_row { own_row } else { row }
+    for column in on_grid(column_at(center.x - radius))..=on_grid(column_at(center.x + radius)) {
+      tried_column = if column == nearest_column { own_column } else { column }
+      if (center_of(tried_column, tried_row) - center).length() <= radius {
+        cells[row * grid_side + column] = true
+      }
     }
   }
 }
 
-// Growth that's off the board counts in the nearest cell, so a spill can't be hidden out there.
-fn column_at(x: F64) -> Int {
-  ((x - F64(board_left)) / cell_size).floor().to_int_clamped(0, grid_side - 1)
-}
+// Columns and rows go on past the board's edges.
+fn column_at(x: F64) -> Int { whole_cells(x - F64(board_left)) }
+fn row_at(y: F64) -> Int { whole_cells(F64(board_top) - y) }
 
-fn row_at(y: F64) -> Int {
-  ((F64(board_top) - y) / cell_size).floor().to_int_clamped(0, grid_side - 1)
+// No plant reaches a thousand cells from the board.
+fn whole_cells(length: F64) -> Int { (length / cell_size).floor().to_int_clamped(-1000, 1000) }
+
+fn on_grid(line: Int) -> Int { line.clamp(0, grid_side - 1) }
+
+fn center_of(column: Int, row: Int) -> Point {
+  Point {
+    x: F64(board_left) + (F64(column) + 0.5) * cell_size,
+    y: F64(board_top) - (F64(row) + 0.5) * cell_size,
+  }
 }
