@@ -1,7 +1,7 @@
 // The fixed grid that lies over the board, and the cells of it that a plant covers.
 import ./arrangement { Arrangement }
 import ./frame { Frame, Point }
-import ./growth { Detail, grow }
+import ./growth { Detail, Plant, grow }
 import ./placement { board_left, board_size, board_top }
 import ./stalks { Disc, Stalk, stalk_steps }
 
@@ -15,8 +15,9 @@ const scoring_detail = Detail { finest: 0.02, most_buds: 12_000 }
 // Whether each cell is covered, row by row from the top left.
 pub type Cells = List<Bool> where it.size == cell_count
 
-pub fn cells_of(placements: Arrangement) -> Cells {
-  plant = grow(placements, scoring_detail)
+pub fn cells_of(placements: Arrangement) -> Cells { cells_under(grow(placements, scoring_detail)) }
+
+pub fn cells_under(plant: Plant) -> Cells {
   var cells: Cells = List.filled(cell_count, false)
   for fork in plant.forks {
     for stalk in plant.stalks { cover_stalk(edit cells, stalk, fork) }

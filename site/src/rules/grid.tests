@@ -76,6 +76,35 @@ test "one upright copy grows a pole, which halves its way up to twice the copy's
   expect rows == Set.of(List.filled_by(31, i => 17 + i))
 }
 
+fn covers(cells: Cells, x: Int, y: Int) -> Bool { cells[(940 - y) / 20 * 50 + (x + 500) / 20] }
+
+test "a quarter turn winds into a spiral, and its mirror image climbs like a stair" {
+  turned = Placement { x: 0, y: 410, size: 50, turn: 90 }
+  (spiral, stair) = (cells_of([turned]), cells_of([turned.mirrored()]))
+
+  // Both go 410 up and 205 right. Then one goes 102 down and 51 left, and the other up and right.
+  // The middle of the third stalk is 64 along, and bows 13 to its own left.
+  expect covers(spiral, 205, 410) and covers(stair, 205, 410)
+  for (x, y) in [(218, 346), (205, 308), (154, 308)] {
+    expect covers(spiral, x, y) and not covers(stair, x, y)
+  }
+
+  for (x, y) in [(192, 474), (205, 512), (256, 512)] {
+    expect covers(stair, x, y) and not covers(spiral, x, y)
+  }
+}
+
+test "two copies that are turned apart grow inside each other too" {
+  cells = cells_of([-90, 90].map(turn => Placement { x: 0, y: 410, size: 50, turn }))
+
+  // They make a T, which has a bar across each end, and a smaller bar across each end of those.
+  side = each(-1, 1)
+  for y in [308, 512] {
+    expect covers(cells, side * 154, y) and covers(cells, side * 256, y)
+    expect not covers(cells, side * 90, y) and not covers(cells, side * 310, y)
+  }
+}
+
 test "any copy at all covers something" (placement: Placement) {
   expect cells_of([placement]).has(true)
 }
