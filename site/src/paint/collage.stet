@@ -18,11 +18,13 @@ pub const copy_colors: List<Literal> = [
   "#f2a93b", "#4fb3e8", "#8cc152", "#b58cf0", "#f2705a", "#36c4ab", "#f08cc0", "#d6c52e",
 ]
 
-pub fn paint_collage(pen: Pen, stamp: Stamp, bench: Bench, hint: Placement?) {
+pub data Stamps { silhouette: Stamp, copies: Stamp }
+
+pub fn paint_collage(pen: Pen, stamps: Stamps, bench: Bench, hint: Placement?) {
   pen.image_smoothing_quality = :medium
-  stamp.press(pen, Frame {}, ink)
-  if hint is some(wanted) { stamp.press(pen, wanted.frame(), hint_color) }
-  paint_copies(pen, stamp, bench)
+  stamps.silhouette.press(pen, Frame {}, ink)
+  if hint is some(wanted) { stamps.copies.press(pen, wanted.frame(), hint_color) }
+  paint_copies(pen, stamps.copies, bench)
   if hint is some(wanted) { paint_rings(pen, wanted) }
   paint_handles(pen, bench)
 }

@@ -1,6 +1,6 @@
 // Paints a grown plant.
 import browser
-import math { pi }
+import math { pi, tau }
 import ../rules/coloring { Coloring }
 import ../rules/frame { Point }
 import ../rules/growth { Bud, Detail, Plant, toward_sun }
@@ -13,6 +13,7 @@ pub const portrait = Detail { finest: 0.01, most_buds: 30_000 }
 
 const tone_count = 40
 const layer_count = 9
+const sharp_bend = pi / 6.0
 
 // Several very large copies make a thicket of thick stalks, which would be slow to layer.
 const most_layered_forks = 600
@@ -104,9 +105,21 @@ pub fn outline_of(stalks: [Stalk], thickness: F64 = 1.0) -> Path2D {
     add_cap(path, stalk, stalk_steps, thickness, 0.0)
     for step in 0..stalk_steps by 8 { add_edge(path, stalk, stalk_steps - step, -thickness) }
     add_cap(path, stalk, 0, thickness, pi)
+    for step in 0..stalk_steps by 8 { add_elbow(path, stalk, step, thickness) }
   }
 
   path
+}
+
+// Straight edges would cut the corner where a stalk bends sharply, so there it's drawn as discs.
+fn add_elbow(path: Path2D, stalk: Stalk, step: Int, thickness: F64) {
+  bend = angle_to_right(stalk, step + 8) - angle_to_right(stalk, step)
+  if bend.cos() > sharp_bend.cos() { return }
+  for i in step..step + 9 by 2 {
+    (center, radius) = (stalk.discs[i].center, stalk.discs[i].radius * thickness)
+    path.move_to(center.x + radius, center.y)
+    path.arc(center.x, center.y, radius, 0, tau)
+  }
 }
 
 // `side` is above 0 for the right edge, and below 0 for the left.

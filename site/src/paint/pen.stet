@@ -6,13 +6,14 @@ import ../rules/placement { board_left, board_size, board_top }
 
 const most_pixels = 1600
 
+pub const board_corner = Point { x: F64(board_left), y: F64(board_top) }
+
 pub type Pen = CanvasRenderingContext2D
 
 // Wipes a square canvas and fits it to the screen, unless it's given a size. The pen draws on it
 // in the board's own units.
 pub fn fresh_pen(canvas: HTMLCanvasElement, pixels: Int? = none) -> Pen {
-  corner = Point { x: F64(board_left), y: F64(board_top) }
-  pen_over(canvas, pixels else screen_pixels(canvas), corner, F64(board_size))
+  pen_over(canvas, pixels else screen_pixels(canvas), board_corner, F64(board_size))
 }
 
 // How many of the screen's own pixels there are across a canvas.

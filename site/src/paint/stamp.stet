@@ -2,21 +2,31 @@
 import browser
 import ../rules/frame { Frame, Point }
 import ../rules/growth { Plant }
+import ../rules/placement { board_size }
 import ../rules/silhouette { Silhouette }
 import ./foliage { fill_plant }
-import ./pen { Pen, draw_within, pen_over }
+import ./pen { Pen, board_corner, draw_within, pen_over }
 
-// The silhouette's bounds are rough, and a plant's finest tips reach a little past them.
+// A silhouette skips some of each stalk's discs, so a stalk may bow a little past its bounds.
 const padding = 0.06
 
 pub type Stamp { pen: Pen, corner: Point, side: F64 }
 
-// The stamp takes over `canvas`, and makes it `pixels` wide.
-pub fn Stamp.new(canvas: HTMLCanvasElement, pixels: Int, plant: Plant, shape: Silhouette) -> Stamp {
-  (low, high) = shape.bounds()
+// The whole plant, however far it reaches, since a copy can bring any part of it onto the board.
+pub fn Stamp.of_plant(canvas: HTMLCanvasElement, pixels: Int, plant: Plant) -> Stamp {
+  (low, high) = Silhouette.of_plant(plant).bounds()
   extent = max(max(high.x - low.x, high.y - low.y), 100.0)
   corner = Point { x: low.x - padding * extent, y: high.y + padding * extent }
-  side = (1.0 + 2.0 * padding) * extent
+  cut(canvas, pixels, plant, corner, (1.0 + 2.0 * padding) * extent)
+}
+
+// Just the part that's on the board, which stays sharp however large the plant is.
+pub fn Stamp.of_board(canvas: HTMLCanvasElement, pixels: Int, plant: Plant) -> Stamp {
+  cut(canvas, pixels, plant, board_corner, F64(board_size))
+}
+
+// The stamp takes over `canvas`, and makes it `pixels` wide.
+fn cut(canvas: HTMLCanvasElement, pixels: Int, plant: Plant, corner: Point, side: F64) -> Stamp {
   pen = pen_over(canvas, pixels, corner, side)
   fill_plant(pen, plant)
 

@@ -15,7 +15,11 @@ const scoring_detail = Detail { finest: 0.02, most_buds: 12_000 }
 // Whether each cell is covered, row by row from the top left.
 pub type Cells = List<Bool> where it.size == cell_count
 
-pub fn cells_of(placements: Arrangement) -> Cells { cells_under(grow(placements, scoring_detail)) }
+// Large copies grow further the more buds they're allowed. So whatever stands for a target or a
+// finished plant on the screen has to start from this one.
+pub fn scored_plant(placements: Arrangement) -> Plant { grow(placements, scoring_detail) }
+
+pub fn cells_of(placements: Arrangement) -> Cells { cells_under(scored_plant(placements)) }
 
 pub fn cells_under(plant: Plant) -> Cells {
   var cells: Cells = List.filled(cell_count, false)

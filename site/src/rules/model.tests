@@ -1,11 +1,11 @@
 // A target and a player's plant both come from `cells_of`, so no score would show a slip in it.
 // This slow model works out the cells again, and must call none of the game's geometry. It adds up
 // angles where the game multiplies frames, and tries every disc of a stalk on an endless grid.
-import random
 import ./arrangement { Arrangement }
 import ./grid { Cells, cells_of, cells_under }
 import ./growth { Detail, grow }
 import ./placement { Placement }
+import ./samples { Oddity, scattered }
 import ./species { Species }
 
 // Rounding may tip anything that's this close to a tie.
@@ -132,18 +132,6 @@ fn Model.disputes(self, cells: Cells) -> List<(Int, Int)> {
 // A model that left many of the 2,500 cells open would agree with anything.
 fn Model.is_decisive(self) -> Bool { @verdicts.count(verdict => verdict == :either) <= 15 }
 
-// Generated placements lean toward the ends of their ranges, and these are spread evenly.
-fn scattered(seed: Int) -> Arrangement {
-  var rng = random.new(seed)
-  List.filled_by(1 + seed % 8, _ => Placement {
-    x: rng.between(-250, 250),
-    y: rng.between(-60, 500),
-    size: rng.between(10, 90),
-    turn: rng.between(-180, 179),
-    is_mirrored: rng.chance(0.5),
-  })
-}
-
 test "every species covers the cells that the model says" {
   set_time_limit(120s)
   secret = each(Species.all).secret()
@@ -158,6 +146,12 @@ test "from one to eight turned and mirrored copies cover the cells that the mode
   model = Model(copies, 12_000)
   expect model.disputes(cells_of(copies)) == []
   expect model.is_decisive()
+}
+
+test "the oddest arrangements cover the cells that the model says" {
+  set_time_limit(120s)
+  copies = each(Oddity.all).copies()
+  expect Model(copies, 12_000).disputes(cells_of(copies)) == []
 }
 
 type FewBuds = Int where 1 <= it <= 500

@@ -1,15 +1,19 @@
 // The shape of a whole plant, as something that can be measured and pointed at.
 import ./arrangement { Arrangement }
 import ./frame { Frame, Point }
-import ./growth { Detail, grow }
+import ./growth { Detail, Plant, grow }
 import ./stalks { Disc, stalk_steps }
 
 const rough_detail = Detail { finest: 0.06, most_buds: 400 }
 
 pub type Silhouette { discs: List<Disc> }
 
+// This is quick, but it falls well short of a plant that has several large copies.
 pub fn Silhouette.new(placements: Arrangement) -> Silhouette {
-  plant = grow(placements, rough_detail)
+  Silhouette.of_plant(grow(placements, rough_detail))
+}
+
+pub fn Silhouette.of_plant(plant: Plant) -> Silhouette {
   var discs = plant.buds.map(bud => bud.disc)
   for fork in plant.forks {
     stride = (6.0 / fork.scale()).to_int_clamped(1, stalk_steps)

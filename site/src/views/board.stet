@@ -1,13 +1,14 @@
 // The board, where copies are dragged over the target's silhouette.
 import browser
 import ../game
-import ../paint/collage { paint_collage }
-import ../paint/foliage { portrait, sketch }
+import ../paint/collage { Stamps, paint_collage }
+import ../paint/foliage { sketch }
 import ../paint/pen { fresh_pen, screen_pixels }
 import ../paint/stamp { Stamp }
 import ../rules/frame { Point }
+import ../rules/grid { scored_plant }
 import ../rules/grip { Grip, grip_at }
-import ../rules/growth { Detail, grow }
+import ../rules/growth { grow }
 import ../rules/placement { board_left, board_size, board_top }
 import ../rules/silhouette { Silhouette }
 import ./viewport
@@ -20,8 +21,9 @@ data Hold { pointer: Int, grip: Grip }
 
 var latest_hold: Hold? = none
 var is_over_copy = false
-var stamp_canvas = document.create_element("canvas")
-var target_stamp: Stamp? = none
+var silhouette_canvas = document.create_element("canvas")
+var copies_canvas = document.create_element("canvas")
+var stamps: Stamps? = none
 
 // The bench can end a drag by itself, as it does for Undo.
 live hold = if game.bench.is_dragging() { @latest_hold } else { none }
@@ -35,9 +37,9 @@ pub view Board() {
     restart on @whole, viewport.size
 
     await next_draw()
-    cut_stamp(sketch)
+    cut_rough_stamps()
     await game.pause()
-    cut_stamp(portrait)
+    cut_exact_stamps()
   }
 
   task keep_painted {
@@ -61,15 +63,28 @@ pub view Board() {
   ></canvas>
 }
 
-fn cut_stamp(detail: Detail) {
-  pixels = screen_pixels(document.element("canvas#board"))
-  @target_stamp = Stamp(@stamp_canvas, pixels, grow(@whole, detail), @shape)
+// In the greenhouse this runs on every frame of a drag, so one sketch serves as both stamps.
+fn cut_rough_stamps() {
+  stamp = Stamp.of_plant(@copies_canvas, board_pixels(), grow(@whole, sketch))
+  @stamps = Stamps { silhouette: stamp, copies: stamp }
   paint()
 }
 
+fn cut_exact_stamps() {
+  plant = scored_plant(@whole)
+  @stamps = Stamps {
+    silhouette: Stamp.of_board(@silhouette_canvas, board_pixels(), plant),
+    copies: Stamp.of_plant(@copies_canvas, board_pixels(), plant),
+  }
+
+  paint()
+}
+
+fn board_pixels() -> Int { screen_pixels(document.element("canvas#board")) }
+
 fn paint() {
   pen = fresh_pen(document.element("canvas#board"))
-  paint_collage(pen, @target_stamp else return, game.bench, game.hint)
+  paint_collage(pen, @stamps else return, game.bench, game.hint)
 }
 
 fn is_holding(event: PointerEvent) -> Bool { @hold?.pointer == event.id }

@@ -1,0 +1,111 @@
+// What a player sees has to be what's scored. These read the canvases back, cell by cell.
+import test_tabs { BrowserTab, css, wait }
+import ../helpers { drag, is_painted, open_game }
+import ../rules/arrangement { Arrangement }
+import ../rules/challenge { Challenge }
+import ../rules/grid { Cells, cells_of }
+import ../rules/samples { Oddity, scattered }
+import ../rules/species { Species }
+import ../rules/placement { Placement }
+
+with test_tabs
+
+type Flaw = unscored(column: Int, row: Int) | unpainted(column: Int, row: Int)
+
+// `cell_width` is in pixels.
+type Canvas { tab: BrowserTab, target: Text, cell_width: F64 }
+
+fn Canvas.new(tab: BrowserTab, selector: Str) -> Canvas {
+  // A plant is only sketched until the player pauses.
+  wait(1s)
+  Canvas { tab, target: css(selector), cell_width: tab.bounding_box(css(selector)).width / 50.0 }
+}
+
+// `across` and `down` are in cells, from the top left corner.
+fn Canvas.opacity(self, across: F64, down: F64) -> Int {
+  @tab.color_at(@target, across * @cell_width, down * @cell_width).a
+}
+
+// Tries a hundred spots, in an order that leaps about so as to meet a twig early.
+fn Canvas.has_paint_in(self, column: Int, row: Int) -> Bool {
+  for step in 0..100 {
+    spot = (55 + 37 * step) % 100
+    (right, down) = ((F64(spot % 10) + 0.5) / 10.0, (F64(spot / 10) + 0.5) / 10.0)
+    if @opacity(F64(column) + right, F64(row) + down) > 0 { return true }
+  }
+
+  false
+}
+
+// One pixel can't tell if an edge just misses a cell's center, so this reads four around it.
+fn Canvas.has_solid_middle(self, column: Int, row: Int) -> Bool {
+  for (right, down) in [(0.35, 0.35), (0.65, 0.65), (0.35, 0.65), (0.65, 0.35)] {
+    if @opacity(F64(column) + right, F64(row) + down) < 255 { return false }
+  }
+
+  true
+}
+
+// A scored cell has to have some paint in it, and a cell whose middle is solid has to be scored.
+// A cell at the board's edge may have no paint, since it also stands for the growth beyond it.
+fn Canvas.flaws(self, scored: Cells) -> List<Flaw> {
+  var flaws = List<Flaw>()
+  for cell, is_scored in scored {
+    (column, row) = (cell % 50, cell / 50)
+
+    // Reading is slow, so away from the plant's outline this reads one cell in seven.
+    if cell % 7 != 0 and around(column, row).all(other => scored[other] == is_scored) { continue }
+    if is_scored {
+      is_inside = 0 < column < 49 and 0 < row < 49
+      if is_inside and not @has_paint_in(column, row) { flaws.push(:unpainted(column, row)) }
+    } else if @has_solid_middle(column, row) {
+      flaws.push(:unscored(column, row))
+    }
+  }
+
+  flaws
+}
+
+fn around(column: Int, row: Int) -> List<Int> {
+  List.filled_by(9, i => (row + i / 3 - 1).clamp(0, 49) * 50 + (column + i % 3 - 1).clamp(0, 49))
+}
+
+// Opens a challenge, and takes away the copies that hide its silhouette.
+fn open_bare(secret: Arrangement) -> BrowserTab {
+  tab = open_game("/?challenge={Challenge { secret, coloring: :teal }.code()}")
+  for _ in 0..2 { tab.click("Remove") }
+  tab
+}
+
+test "the silhouette of an odd challenge is the one that's scored" {
+  set_time_limit(120s)
+  secret = each(Oddity.all).copies()
+  expect Canvas(open_bare(secret), "#board").flaws(cells_of(secret)) == []
+}
+
+test "the silhouette of one to eight scattered copies is the one that's scored" {
+  set_time_limit(120s)
+  secret = scattered(each(24..32))
+  expect Canvas(open_bare(secret), "#board").flaws(cells_of(secret)) == []
+}
+
+test "the silhouette of each species is the one that's scored" {
+  set_time_limit(120s)
+  kind = each(Species.all)
+  tab = open_game("/?plant={kind.name}")
+  for _ in kind.opening() { tab.click("Remove") }
+  expect Canvas(tab, "#board").flaws(cells_of(kind.secret())) == []
+}
+
+test "a copy shows the whole target, even the part that's far off the board" {
+  tab = open_bare([Placement { x: 0, y: 900, size: 90 }])
+  tab.click("Add a copy")
+  drag(tab, (0, 400), (-450, 500))
+  tab.type("Size", "10")
+  tab.type("Turn", "90")
+  wait(1s)
+
+  // The target is a pole of 38 repeats, 8,836 high. A tenth of that lies from -450 to 434.
+  expect is_painted(tab, "#board", -200, 500) and is_painted(tab, "#board", 400, 500)
+  expect not is_painted(tab, "#board", 450, 500) and not is_painted(tab, "#board", 400, 520)
+}

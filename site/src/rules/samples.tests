@@ -1,0 +1,51 @@
+// Arrangements that a link can bring, and that are nothing like the twelve species.
+import random
+import ./arrangement { Arrangement }
+import ./placement { Placement }
+
+// Generated placements lean toward the ends of their ranges, and these are spread evenly.
+pub fn scattered(seed: Int) -> Arrangement {
+  var rng = random.new(seed)
+  List.filled_by(1 + seed % 8, _ => Placement {
+    x: rng.between(-250, 250),
+    y: rng.between(-60, 500),
+    size: rng.between(10, 90),
+    turn: rng.between(-180, 179),
+    is_mirrored: rng.chance(0.5),
+  })
+}
+
+pub type Oddity = two_giants | five_giants | runaway | slow_spiral | hairpins | specks | rooted
+
+pub fn Oddity.copies(self) -> Arrangement {
+  match self {
+    // These run out of buds while they're still large, so each allowance gives another size.
+    :two_giants => giants(2)
+    :five_giants => giants(5)
+
+    // This is many boards high, and what's on the board is fine twigs.
+    :runaway => [
+      Placement { x: 0, y: 940, size: 90 },
+      Placement { x: -300, y: 200, size: 10, turn: 70 },
+    ]
+
+    // The large copy gets nearly all the buds, and is still far from its end at the finest scale.
+    :slow_spiral => [
+      Placement { x: -300, y: 300, size: 90, turn: 50 },
+      Placement { x: 200, y: 100, size: 12, turn: -60, is_mirrored: true },
+    ]
+
+    // Each stalk has to turn right round to meet its copy.
+    :hairpins => [
+      Placement { x: 0, y: 800, size: 70, turn: -180 },
+      Placement { x: 350, y: 300, size: 40, turn: -130 },
+    ]
+    :specks =>
+      List.filled_by(8, i => Placement { x: 140 * i - 490, y: 120 * i, size: 10, turn: 20 * i })
+    :rooted => [Placement { x: 0, y: 0, size: 10 }]
+  }
+}
+
+fn giants(count: Int) -> Arrangement {
+  List.filled_by(count, i => Placement { x: 30 * i - 40, y: 80, size: 90, turn: 9 * i - 12 })
+}
