@@ -7,9 +7,8 @@ import ../rules/growth { Bud, Detail, Plant, toward_sun }
 import ../rules/stalks { Stalk, stalk_steps }
 import ./pen { Pen, draw_within, fill_circle }
 
-// A sketch is quick enough to paint on every frame, and a portrait is for a plant that's at rest.
+// A sketch is quick enough to paint on every frame.
 pub const sketch = Detail { finest: 0.025, most_buds: 4000 }
-pub const portrait = Detail { finest: 0.01, most_buds: 30_000 }
 
 const tone_count = 40
 const layer_count = 9

@@ -1,11 +1,13 @@
 // What a player sees has to be what's scored. These read the canvases back, cell by cell.
-import test_tabs { BrowserTab, css, wait }
+import json
+import test_tabs { BrowserTab, TestColor, css, wait }
 import ../helpers { drag, is_painted, open_game }
 import ../rules/arrangement { Arrangement }
 import ../rules/challenge { Challenge }
 import ../rules/grid { Cells, cells_of }
 import ../rules/samples { Oddity, scattered }
 import ../rules/species { Species }
+import ../rules/journal { Journal }
 import ../rules/placement { Placement }
 
 with test_tabs
@@ -22,8 +24,8 @@ fn Canvas.new(tab: BrowserTab, selector: Str) -> Canvas {
 }
 
 // `across` and `down` are in cells, from the top left corner.
-fn Canvas.opacity(self, across: F64, down: F64) -> Int {
-  @tab.color_at(@target, across * @cell_width, down * @cell_width).a
+fn Canvas.color(self, across: F64, down: F64) -> TestColor {
+  @tab.color_at(@target, across * @cell_width, down * @cell_width)
 }
 
 // Tries a hundred spots, in an order that leaps about so as to meet a twig early.
@@ -31,7 +33,7 @@ fn Canvas.has_paint_in(self, column: Int, row: Int) -> Bool {
   for step in 0..100 {
     spot = (55 + 37 * step) % 100
     (right, down) = ((F64(spot % 10) + 0.5) / 10.0, (F64(spot / 10) + 0.5) / 10.0)
-    if @opacity(F64(column) + right, F64(row) + down) > 0 { return true }
+    if @color(F64(column) + right, F64(row) + down).a > 0 { return true }
   }
 
   false
@@ -40,7 +42,7 @@ fn Canvas.has_paint_in(self, column: Int, row: Int) -> Bool {
 // One pixel can't tell if an edge just misses a cell's center, so this reads four around it.
 fn Canvas.has_solid_middle(self, column: Int, row: Int) -> Bool {
   for (right, down) in [(0.35, 0.35), (0.65, 0.65), (0.35, 0.65), (0.65, 0.35)] {
-    if @opacity(F64(column) + right, F64(row) + down) < 255 { return false }
+    if @color(F64(column) + right, F64(row) + down).a < 255 { return false }
   }
 
   true
@@ -66,6 +68,15 @@ fn Canvas.flaws(self, scored: Cells) -> List<Flaw> {
   flaws
 }
 
+// A portrait's finer tips may be a cell away from the ones that are scored.
+fn Canvas.flaws_past_a_cell(self, scored: Cells) -> List<Flaw> {
+  @flaws(scored).filter(flaw => match flaw {
+    :unscored(column, row) => not around(column, row).any(cell => scored[cell])
+    :unpainted(column, row) =>
+      not around(column, row).any(cell => @has_paint_in(cell % 50, cell / 50))
+  })
+}
+
 fn around(column: Int, row: Int) -> List<Int> {
   List.filled_by(9, i => (row + i / 3 - 1).clamp(0, 49) * 50 + (column + i % 3 - 1).clamp(0, 49))
 }
@@ -74,6 +85,16 @@ fn around(column: Int, row: Int) -> List<Int> {
 fn open_bare(secret: Arrangement) -> BrowserTab {
   tab = open_game("/?challenge={Challenge { secret, coloring: :teal }.code()}")
   for _ in 0..2 { tab.click("Remove") }
+  tab
+}
+
+// Opens the fern, with these copies left on its board.
+fn open_fern_with(copies: Arrangement) -> BrowserTab {
+  var journal = Journal()
+  journal.note("fern", copies, 0)
+  tab = open_game("/?plant=fern")
+  tab.store(:local, "journal", json.encode(journal))
+  tab.reload()
   tab
 }
 
@@ -108,4 +129,36 @@ test "a copy shows the whole target, even the part that's far off the board" {
   // The target is a pole of 38 repeats, 8,836 high. A tenth of that lies from -450 to 434.
   expect is_painted(tab, "#board", -200, 500) and is_painted(tab, "#board", 400, 500)
   expect not is_painted(tab, "#board", 450, 500) and not is_painted(tab, "#board", 400, 520)
+}
+
+test "the garden and a challenge's preview show the plant that the player's copies score as" {
+  set_time_limit(120s)
+  copies = each(Oddity.five_giants.copies(), Oddity.slow_spiral.copies(), scattered(3))
+  tab = open_fern_with(copies)
+  expect Canvas(tab, "#plant").flaws_past_a_cell(cells_of(copies)) == []
+  tab.click("Challenge a friend")
+  expect Canvas(tab, "#preview").flaws(cells_of(copies)) == []
+}
+
+test "the grid marks just the missed and spilled cells that are counted, on any screen" {
+  set_time_limit(120s)
+  (wanted, grown) = (cells_of(Species.fern.secret()), cells_of(scattered(3)))
+  tab = open_fern_with(scattered(3))
+  (width, pixel_ratio) = each((1280, 1.0), (390, 3.0))
+  tab.resize(width, 800, pixel_ratio)
+  tab.click("Show cells")
+  garden = Canvas(tab, "#plant")
+  var missed = 0, spilled = 0
+  for cell in 0..2500 {
+    color = garden.color(F64(cell % 50) + 0.5, F64(cell / 50) + 0.5)
+    is_blue = color == TestColor { r: 0x5a, g: 0xb8, b: 0xff, a: 255 }
+    is_orange = color == TestColor { r: 0xff, g: 0x8a, b: 0x4c, a: 255 }
+    expect is_blue == (wanted[cell] and not grown[cell])
+    expect is_orange == (grown[cell] and not wanted[cell])
+    if is_blue { missed += 1 }
+    if is_orange { spilled += 1 }
+  }
+
+  expect missed > 0 and spilled > 0
+  expect tab.texts(css(".count")) == ["{missed} missed", "{spilled} spilled"]
 }

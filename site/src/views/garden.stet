@@ -4,10 +4,11 @@ import icons { Icon }
 import ../commands { keep_arrows }
 import ../game
 import ../paint/cells { paint_cells }
-import ../paint/foliage { paint_plant, portrait, sketch }
+import ../paint/foliage { paint_plant, sketch }
 import ../paint/pen { fresh_pen }
 import ../rules/grid { cells_of }
 import ../rules/growth { Plant, grow }
+import ../rules/portrait { portrait_of }
 import ../timelapse
 import ./viewport
 
@@ -32,7 +33,7 @@ pub view Garden() {
 
     paint(grow(game.copies, sketch))
     await game.pause()
-    paint(grow(game.copies, portrait))
+    paint(portrait_of(game.copies))
   }
 
   <canvas id="plant" role="img" aria-label="The plant that grows from your copies"></canvas>

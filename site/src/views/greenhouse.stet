@@ -5,9 +5,10 @@ import ../game
 import ../paint/foliage { paint_plant }
 import ../paint/pen { fresh_pen }
 import ../rules/coloring { Coloring }
-import ../rules/growth { Detail, grow }
+import ../rules/growth { Detail }
 import ../rules/mutant { mutant }
 import ../rules/placement { board_bottom, board_left, board_size }
+import ../rules/portrait { portrait_of }
 
 const picture_pixels = 2000
 const picture_detail = Detail { finest: 0.007, most_buds: 120_000 }
@@ -43,7 +44,7 @@ fn save_picture() {
   pen = fresh_pen(canvas, pixels: picture_pixels)
   pen.fill_style = "#111b15"
   pen.fill_rect(board_left, board_bottom, board_size, board_size)
-  paint_plant(pen, grow(game.copies, picture_detail), game.coloring)
+  paint_plant(pen, portrait_of(game.copies, picture_detail), game.coloring)
   picture = await canvas.blob("image/png") else panic("the browser couldn't make a PNG")
   Files.download(File([picture], "plant.png"))
 }

@@ -5,10 +5,10 @@ import widgets/dialog { Dialog }
 import ../addresses { challenge_link }
 import ../game
 import ../paint/collage { ink }
-import ../paint/foliage { fill_plant, portrait }
+import ../paint/foliage { fill_plant }
 import ../paint/pen { fresh_pen }
 import ../rules/challenge { Challenge }
-import ../rules/growth { grow }
+import ../rules/grid { scored_plant }
 import ../rules/puzzle { unnamed }
 
 pub view ShareButton() {
@@ -41,7 +41,7 @@ view ShareDialog(on.close) {
     await next_draw()
     pen = fresh_pen(document.element("canvas#preview"))
     pen.fill_style = ink
-    fill_plant(pen, grow(game.copies, portrait))
+    fill_plant(pen, scored_plant(game.copies))
   }
 
   <Dialog aria-label="Your challenge" on.close={on.close()}>
