@@ -28,11 +28,11 @@ fn Canvas.color(self, across: F64, down: F64) -> TestColor {
   @tab.color_at(@target, across * @cell_width, down * @cell_width)
 }
 
-// Tries a hundred spots, in an order that leaps about so as to meet a twig early.
+// Tries every pixel from edge to edge, in an order that leaps about so as to meet a twig early.
 fn Canvas.has_paint_in(self, column: Int, row: Int) -> Bool {
-  for step in 0..100 {
-    spot = (55 + 37 * step) % 100
-    (right, down) = ((F64(spot % 10) + 0.5) / 10.0, (F64(spot / 10) + 0.5) / 10.0)
+  for step in 0..144 {
+    spot = (78 + 55 * step) % 144
+    (right, down) = (F64(spot % 12) / 11.0, F64(spot / 12) / 11.0)
     if @color(F64(column) + right, F64(row) + down).a > 0 { return true }
   }
 

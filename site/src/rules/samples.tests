@@ -15,7 +15,7 @@ pub fn scattered(seed: Int) -> Arrangement {
   })
 }
 
-pub type Oddity = two_giants | five_giants | runaway | slow_spiral | hairpins | specks | rooted
+pub type Oddity = two_giants | five_giants | runaway | slow_spiral | hairpins | creeper | specks | rooted
 
 pub fn Oddity.copies(self) -> Arrangement {
   match self {
@@ -39,6 +39,12 @@ pub fn Oddity.copies(self) -> Arrangement {
     :hairpins => [
       Placement { x: 0, y: 800, size: 70, turn: -180 },
       Placement { x: 350, y: 300, size: 40, turn: -130 },
+    ]
+
+    // One of its twigs dips into a cell by less than a pixel.
+    :creeper => [
+      Placement { x: 0, y: 0, size: 43, turn: 5, is_mirrored: true },
+      Placement { x: -489, y: 0, size: 47, turn: 4 },
     ]
     :specks =>
       List.filled_by(8, i => Placement { x: 140 * i - 490, y: 120 * i, size: 10, turn: 20 * i })
