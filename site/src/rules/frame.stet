@@ -21,6 +21,12 @@ pub fn Frame.scale(self) -> F64 { @up.length() }
 // Where a point of the whole plant lands in this part.
 pub fn Frame.place(self, point: Point) -> Point { @foot + @carry(point) }
 
+// The point of the whole plant that lands here.
+pub fn Frame.source_of(self, point: Point) -> Point {
+  step = (point - @foot) / (@scale() * @scale())
+  Point { x: step.x * @across.x + step.y * @across.y, y: step.x * @up.x + step.y * @up.y }
+}
+
 // The frame of a part that stands inside this one.
 pub fn Frame.nest(self, inner: Frame) -> Frame {
   Frame { foot: @place(inner.foot), across: @carry(inner.across), up: @carry(inner.up) }

@@ -28,3 +28,8 @@ test "a nested frame applies the inner copy first" (outer: Placement, inner: Pla
   nested = outer.frame().nest(inner.frame()).place(point)
   expect (nested - outer.frame().place(inner.frame().place(point))).length() < 1e-6
 }
+
+test "a point of a copy can be traced back to the whole" (placement: Placement, x: i16, y: i16) {
+  (point, frame) = (Point { x: F64(x), y: F64(y) }, placement.frame())
+  expect (frame.source_of(frame.place(point)) - point).length() < 1e-6
+}

@@ -15,7 +15,15 @@ pub fn scattered(seed: Int) -> Arrangement {
   })
 }
 
-pub type Oddity = two_giants | five_giants | runaway | slow_spiral | hairpins | creeper | specks | rooted
+pub type Oddity =
+  | two_giants
+  | five_giants
+  | runaway
+  | slow_spiral
+  | hairpins
+  | creeper
+  | specks
+  | rooted
 
 pub fn Oddity.copies(self) -> Arrangement {
   match self {

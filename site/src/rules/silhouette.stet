@@ -27,13 +27,13 @@ pub fn Silhouette.of_plant(plant: Plant) -> Silhouette {
 
 // How far a point is from the copy that has this frame. It's 0 for a point on the copy.
 pub fn Silhouette.distance(self, frame: Frame, point: Point) -> F64 {
-  var nearest = (point - frame.foot).length()
+  source = frame.source_of(point)
+  var nearest = source.length()
   for disc in @discs {
-    placed = disc.within(frame)
-    nearest = min(nearest, (point - placed.center).length() - placed.radius)
+    nearest = min(nearest, (source - disc.center).length() - disc.radius)
   }
 
-  max(nearest, 0.0)
+  max(nearest, 0.0) * frame.scale()
 }
 
 // The bottom left and top right corners of a box that holds it all.

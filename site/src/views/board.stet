@@ -8,7 +8,7 @@ import ../paint/stamp { Stamp }
 import ../rules/frame { Point }
 import ../rules/grid { scored_plant }
 import ../rules/grip { Grip, grip_at }
-import ../rules/growth { grow }
+import ../rules/growth { Plant, grow }
 import ../rules/placement { board_left, board_size, board_top }
 import ../rules/silhouette { Silhouette }
 import ./viewport
@@ -24,13 +24,13 @@ var is_over_copy = false
 var silhouette_canvas = document.create_element("canvas")
 var copies_canvas = document.create_element("canvas")
 var stamps: Stamps? = none
+var shape = Silhouette([])
 
 // The bench can end a drag by itself, as it does for Undo.
 live hold = if game.bench.is_dragging() { @latest_hold } else { none }
 
 // With no target, the copies are of the player's own plant, and change as it does.
 live whole = if game.puzzle.has_target() { game.puzzle.secret } else { game.copies }
-live shape = Silhouette(@whole)
 
 pub view Board() {
   task keep_stamp_cut {
@@ -65,7 +65,7 @@ pub view Board() {
 
 // In the greenhouse this runs on every frame of a drag, so one sketch serves as both stamps.
 fn cut_rough_stamps() {
-  stamp = Stamp.of_plant(@copies_canvas, board_pixels(), grow(@whole, sketch))
+  stamp = cut_copy_stamp(grow(@whole, sketch))
   @stamps = Stamps { silhouette: stamp, copies: stamp }
   paint()
 }
@@ -74,10 +74,16 @@ fn cut_exact_stamps() {
   plant = scored_plant(@whole)
   @stamps = Stamps {
     silhouette: Stamp.of_board(@silhouette_canvas, board_pixels(), plant),
-    copies: Stamp.of_plant(@copies_canvas, board_pixels(), plant),
+    copies: cut_copy_stamp(plant),
   }
 
   paint()
+}
+
+// The pointer takes hold of a copy by the same shape that it's drawn with.
+fn cut_copy_stamp(plant: Plant) -> Stamp {
+  @shape = Silhouette.of_plant(plant)
+  Stamp.of_plant(@copies_canvas, board_pixels(), plant, @shape)
 }
 
 fn board_pixels() -> Int { screen_pixels(document.element("canvas#board")) }

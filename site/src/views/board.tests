@@ -1,5 +1,7 @@
-import test_tabs { BrowserTab, TestColor, css }
-import ../helpers { color_at, drag, is_painted, open_game, pixels }
+import test_tabs { BrowserTab, TestColor, css, wait }
+import ../helpers { color_at, drag, is_painted, open_game, pixels, readings }
+import ../rules/challenge { Challenge }
+import ../rules/placement { Placement }
 
 with test_tabs
 
@@ -45,4 +47,19 @@ test "a mirrored copy is drawn mirrored" {
   expect is_painted(tab, "#board", 471, 148) and not is_painted(tab, "#board", 190, 130)
   tab.click("Mirror")
   expect is_painted(tab, "#board", 190, 130)
+}
+
+test "a copy of a plant with large copies can be picked up wherever it's drawn" {
+  // Twin copies grow a pole of 13 repeats, 1,492 high, though 8 repeats reach only 1,139.
+  twin = Placement { x: 0, y: 200, size: 90 }
+  tab = open_game("/?challenge={Challenge { secret: [twin, twin], coloring: :teal }.code()}")
+  drag(tab, (130, 240), (-450, 800))
+  tab.type("Turn", "90")
+  tab.click("Copy 1")
+  wait(1s)
+  expect is_painted(tab, "#board", 370, 800) and not is_painted(tab, "#board", 490, 800)
+  drag(tab, (490, 800), (490, 800))
+  expect readings(tab) == ["–", "–"]
+  drag(tab, (370, 800), (370, 800))
+  expect readings(tab) == ["55%", "90°"]
 }
