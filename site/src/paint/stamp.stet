@@ -13,7 +13,12 @@ const padding = 0.06
 pub type Stamp { pen: Pen, corner: Point, side: F64 }
 
 // The whole plant, however far it reaches, since a copy can bring any part of it onto the board.
-pub fn Stamp.of_plant(canvas: HTMLCanvasElement, pixels: Int, plant: Plant, shape: Silhouette) -> Stamp {
+pub fn Stamp.of_plant(
+  canvas: HTMLCanvasElement,
+  pixels: Int,
+  plant: Plant,
+  shape: Silhouette,
+) -> Stamp {
   (low, high) = shape.bounds()
   extent = max(max(high.x - low.x, high.y - low.y), 100.0)
   corner = Point { x: low.x - padding * extent, y: high.y + padding * extent }

@@ -19,7 +19,12 @@ pub type Cells = List<Bool> where it.size == cell_count
 // finished plant on the screen has to start from this one.
 pub fn scored_plant(placements: Arrangement) -> Plant { grow(placements, scoring_detail) }
 
-pub fn cells_of(placements: Arrangement) -> Cells { cells_under(scored_plant(placements)) }
+pub fn cells_of(placements: Arrangement) -> Cells {
+  claim terminates
+  claim never panics except ["deep recursion"]
+
+  cells_under(scored_plant(placements))
+}
 
 pub fn cells_under(plant: Plant) -> Cells {
   var cells: Cells = List.filled(cell_count, false)

@@ -1,11 +1,14 @@
 // Grows a plant by repeating placements inside themselves. Nothing here knows of a target.
-import ./arrangement { Arrangement, in_standard_order }
+import ./arrangement { Arrangement, in_standard_order, most_copies }
 import ./frame { Frame, Point }
 import ./placement { Placement }
 import ./stalks { Disc, Stalk, stalks_of, trunk_radius }
 
 // A branch ends in a bud once its scale is under `finest`, or its share of the buds has run out.
-pub data Detail { finest: F64, most_buds: Int }
+pub data Detail { finest: F64, most_buds: Allowance }
+
+// A number of buds.
+pub type Allowance = Int where 1 <= it <= 1_000_000
 
 // A bud stands for all the growth that's too fine to work out. Its `light` is above 0 on the sunny
 // side of its florets, and below 0 in their shade.
@@ -20,12 +23,19 @@ pub data Plant {
 }
 
 // Even the largest copy is too small to see after this many repeats.
-const most_repeats = 64.0
+const most_repeats = 64
+
+type Depth = Int where 0 <= it <= most_repeats
 
 pub const toward_sun = Point { x: -0.5, y: 0.85 }
 
 // With fewer `repeats` the plant is younger. A fraction leaves the last repeat partly unfolded.
-pub fn grow(arrangement: Arrangement, detail: Detail, repeats: F64 = most_repeats) -> Plant {
+pub fn grow(arrangement: Arrangement, detail: Detail, repeats: F64 = F64(most_repeats)) -> Plant {
+  claim terminates
+  claim never panics except ["deep recursion"]
+  claim result.buds.is_empty() == arrangement.is_empty()
+  claim result.buds.size <= detail.most_buds
+
   grow_in_order(in_standard_order(arrangement), detail, repeats)
 }
 
@@ -44,43 +54,64 @@ pub proof fn grows_alike_in_any_order(
 // One copy, at any depth.
 type Sprig { frame: Frame = Frame {}, light: F64 = 0.0 }
 
-// `share` is the part of a fork's buds that go to this copy.
-type Shoot { placement: Placement, frame: Frame, share: F64 }
+// A fork's buds are shared out by the `area` of each copy, which is the square of its size.
+type Area = Int where 1 <= it <= 10_000
+type Shoot { placement: Placement, frame: Frame, area: Area }
 
 // What's the same at every fork. `heart` is the middle of the whole plant's foliage.
-type Habit { shoots: List<Shoot>, heart: Point, plumpness: F64, finest: F64, repeats: F64 }
+type Habit {
+  shoots: List<Shoot>,
+  area: Int,
+  heart: Point,
+  plumpness: F64,
+  finest: F64,
+  repeats: F64,
+}
+  claim 1 <= @shoots.size <= most_copies and @area == @shoots.sum(shoot => shoot.area)
 
-fn grow_in_order(placements: [Placement], detail: Detail, repeats: F64) -> Plant {
+fn grow_in_order(placements: Arrangement, detail: Detail, repeats: F64) -> Plant {
   var plant = Plant { stalks: stalks_of(placements) }
   if placements.is_empty() { return plant }
 
-  area = F64(placements.sum(placement => placement.size * placement.size))
   shoots = placements.map(placement => Shoot {
     placement,
     frame: placement.frame(),
-    share: F64(placement.size * placement.size) / area,
+    area: placement.size * placement.size,
   })
 
   // A stout trunk bears curds, and a slender one bears fine leaves.
   plumpness = 150.0 + 10.0 * trunk_radius(placements)
-  habit = Habit { shoots, heart: heart_of(shoots), plumpness, finest: detail.finest, repeats }
+  area = shoots.sum(shoot => shoot.area)
+  heart = heart_of(shoots, area)
+  habit = Habit { shoots, area, heart, plumpness, finest: detail.finest, repeats }
   plant.sprout(habit, Sprig {}, 0, detail.most_buds)
   plant
 }
 
-fn Plant.sprout(edit self, habit: Habit, sprig: Sprig, depth: Int, buds: Int) {
+fn Plant.sprout(edit self, habit: Habit, sprig: Sprig, depth: Depth, buds: Allowance) {
+  decreases most_repeats - depth
+  claim old @buds.size < @buds.size <= old @buds.size + buds
+
   opening = min(habit.repeats - F64(depth), 1.0)
   spare_buds = buds - habit.shoots.size
-  if opening <= 0.0 or spare_buds < 0 or sprig.frame.scale() < habit.finest {
+  if depth == most_repeats
+      or opening <= 0.0
+      or spare_buds < 0
+      or sprig.frame.scale() < habit.finest {
     @buds.push(sprig.bud(habit.plumpness))
     @repeats = max(@repeats, depth)
     return
   }
 
   @forks.push(sprig.frame.shrunk(opening))
-  for shoot in habit.shoots {
+  for at, shoot in habit.shoots {
+    spec extra_buds = @buds.size - old @buds.size - at
+
+    invariant extra_buds >= 0
+    invariant extra_buds * habit.area <= spare_buds * habit.shoots[..at].sum(done => done.area)
+
     inner = if opening < 1.0 { shoot.placement.frame(opening) } else { shoot.frame }
-    share = 1 + (F64(spare_buds) * shoot.share).floor().to_int_clamped()
+    share = 1 + spare_buds * shoot.area / habit.area
     @sprout(habit, sprig.child(inner, habit.heart), depth + 1, share)
   }
 }
@@ -99,11 +130,14 @@ fn Sprig.bud(self, plumpness: F64) -> Bud {
 }
 
 // The heart of the whole is the average of its copies' hearts, so repeating that closes in on it.
-fn heart_of(shoots: [Shoot]) -> Point {
+fn heart_of(shoots: [Shoot], area: Int) -> Point {
   var heart = Point {}
   for _ in 0..24 {
     var average = Point {}
-    for shoot in shoots { average += shoot.frame.place(heart) * shoot.share }
+    for shoot in shoots {
+      average += shoot.frame.place(heart) * (F64(shoot.area) / F64(area))
+    }
+
     heart = average
   }
 

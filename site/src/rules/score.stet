@@ -10,6 +10,9 @@ pub const winning_mark = star_marks[0]
 pub data Score { matched: Size, missed: Size, spilled: Size }
 
 pub fn judge(target: Cells, placements: Arrangement) -> Score {
+  claim terminates
+  claim never panics except ["deep recursion"]
+
   compare(target, cells_of(placements))
 }
 

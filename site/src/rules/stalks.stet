@@ -22,8 +22,14 @@ pub fn stalks_of(placements: [Placement]) -> List<Stalk> {
 // A trunk is thicker the more it carries and the further it carries it. The load is added up in
 // whole numbers, so that the order of the copies can't change how it rounds.
 pub fn trunk_radius(placements: [Placement]) -> F64 {
-  load = placements.sum(placement => placement.size * placement.foot().length().to_int_clamped())
+  load = placements.sum(placement => placement.size * distance_to(placement))
   min(4.0 + F64(load) / 1400.0, 55.0)
+}
+
+fn distance_to(placement: Placement) -> Int {
+  claim 0 <= result <= 1100
+
+  placement.foot().length().to_int_clamped()
 }
 
 // The stalk leaves the root straight up, and arrives with the direction and the thickness of the
