@@ -22,11 +22,14 @@ pub fn scored_plant(placements: Arrangement) -> Plant { grow(placements, scoring
 pub fn cells_of(placements: Arrangement) -> Cells {
   claim terminates
   claim never panics except ["deep recursion"]
+  claim if not placements.is_empty() { result.has(true) }
 
   cells_under(scored_plant(placements))
 }
 
 pub fn cells_under(plant: Plant) -> Cells {
+  claim if not plant.buds.is_empty() { result.has(true) }
+
   var cells: Cells = List.filled(cell_count, false)
   for fork in plant.forks {
     for stalk in plant.stalks { cover_stalk(edit cells, stalk, fork) }
@@ -47,6 +50,8 @@ fn cover_stalk(edit cells: Cells, stalk: Stalk, frame: Frame) {
 // A disc covers the cell that its center is in, and each cell whose center is in the disc. A cell
 // that's off the board counts as the nearest one on it, so a spill can't be hidden out there.
 fn cover(edit cells: Cells, disc: Disc) {
+  claim cells.has(true)
+
   (center, radius) = (disc.center, disc.radius)
   (own_column, own_row) = (column_at(center.x), row_at(center.y))
   (nearest_column, nearest_row) = (on_grid(own_column), on_grid(own_row))

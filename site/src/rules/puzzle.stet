@@ -2,7 +2,9 @@
 import ./arrangement { Arrangement, seedling }
 import ./challenge { Challenge }
 import ./coloring { Coloring }
+import ./grid { cells_of }
 import ./placement { Placement }
+import ./score { judge }
 import ./species { Species }
 
 pub const unnamed = "Mystery vegetable"
@@ -70,6 +72,24 @@ pub const greenhouse = Puzzle {
 }
 
 pub fn Puzzle.has_target(self) -> Bool { not @secret.is_empty() }
+
+// Whatever link a puzzle came from, the sender's copies win it in any order.
+pub proof fn every_challenge_can_be_won(
+  code: Str,
+  received: Challenge,
+  name: Str,
+  copies: Arrangement,
+) {
+  require Challenge.from_code(code) == some(received)
+  require is_permutation(copies, received.secret)
+
+  spec puzzle = Puzzle.of_challenge(received, name)
+  spec earned = judge(cells_of(puzzle.secret), copies)
+  claim puzzle.has_target() and earned.is_win() and earned.percent() == 100
+
+  score.every_target_can_be_matched(received.secret)
+  score.scores_alike_in_any_order(cells_of(received.secret), copies, received.secret)
+}
 
 table tip_for(kind: Species) -> Str {
   :cauliflower => "Each floret is a small cauliflower. Drag copies 4 and 5 up to cover the dark."

@@ -67,8 +67,10 @@ pub proof fn mistakes_never_help(better: Score, worse: Score) {
   claim worse.percent() <= better.percent()
 }
 
-// Whatever arrangement a target was grown from, it matches that target without a mistake.
+// Whatever arrangement a target was grown from, it matches that target without a mistake. A target
+// with any copy at all is never empty, so that's a win.
 pub proof fn every_target_can_be_matched(secret: Arrangement) {
   spec score = judge(cells_of(secret), secret)
   claim score.missed == 0 and score.spilled == 0
+  claim if not secret.is_empty() { score.is_win() and score.percent() == 100 }
 }
