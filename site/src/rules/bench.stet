@@ -117,6 +117,13 @@ fn tweaked(placement: Placement, tweak: Tweak) -> Placement {
   }
 }
 
+// So a link can't ask for a placement that the bench can't make.
+pub proof fn tweaks_reach_any_placement(start: Placement, wanted: Placement) {
+  spec moved = tweaked(start, :move(wanted.x - start.x, wanted.y - start.y))
+  spec aimed = tweaked(tweaked(moved, :resize(wanted.size)), :turn(wanted.turn))
+  claim aimed == wanted or tweaked(aimed, :mirror) == wanted
+}
+
 fn continues(last: Tweak?, next: Tweak) -> Bool {
   earlier = last else return false
   (earlier, next) is (:move(_, _), :move(_, _)) | (:resize(_), :resize(_)) | (:turn(_), :turn(_))

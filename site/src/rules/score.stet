@@ -37,6 +37,7 @@ pub fn Score.percent(self) -> Int {
   spec covered = @matched + @missed + @spilled
   claim 0 <= result <= 100
   claim covered == 0 or result * covered <= 100 * @matched < (result + 1) * covered
+  claim if @matched == 0 { result == 0 }
   claim (result == 100) == (@matched > 0 and @missed == 0 and @spilled == 0)
 
   if @matched == 0 { 0 } else { 100 * @matched / (@matched + @missed + @spilled) }
@@ -52,7 +53,13 @@ pub fn Score.is_win(self) -> Bool {
   @percent() >= winning_mark
 }
 
-pub fn stars_for(percent: Int) -> Int { star_marks.count(mark => percent >= mark) }
+pub fn stars_for(percent: Int) -> Int {
+  claim 0 <= result <= 3
+  claim (result >= 1) == (percent >= 80) and (result >= 2) == (percent >= 90)
+  claim (result == 3) == (percent >= 95)
+
+  star_marks.count(mark => percent >= mark)
+}
 
 pub proof fn scores_alike_in_any_order(target: Cells, first: Arrangement, second: Arrangement) {
   require is_permutation(first, second)
