@@ -119,9 +119,16 @@ fn tweaked(placement: Placement, tweak: Tweak) -> Placement {
 
 // So a link can't ask for a placement that the bench can't make.
 pub proof fn tweaks_reach_any_placement(start: Placement, wanted: Placement) {
-  spec moved = tweaked(start, :move(wanted.x - start.x, wanted.y - start.y))
-  spec aimed = tweaked(tweaked(moved, :resize(wanted.size)), :turn(wanted.turn))
-  claim aimed == wanted or tweaked(aimed, :mirror) == wanted
+  claim steered(start, wanted) == wanted
+}
+
+// Only that proof uses this.
+fn steered(start: Placement, wanted: Placement) -> Placement {
+  claim never panics
+
+  moved = tweaked(start, :move(wanted.x - start.x, wanted.y - start.y))
+  aimed = tweaked(tweaked(moved, :resize(wanted.size)), :turn(wanted.turn))
+  if aimed.is_mirrored == wanted.is_mirrored { aimed } else { tweaked(aimed, :mirror) }
 }
 
 fn continues(last: Tweak?, next: Tweak) -> Bool {

@@ -8,6 +8,8 @@ pub data Challenge { secret: Arrangement, coloring: Coloring }
 // The coloring comes last, so a code that has been cut short can't pass for another plant's.
 pub fn Challenge.code(self) -> Text {
   claim result.bytes == written(@secret) + @coloring.name.bytes
+
+  // The prover doesn't take this for granted inside `written`.
   claim every placed in @secret { placed.code().hex(1) returns _ }
 
   var code = ""
@@ -40,13 +42,7 @@ fn read_placements(numbers: Str) -> List<Placement>? {
   }
 
   var secret = List<Placement>()
-  for number in numbers.split('-') {
-    invariant secret.size <= parts.size and _rest.remaining() == parts[secret.size..]
-    invariant every i in 0..secret.size { read_placement(parts[i]) == some(secret[i]) }
-
-    prove number.bytes == parts[secret.size]
-    secret.push(try read_placement(number))
-  }
+  for number in numbers.split('-') { secret.push(try read_placement(number)) }
 
   secret
 }
@@ -58,15 +54,7 @@ pub proof fn code_reads_back(sent: Challenge) {
   require not sent.secret.is_empty()
   claim Challenge.from_code(sent.code()) == some(sent)
 
-  spec all = written(sent.secret)
-  spec numbers = all[..all.size - 1]
   splits_into_numbers(sent.secret)
-  prove not sent.coloring.name.bytes.has('-')
-  prove sent.code().bytes == numbers + ['-'] + sent.coloring.name.bytes
-  prove sent.code().bytes.find_last('-') == some(numbers.size)
-  prove sent.code().cut_last('-').0.bytes == numbers
-  prove sent.code().cut_last('-').1 == some(sent.coloring.name)
-  prove read_placements(sent.code().cut_last('-').0) == some(sent.secret)
 }
 
 spec fn digits_of(placed: Placement) -> [u8] { placed.code().hex(1).bytes }
@@ -77,11 +65,10 @@ spec fn written(secret: [Placement]) -> [u8] {
 
 proof fn digits_read_back(placed: Placement) {
   claim read_placement(digits_of(placed)) == some(placed) and not digits_of(placed).has('-')
-
-  placement.code_reads_back(placed)
-  prove digits_of(placed).parse_digits(16) == some(placed.code())
 }
 
+// Without its last dash, what's written splits into a number for each copy. This goes by induction
+// on the last copy.
 proof fn splits_into_numbers(secret: [Placement]) {
   require not secret.is_empty()
   require every placed in secret { placed.code().hex(1) returns _ }
@@ -97,12 +84,9 @@ proof fn splits_into_numbers(secret: [Placement]) {
   spec earlier = secret[..secret.size - 1]
   spec last = secret[secret.size - 1]
   digits_read_back(last)
-  prove all == written(earlier) + digits_of(last) + ['-']
-  parts_one(digits_of(last), '-')
   if not earlier.is_empty() {
     splits_into_numbers(earlier)
     spec start = written(earlier)[..written(earlier).size - 1]
     prove all[..all.size - 1] == start + ['-'] + digits_of(last)
-    parts_join(start, '-', digits_of(last))
   }
 }

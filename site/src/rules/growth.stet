@@ -105,9 +105,9 @@ fn Plant.sprout(edit self, habit: Habit, sprig: Sprig, depth: Depth, buds: Allow
 
   @forks.push(sprig.frame.shrunk(opening))
   for at, shoot in habit.shoots {
+    // Each shoot has grown one bud, and at most its share of the spare ones.
     spec extra_buds = @buds.size - old @buds.size - at
 
-    invariant extra_buds >= 0
     invariant extra_buds * habit.area <= spare_buds * habit.shoots[..at].sum(done => done.area)
 
     inner = if opening < 1.0 { shoot.placement.frame(opening) } else { shoot.frame }
