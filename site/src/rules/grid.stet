@@ -62,10 +62,10 @@ fn cover(edit cells: Cells, disc: Disc) {
   for row in on_grid(row_at(center.y + radius))..=on_grid(row_at(center.y - radius)) {
     tried_row = if row == nearest_row { own_row } else { row }
     for column in on_grid(column_at(center.x - radius))..=on_grid(column_at(center.x + radius)) {
+      cell = row * grid_side + column
+      if cells[cell] { continue }
       tried_column = if column == nearest_column { own_column } else { column }
-      if (center_of(tried_column, tried_row) - center).length() <= radius {
-        cells[row * grid_side + column] = true
-      }
+      if (center_of(tried_column, tried_row) - center).length() <= radius { cells[cell] = true }
     }
   }
 }

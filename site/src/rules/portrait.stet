@@ -8,10 +8,16 @@ const screen_detail = Detail { finest: 0.01, most_buds: 30_000 }
 // More detail usually just refines a plant's tips. But large copies grow into a larger plant, and
 // then this returns the one that's scored.
 pub fn portrait_of(placements: Arrangement, detail: Detail = screen_detail) -> Plant {
-  (finer, scored) = (grow(placements, detail), scored_plant(placements))
+  scored = scored_plant(placements)
+  if is_thicket(scored) { return scored }
+
+  finer = grow(placements, detail)
   (shown, counted) = (cells_under(finer), cells_under(scored))
   if hugs(shown, counted) and hugs(counted, shown) { finer } else { scored }
 }
+
+// A finer version of so many thick stalks would be slow to check, and would seldom pass.
+fn is_thicket(plant: Plant) -> Bool { plant.forks.count(fork => fork.scale() >= 0.1) > 600 }
 
 // Whether each of the `cells` is one of the `others`, or touches one.
 fn hugs(cells: Cells, others: Cells) -> Bool {
