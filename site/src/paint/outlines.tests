@@ -110,6 +110,14 @@ test "the silhouette of one to eight scattered copies is the one that's scored" 
   expect Canvas(open_bare(secret), "#board").flaws(cells_of(secret)) == []
 }
 
+test "the silhouette of any challenge is the one that's scored" (secret: Arrangement) {
+  set_time_limit(120s)
+
+  // No link brings an empty arrangement.
+  if secret.is_empty() { return }
+  expect Canvas(open_bare(secret), "#board").flaws(cells_of(secret)) == []
+}
+
 test "the silhouette of each species is the one that's scored" {
   set_time_limit(120s)
   kind = each(Species.all)
