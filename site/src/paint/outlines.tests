@@ -1,7 +1,7 @@
 // What a player sees has to be what's scored. These read the canvases back, cell by cell.
 import json
 import test_tabs { BrowserTab, TestColor, css, wait }
-import ../helpers { drag, is_painted, open_game }
+import ../helpers { color_at, drag, is_painted, open_game }
 import ../rules/arrangement { Arrangement }
 import ../rules/challenge { Challenge }
 import ../rules/grid { Cells, cells_of }
@@ -126,6 +126,17 @@ test "the silhouette of each species is the one that's scored" {
   expect Canvas(tab, "#board").flaws(cells_of(kind.secret())) == []
 }
 
+test "a silhouette that's nine boards high still has a sharp edge" {
+  tab = open_bare([Placement { x: 0, y: 900, size: 90 }])
+  wait(1s)
+
+  // The trunk's radius is 55 at the root, and 54.4 here.
+  for side in [-1, 1] {
+    expect color_at(tab, "#board", side * 51, 100).a == 255
+    expect not is_painted(tab, "#board", side * 58, 100)
+  }
+}
+
 test "a copy shows the whole target, even the part that's far off the board" {
   tab = open_bare([Placement { x: 0, y: 900, size: 90 }])
   tab.click("Add a copy")
@@ -141,7 +152,12 @@ test "a copy shows the whole target, even the part that's far off the board" {
 
 test "the garden and a challenge's preview show the plant that the player's copies score as" {
   set_time_limit(120s)
-  copies = each(Oddity.five_giants.copies(), Oddity.slow_spiral.copies(), scattered(3))
+  copies = each(
+    Oddity.eight_giants.copies(),
+    Oddity.five_giants.copies(),
+    Oddity.slow_spiral.copies(),
+    scattered(3),
+  )
   tab = open_fern_with(copies)
   expect Canvas(tab, "#plant").flaws_past_a_cell(cells_of(copies)) == []
   tab.click("Challenge a friend")

@@ -26,3 +26,8 @@ test "every species keeps its fine detail" {
   secret = each(Species.all).secret()
   expect portrait_of(secret).buds.size == grow(secret, screen_detail).buds.size
 }
+
+test "a portrait that would leave out some of the scored plant isn't used" {
+  fern = Species.fern.secret()
+  expect portrait_of(fern, Detail { finest: 0.02, most_buds: 400 }) == scored_plant(fern)
+}

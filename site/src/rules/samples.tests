@@ -18,6 +18,7 @@ pub fn scattered(seed: Int) -> Arrangement {
 pub type Oddity =
   | two_giants
   | five_giants
+  | eight_giants
   | runaway
   | slow_spiral
   | hairpins
@@ -30,6 +31,7 @@ pub fn Oddity.copies(self) -> Arrangement {
     // These run out of buds while they're still large, so each allowance gives another size.
     :two_giants => giants(2)
     :five_giants => giants(5)
+    :eight_giants => giants(8)
 
     // This is many boards high, and what's on the board is fine twigs.
     :runaway => [
