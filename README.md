@@ -23,35 +23,59 @@ It's written in Stet, whose pages are experimental. It has been tried only in Ch
 - The plant and its target are compared on a fixed grid of 50 by 50 cells. The match is
   `matched / (matched + missed + spilled)`, rounded down. Growth that's off the board counts in the
   nearest cell. The score doesn't depend on the screen, or on how far the growth is wound back.
+- The silhouette on the board is the plant that's scored, and the garden's finer plant stays within
+  a cell of its own scored one. That's once the player pauses. Until then, and in a replay, the page
+  shows a quicker sketch, which is smaller if several copies are large.
 - Any arrangement that reaches 80% wins, in whatever order it was placed. 90% and 95% earn a second
   and a third star. Hints cost nothing, and every plant is open from the start.
 - A challenge's link holds its arrangement. That's obscured, but it isn't secret.
 
 ## What's proved
 
-- Every copy's scale is less than the whole's, and no link brings an empty puzzle, a ninth copy or
-  a copy that's as large as the whole.
+- Every copy's scale is less than the whole's. No challenge's code brings an empty puzzle, a ninth
+  copy or a size outside 10% to 90%, and reading one never panics.
+- The code of any arrangement that has a copy reads back as the same copies and colors.
+- Every challenge can be won: its target is never empty, and the sender's copies score 100% in any
+  order. Moving, resizing, turning and mirroring can take a copy to any placement. That doesn't say
+  that a pointer is fine enough, or that a person can find the answer.
+- Growing and scoring always finish, and don't panic, given stack enough for 64 repeats. A plant
+  keeps to its allowance of buds.
 - The same placements in any order grow the very same plant, and get the same score.
 - Given the cells that two plants cover, the matched, missed and spilled counts and the percentage
-  are exact, and it's a win just when the match is at least 80%.
+  are exact. It's a win just when the match is at least 80%, and the stars come at their marks.
 - A winner has missed at most a fifth of the target, and spilled at most a quarter of its area.
   With the same matched cells, more misses or spills never raise a score.
-- The arrangement that a target was grown from matches it with no missed or spilled cell.
-- A placement comes back exactly from the number that stands for it in a link.
 - Noting progress never lowers a best score, or changes another puzzle's entry.
 - The selected copy always exists.
 
-The proofs about growth take for granted that it finishes. Growth can't depend on the target,
-because `grow` is never given it. That the page passes it the player's copies is only tested.
+The proofs stop at the functions in rules/, and say nothing of a plant's shape. Growth can't depend
+on the target, because `grow` is never given it. That the page passes it the player's copies is only
+tested, and so is a code's trip through a link's address.
+
+## What's checked as it runs
+
+Each time the garden or a saved picture would show a finer plant than the scored one, their cells
+are compared. If they're more than a cell apart, the scored plant is shown.
 
 ## What's only tested
 
-- The geometry: that a copy lands where its placement says, that growth repeats it correctly and
-  keeps to its allowance of buds, and which cells a plant covers.
-- That each of the twelve plants fits the board, is won by a slightly unsteady hand, and isn't won
-  at the start or with one of its copies left out.
-- That a whole link reads back, and that a code that's cut short is refused.
-- All that the page does and draws: dragging, touch, keys, undo, hints, saving and its layout.
+- The geometry: that a copy lands where its placement says, and which cells a plant covers. Those
+  are held to answers worked by hand, and to a separate model that shares none of the game's
+  geometry. The model checks the twelve plants and 17 other arrangements in full, and generated ones
+  with up to 500 buds. It lets a cell go either way on a tie, or if a stalk only grazes it.
+- That growth past each edge and corner counts in the nearest cell.
+- That what's painted is what's scored. The board is read back for those 29 arrangements and for
+  generated ones, and the garden and a challenge's preview for four. That reads each cell along the
+  outline, and one in seven of the rest. A cell at the edge needn't have paint, since it may stand
+  for growth that's out of sight. A saved picture's pixels aren't read.
+- That each of the twelve plants stays clear of the board's top and sides, and isn't won at the
+  start or with one of its copies left out.
+- That each is still won after one fixed slip of every copy, by 3 units right, 2 down and 1 degree,
+  and in 50 tries where each foot slips by up to 3 units each way and the turns are exact. The board
+  is 1,000 units wide, and sizes are exact in both. Other small slips can lose, most of all on the
+  fern, the fiddlehead and the kelp.
+- That a code that's cut short is refused.
+- All else that the page does and draws: dragging, touch, keys, undo, hints, saving and its layout.
 
 ## The code
 
