@@ -9,7 +9,7 @@ Drag a copy to move it, and pull its white handle to turn and resize it. The but
 add, mirror and remove copies, and "How to play" lists the keys. Progress is kept in the browser.
 
     stet run --watch    # serves the page
-    stet test           # runs the tests, which need Chromium
+    stet test           # runs the tests, which need Chromium and take a few minutes
     stet prove          # proves the claims
     stet release        # writes a static site to site/dist
 
