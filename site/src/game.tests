@@ -39,6 +39,16 @@ test "tabs that are open together keep each other's work" {
   expect copy_count(idle) == 3
 }
 
+test "a nudge in a tab that was left open doesn't erase the plant that was grown in another" {
+  set_time_limit(120s)
+  (forgotten, busy) = (open_game("/?plant=greenhouse"), open_game("/?plant=greenhouse"))
+  for _ in 0..4 { busy.click("Add a copy") }
+  busy.close()
+  forgotten.press("left")
+  forgotten.reload()
+  expect copy_count(forgotten) == 7
+}
+
 fn journal_with_size(size: Int) -> Text {
   placed = `{"x":0,"y":100,"turn":0,"is_mirrored":false,"size":` + "{size}" + `}`
   `{"entries":{"fern":{"best":0,"copies":[` + placed + `]}}}`
