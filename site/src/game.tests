@@ -1,3 +1,4 @@
+import random
 import test_tabs { BrowserTab, css }
 import ./helpers { choose, copy_count, open_game, percent, pull, readings, solve_cauliflower }
 
@@ -47,6 +48,40 @@ test "a nudge in a tab that was left open doesn't erase the plant that was grown
   forgotten.press("left")
   forgotten.reload()
   expect copy_count(forgotten) == 7
+}
+
+type Turn = add | remove | mirror | reload | switch_plant
+
+test "however tabs take turns, each plant has one arrangement that they all show and change" {
+  set_time_limit(120s)
+  var rng = random.new(each(1, 2))
+  titles = ["Fern", "Greenhouse"]
+  tabs = List.filled_by(3, _ => open_game("/?plant=fern"))
+
+  // Which plant each tab is on, and how many copies each plant should have.
+  var plants = [0, 0, 0], counts = [2, 3]
+  for _ in 0..25 {
+    actor = rng.below(tabs.size)
+    (tab, plant) = (tabs[actor], plants[actor])
+    match Turn.all[rng.below(Turn.all.size)] {
+      :add => {
+        tab.press("a")
+        counts[plant] = min(counts[plant] + 1, 8)
+      }
+      :remove => {
+        tab.press("delete")
+        counts[plant] = max(counts[plant] - 1, 0)
+      }
+      :mirror => tab.press("m")
+      :reload => tab.reload()
+      :switch_plant => {
+        plants[actor] = 1 - plant
+        choose(tab, titles[1 - plant])
+      }
+    }
+
+    expect tabs.map(copy_count) == plants.map(shown => counts[shown])
+  }
 }
 
 fn journal_with_size(size: Int) -> Text {
