@@ -11,7 +11,7 @@ import ./rules/placement { Placement }
 import ./rules/puzzle { Origin, greenhouse }
 import ./rules/score { judge, stars_for }
 
-live saved = storage.slot("journal", Journal())
+live saved = storage.slot("journal", Journal(), on.outside_change: follow_other_tab())
 live chosen_coloring = storage.slot("coloring", greenhouse.coloring)
 
 // These two change together, so that one puzzle's copies are never judged against another.
@@ -41,6 +41,16 @@ task follow_address {
 
 fn resumed_copies() -> Arrangement {
   @saved.value.copies(@puzzle.origin.key()) else @puzzle.opening
+}
+
+// Otherwise this tab's next change would be saved over the other's work. It's a step to undo, so
+// the copies that were here aren't lost either.
+fn follow_other_tab() {
+  theirs = @saved.value.copies(@puzzle.origin.key()) else return
+  if theirs == @noted_copies { return }
+  @noted_copies = theirs
+  @bench.replace(theirs)
+  @hint = none
 }
 
 pub fn best_stars(origin: Origin) -> Int { stars_for(@saved.value.best(origin.key())) }

@@ -1,6 +1,8 @@
 import random
 import test_tabs { BrowserTab, css }
-import ./helpers { choose, copy_count, open_game, percent, pull, readings, solve_cauliflower }
+import ./helpers {
+  choose, copy_count, open_game, percent, point_at, pull, readings, solve_cauliflower,
+}
 
 with test_tabs
 
@@ -48,6 +50,24 @@ test "a nudge in a tab that was left open doesn't erase the plant that was grown
   forgotten.press("left")
   forgotten.reload()
   expect copy_count(forgotten) == 7
+}
+
+test "another tab's change can be undone and redone, and its other plants don't end a drag" {
+  set_time_limit(120s)
+  (first, second) = (open_game(), open_game())
+  second.click("Remove")
+  first.click("Undo")
+  expect [first, second].map(copy_count) == [5, 5]
+  first.click("Redo")
+  expect [first, second].map(copy_count) == [4, 4]
+
+  choose(second, "Fern")
+  first.click("Copy 3")
+  pull(first, (0, 828), (255, 420))
+  second.press("a")
+  point_at(first, -255, 420)
+  first.pointer_up()
+  expect readings(first) == ["30%", "-90°"]
 }
 
 type Turn = add | remove | mirror | reload | switch_plant

@@ -24,7 +24,10 @@ view ShareDialog(on.close) {
   var name = ""
   var notice = ""
   var page_address = "{window.location.origin}{window.location.pathname}"
-  live sent = Challenge { secret: game.copies, coloring: game.coloring }
+
+  // Another tab may change the copies meanwhile, but the link has to be of the plant in the
+  // preview.
+  var sent = Challenge { secret: game.copies, coloring: game.coloring }
   live link = "{@page_address}{challenge_link(@sent, @name)}"
 
   action copy_link() {
@@ -41,7 +44,7 @@ view ShareDialog(on.close) {
     await next_draw()
     pen = fresh_pen(document.element("canvas#preview"))
     pen.fill_style = ink
-    fill_plant(pen, scored_plant(game.copies))
+    fill_plant(pen, scored_plant(@sent.secret))
   }
 
   <Dialog aria-label="Your challenge" on.close={on.close()}>

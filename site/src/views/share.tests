@@ -39,6 +39,15 @@ test "a friend gets the silhouette and its name, and can win it" {
   expect percent(friend) == "100%"
 }
 
+test "an open challenge stays as its preview shows it, even if another tab empties the board" {
+  set_time_limit(120s)
+  (tab, other) = (open_game("/?plant=fern"), open_game("/?plant=fern"))
+  tab.click("Challenge a friend")
+  link = tab.value("Link")
+  for _ in 0..2 { other.click("Remove") }
+  expect copy_count(tab) == 0 and tab.value("Link") == link
+}
+
 test "typing a name doesn't set off the shortcuts" {
   tab = open_game()
   tab.click("Challenge a friend")
