@@ -1,6 +1,8 @@
-import test_tabs
+import json
+import test_tabs { BrowserTab }
 import ./helpers { open_game, percent }
 import ./rules/challenge { Challenge }
+import ./rules/journal { Journal }
 import ./rules/placement { Placement }
 
 with test_tabs
@@ -21,4 +23,39 @@ test "the keys alone win a challenge whose thin plant needs an exact foot" {
   }
 
   expect percent(tab) == "100%"
+}
+
+fn saved_copy(tab: BrowserTab) -> Placement {
+  journal = json.try_decode<Journal>(tab.stored(:local, "journal") else "") else Journal()
+  journal.copies("fern")?.last() else panic("the fern has a saved copy")
+}
+
+fn leads_toward(choice: Action, now: Placement, wanted: Placement) -> Bool {
+  match choice {
+    :nudge(right, up) => narrows(right, wanted.x - now.x) or narrows(up, wanted.y - now.y)
+    :resize_by(step) => narrows(step, wanted.size - now.size)
+    :turn_by(step) => narrows(step, wanted.turn - now.turn)
+    :mirror => now.is_mirrored != wanted.is_mirrored
+    else => false
+  }
+}
+
+fn narrows(step: Int, gap: Int) -> Bool { (gap - step).abs() < gap.abs() }
+
+test "the keys that the help lists take a copy exactly to any placement nearby" {
+  set_time_limit(120s)
+  tab = open_game("/?plant=fern")
+  tab.press("a")
+  for gap in -5..=5 {
+    start = saved_copy(tab)
+    wanted =
+      start.moved(gap, -gap).with_size(start.size + gap).with_turn(start.turn - gap).mirrored()
+    for _ in 0..30 {
+      now = saved_copy(tab)
+      helpful = commands.first_where(command => leads_toward(command.id, now, wanted)) else break
+      tab.press(helpful.keys)
+    }
+
+    expect saved_copy(tab) == wanted
+  }
 }
