@@ -24,6 +24,10 @@ pub const commands: List<Command<Action>> = [
   Command { id: :nudge(4, 0), label: "Nudge right", keys: "right" },
   Command { id: :nudge(0, 4), label: "Nudge up", keys: "up" },
   Command { id: :nudge(0, -4), label: "Nudge down", keys: "down" },
+  Command { id: :nudge(-1, 0), label: "A hair left", keys: "shift+left" },
+  Command { id: :nudge(1, 0), label: "A hair right", keys: "shift+right" },
+  Command { id: :nudge(0, 1), label: "A hair up", keys: "shift+up" },
+  Command { id: :nudge(0, -1), label: "A hair down", keys: "shift+down" },
   Command { id: :turn_by(-1), label: "Turn left", keys: "q" },
   Command { id: :turn_by(1), label: "Turn right", keys: "e" },
   Command { id: :resize_by(-1), label: "Shrink", keys: "s" },
