@@ -39,6 +39,14 @@ test "a friend gets the silhouette and its name, and can win it" {
   expect percent(friend) == "100%"
 }
 
+test "a challenge that's much like the usual opening isn't won on arrival" {
+  tab = open_game("/?plant=fern")
+  tab.press("left")
+  tab.click("Challenge a friend")
+  tab.visit(address_in(tab.value("Link")))
+  expect tab.texts(css("#verdict")) == ["Reach 80% to win."]
+}
+
 test "an open challenge stays as its preview shows it, even if another tab empties the board" {
   set_time_limit(120s)
   (tab, other) = (open_game("/?plant=fern"), open_game("/?plant=fern"))
