@@ -48,6 +48,9 @@ pub fn Puzzle.of_species(kind: Species) -> Puzzle {
 }
 
 pub fn Puzzle.of_challenge(received: Challenge, name: Str) -> Puzzle {
+  // A friend always has something left to do.
+  claim not judge(cells_of(result.secret), result.opening).is_win()
+
   Puzzle {
     origin: :challenge(received),
     title: if name.is_blank() { unnamed } else { name.first_bytes(most_name_bytes) },
