@@ -1,7 +1,7 @@
 // What a player sees has to be what's scored. These read the canvases back, cell by cell.
 import json
 import test_tabs { BrowserTab, TestColor, css, wait }
-import ../helpers { color_at, drag, is_painted, open_game }
+import ../helpers { color_at, copy_count, drag, is_painted, open_game }
 import ../rules/arrangement { Arrangement }
 import ../rules/challenge { Challenge }
 import ../rules/grid { Cells, cells_of }
@@ -84,7 +84,7 @@ fn around(column: Int, row: Int) -> List<Int> {
 // Opens a challenge, and takes away the copies that hide its silhouette.
 fn open_bare(secret: Arrangement) -> BrowserTab {
   tab = open_game("/?challenge={Challenge { secret, coloring: :teal }.code()}")
-  for _ in 0..2 { tab.click("Remove") }
+  for _ in 0..copy_count(tab) { tab.click("Remove") }
   tab
 }
 

@@ -22,13 +22,14 @@ pub fn scored_plant(placements: Arrangement) -> Plant { grow(placements, scoring
 pub fn cells_of(placements: Arrangement) -> Cells {
   claim terminates
   claim never panics except ["deep recursion"]
-  claim if not placements.is_empty() { result.has(true) }
+  claim result.has(true) == not placements.is_empty()
 
   cells_under(scored_plant(placements))
 }
 
 pub fn cells_under(plant: Plant) -> Cells {
   claim if not plant.buds.is_empty() { result.has(true) }
+  claim if plant.buds.is_empty() and plant.forks.is_empty() { not result.has(true) }
 
   var cells: Cells = List.filled(cell_count, false)
   for fork in plant.forks {

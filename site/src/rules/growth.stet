@@ -34,6 +34,7 @@ pub fn grow(arrangement: Arrangement, detail: Detail, repeats: F64 = F64(most_re
   claim terminates
   claim never panics except ["deep recursion"]
   claim result.buds.is_empty() == arrangement.is_empty()
+  claim if arrangement.is_empty() { result.forks.is_empty() }
   claim result.buds.size <= detail.most_buds
 
   grow_in_order(in_standard_order(arrangement), detail, repeats)

@@ -49,7 +49,7 @@ pub fn Puzzle.of_species(kind: Species) -> Puzzle {
 
 pub fn Puzzle.of_challenge(received: Challenge, name: Str) -> Puzzle {
   // A friend always has something left to do.
-  claim not judge(cells_of(result.secret), result.opening).is_win()
+  claim if judge(cells_of(result.secret), result.opening) returns start { not start.is_win() }
 
   Puzzle {
     origin: :challenge(received),
@@ -57,7 +57,7 @@ pub fn Puzzle.of_challenge(received: Challenge, name: Str) -> Puzzle {
     tip: "A friend grew this. Drag copies over it, and pull their handles until they cover it.",
     coloring: received.coloring,
     secret: received.secret,
-    opening: seedling,
+    opening: if judge(cells_of(received.secret), seedling).is_win() { [] } else { seedling },
   }
 }
 

@@ -12,6 +12,7 @@ pub data Score { matched: Size, missed: Size, spilled: Size }
 pub fn judge(target: Cells, placements: Arrangement) -> Score {
   claim terminates
   claim never panics except ["deep recursion"]
+  claim if placements.is_empty() { result.matched == 0 }
 
   compare(target, cells_of(placements))
 }
