@@ -75,3 +75,8 @@ test "a damaged link says so, and opens the first plant" {
   tab = open_game("/?challenge=865e-te")
   expect tab.has_text(role(:alert), "damaged") and tab.texts(css("h2")) == ["Cauliflower"]
 }
+
+test "a link that's cut short in the plant's name says so too" {
+  tab = open_game("/?name=Salt%20%26%20pe")
+  expect tab.texts(css("h2")) == ["Cauliflower"] and tab.count(role(:alert)) == 1
+}
