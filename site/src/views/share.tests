@@ -80,3 +80,16 @@ test "a link that's cut short in the plant's name says so too" {
   tab = open_game("/?name=Salt%20%26%20pe")
   expect tab.texts(css("h2")) == ["Cauliflower"] and tab.count(role(:alert)) == 1
 }
+
+test "wherever a link is cut past the first word of its query, the page says that it's damaged" {
+  set_time_limit(120s)
+  tab = open_game("/?plant=fern")
+  tab.click("Remove")
+  tab.click("Challenge a friend")
+  tab.type("Name your plant", each("", "é"))
+  address = address_in(tab.value("Link"))
+  for size in (address.find('=') else 0)..=address.size {
+    tab.visit(address.first_bytes(size))
+    expect tab.count(role(:alert)) == (if size < address.size { 1 } else { 0 })
+  }
+}
