@@ -26,8 +26,10 @@ pub fn puzzle_at_address() -> Puzzle {
   Puzzle.of_species(Species.from_name(name) else :cauliflower)
 }
 
+// A link that has been cut short may end in its name, and have no code at all.
 pub fn is_link_damaged() -> Bool {
-  router.query("challenge") is not none and challenge_at_address() is none
+  is_challenge = router.query("name") is not none or router.query("challenge") is not none
+  is_challenge and challenge_at_address() is none
 }
 
 fn challenge_at_address() -> Challenge? { Challenge.from_code(try router.query("challenge")) }
