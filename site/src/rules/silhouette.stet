@@ -1,16 +1,14 @@
 // The shape of a whole plant, as something that can be measured and pointed at.
 import ./arrangement { Arrangement }
 import ./frame { Frame, Point }
-import ./growth { Detail, Plant, grow }
+import ./grid { scored_plant }
+import ./growth { Plant }
 import ./stalks { Disc, stalk_steps }
-
-const rough_detail = Detail { finest: 0.06, most_buds: 400 }
 
 pub type Silhouette { discs: List<Disc> }
 
-// This is quick, but it falls well short of a plant that has several large copies.
 pub fn Silhouette.new(placements: Arrangement) -> Silhouette {
-  Silhouette.of_plant(grow(placements, rough_detail))
+  Silhouette.of_plant(scored_plant(placements))
 }
 
 pub fn Silhouette.of_plant(plant: Plant) -> Silhouette {
