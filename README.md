@@ -15,6 +15,24 @@ add, mirror and remove copies, and "How to play" lists the keys. Progress is kep
 
 It's written in Stet, whose pages are experimental. It has been tried only in Chromium.
 
+## Questions for the owner
+
+- **Should a replaced plant be kept?** "Surprise me" and "Start over" save over the player's copies.
+  Undo brings them back, but not after a reload or a visit to another plant. The page could save its
+  history, or ask first.
+- **Should a hint say to remove a copy?** It only shows where one belongs. With the fern's three
+  copies exact and a spare one left over, the match is 68%, and the hint marks a copy that's already
+  there. Nor does it ask for the second of two identical copies.
+- **Is 80% too strict for thin plants?** A challenge with one large copy can be lost by a unit or
+  two, which is under a pixel. Shift and an arrow moves that finely, but a touch screen has only
+  dragging. It could have buttons to nudge with, or the score could forgive a near miss.
+- **Should a challenge have to fit the board?** Any arrangement can be sent. So a friend may be
+  scored on edge cells for growth that they can't see, or get a speck of two cells. The dialog could
+  warn the sender. Also, about one surprise in 65 droops past the board's bottom edge.
+- **Is the quick sketch close enough?** During a drag it matches the scored plant by 90% for the
+  fern, and by 80% for eight of the largest copies. An exact one would be slower, and with two of
+  the largest copies a frame already takes up to 0.8 seconds without a GPU.
+
 ## The rules
 
 - There are at most 8 copies, and each is from 10% to 90% of the whole.
@@ -38,8 +56,10 @@ It's written in Stet, whose pages are experimental. It has been tried only in Ch
   copy or a size outside 10% to 90%, and reading one never panics.
 - The code of any arrangement that has a copy reads back as the same copies and colors.
 - Every challenge can be won: its target is never empty, and the sender's copies score 100% in any
-  order. Moving, resizing, turning and mirroring can take a copy to any placement. That doesn't say
-  that a pointer is fine enough, or that a person can find the answer.
+  order. That doesn't say that a person can find the answer.
+- No challenge is won by the copies that it opens with.
+- One move, resize, turn and mirror of the right amounts take a copy to any placement. That the keys
+  can make those amounts is only tested, and a pointer may be too coarse to.
 - Growing and scoring always finish, and don't panic, given stack enough for 64 repeats. A plant
   keeps to its allowance of buds.
 - The same placements in any order grow the very same plant, and get the same score.
@@ -47,7 +67,8 @@ It's written in Stet, whose pages are experimental. It has been tried only in Ch
   are exact. It's a win just when the match is at least 80%, and the stars come at their marks.
 - A winner has missed at most a fifth of the target, and spilled at most a quarter of its area.
   With the same matched cells, more misses or spills never raise a score.
-- Noting progress never lowers a best score, or changes another puzzle's entry.
+- Noting progress never lowers a best score, or changes another puzzle's entry. That one tab doesn't
+  save over another's work is only tested.
 - The selected copy always exists.
 
 The proofs stop at the functions in rules/, and say nothing of a plant's shape. Growth can't depend
@@ -76,7 +97,9 @@ are compared. If they're more than a cell apart, the scored plant is shown.
   and in 50 tries where each foot slips by up to 3 units each way and the turns are exact. The board
   is 1,000 units wide, and sizes are exact in both. Other small slips can lose, most of all on the
   fern, the fiddlehead and the kelp.
-- That a code that's cut short is refused.
+- That a code that's cut short is refused, and that the page then says its link is damaged. A link
+  that's cut before the end of `?name` or `?challenge` just opens the first plant.
+- That "Surprise me" grows a plant that stays clear of the board's top and sides.
 - All else that the page does and draws: dragging, touch, keys, undo, hints, saving and its layout.
 
 ## The code
