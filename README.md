@@ -24,7 +24,7 @@ It's written in Stet, whose pages are experimental. It has been tried only in Ch
   copies exact and a spare one left over, the match is 68%, and the hint marks a copy that's already
   there. Nor does it ask for the second of two identical copies.
 - **Is 80% too strict for thin plants?** A challenge with one large copy can be lost by a unit or
-  two, which is under a pixel. Shift and an arrow moves that finely, but a touch screen has only
+  two, which is about a pixel. Shift and an arrow moves that finely, but a touch screen has only
   dragging. It could have buttons to nudge with, or the score could forgive a near miss.
 - **Should a challenge have to fit the board?** Any arrangement can be sent. So a friend may be
   scored on edge cells for growth that they can't see, or get a speck of two cells. The dialog could
