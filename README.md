@@ -48,7 +48,7 @@ It's written in Stet, whose pages are experimental. It has been tried only in Ch
   and a third star. Hints cost nothing, and every plant is open from the start.
 - A challenge opens with two copies on the board, or with none if those two would win it.
 - A challenge's link holds its arrangement. That's obscured, but it isn't secret.
-- Tabs that are on the same plant show the same copies, and Undo takes back a change from any of them.
+- Tabs on the same plant show the same copies, and Undo takes back a change from any of them.
 
 ## What's proved
 
