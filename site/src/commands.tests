@@ -1,8 +1,6 @@
-import json
 import test_tabs { BrowserTab }
-import ./helpers { open_game, percent }
+import ./helpers { open_game, percent, saved_copies }
 import ./rules/challenge { Challenge }
-import ./rules/journal { Journal }
 import ./rules/placement { Placement }
 
 with test_tabs
@@ -26,8 +24,7 @@ test "the keys alone win a challenge whose thin plant needs an exact foot" {
 }
 
 fn saved_copy(tab: BrowserTab) -> Placement {
-  journal = json.try_decode<Journal>(tab.stored(:local, "journal") else "") else Journal()
-  journal.copies("fern")?.last() else panic("the fern has a saved copy")
+  saved_copies(tab, "fern")?.last() else panic("the fern has a saved copy")
 }
 
 fn leads_toward(choice: Action, now: Placement, wanted: Placement) -> Bool {

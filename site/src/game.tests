@@ -1,7 +1,7 @@
 import random
 import test_tabs { BrowserTab, css }
 import ./helpers {
-  choose, copy_count, open_game, percent, point_at, pull, readings, solve_cauliflower,
+  choose, copy_count, open_game, percent, point_at, pull, readings, saved_copies, solve_cauliflower,
 }
 
 with test_tabs
@@ -117,4 +117,22 @@ test "a saved copy that's as large as the whole is refused" {
   tab.store(:local, "journal", journal_with_size(100))
   tab.reload()
   expect readings(tab) == ["55%", "20°"]
+}
+
+test "Undo brings back a plant that was replaced before a visit and a reload" {
+  set_time_limit(120s)
+  tab = open_game("/?plant=greenhouse")
+  tab.click("Add a copy")
+  grown = saved_copies(tab, "greenhouse")
+  for _ in 0..3 { tab.click("Surprise me") }
+  choose(tab, "Fern")
+  choose(tab, "Greenhouse")
+  tab.reload()
+  expect tab.is_enabled("Undo")
+  for _ in 0..3 { tab.click("Undo") }
+  expect copy_count(tab) == 4 and saved_copies(tab, "greenhouse") == grown
+  tab.click("Undo")
+  expect saved_copies(tab, "greenhouse") == greenhouse.opening and tab.is_disabled("Undo")
+  choose(tab, "Fern")
+  expect tab.is_disabled("Undo")
 }

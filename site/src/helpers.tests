@@ -1,5 +1,8 @@
 // Steps that page tests share. Positions are in the board's units, with y pointing up.
+import json
 import test_tabs { BrowserTab, TestColor, css, open_blank_tab, wait }
+import ./rules/arrangement { Arrangement }
+import ./rules/journal { Journal }
 
 // Opens the page with its plant fully grown, and waits until it has been painted.
 pub fn open_game(address: Str = "/") -> BrowserTab {
@@ -8,6 +11,11 @@ pub fn open_game(address: Str = "/") -> BrowserTab {
   tab.visit(address)
   wait(50ms)
   tab
+}
+
+// The copies that a reload would bring, for the puzzle that has this key.
+pub fn saved_copies(tab: BrowserTab, key: Str) -> Arrangement? {
+  json.try_decode<Journal>(try tab.stored(:local, "journal"))?.copies(key)
 }
 
 pub fn pixels(tab: BrowserTab, canvas: Str, x: Int, y: Int) -> (F64, F64) {
