@@ -1,0 +1,146 @@
+// The steps to undo outlast a reload or a visit, unless storage runs short.
+import random
+import test_tabs { BrowserTab, css }
+import ./helpers { choose, copy_count, open_game, readings, saved_copies, solve_cauliflower }
+import ./rules/arrangement { Arrangement, seedling }
+import ./rules/puzzle { greenhouse }
+
+with test_tabs
+
+const twins = "865341be8-6b73bc9fc-6b73bc9fc-teal"
+const not_saved = "Your changes couldn't be saved on this device."
+
+type Deed = add | remove | nudge | replace | undo | reload | visit
+
+// `past` has what Undo should bring back, with the latest last.
+type Plot { key: Text, address: Text, copies: Arrangement, past: List<Arrangement> = [] }
+
+fn Plot.undo_in(edit self, tab: BrowserTab) {
+  @copies = @past.pop() else return
+  tab.click("Undo")
+  expect saved_copies(tab, @key) == @copies and copy_count(tab) == @copies.size
+}
+
+test "whatever two tabs do, each puzzle's Undo retraces its own steps, one at a time" {
+  set_time_limit(120s)
+  var rng = random.new(each(1, 2, 3))
+  var plots = [
+    Plot { key: "greenhouse", address: "/?plant=greenhouse", copies: greenhouse.opening },
+    Plot { key: "fern", address: "/?plant=fern", copies: seedling },
+    Plot { key: twins, address: "/?challenge={twins}", copies: seedling },
+  ]
+
+  tabs = List.filled_by(2, _ => open_game("/?plant=greenhouse"))
+  var shown = [0, 0]
+  for _ in 0..45 {
+    actor = rng.below(tabs.size)
+    (tab, at) = (tabs[actor], shown[actor])
+    match Deed.all[rng.below(Deed.all.size)] {
+      :add => tab.press("a")
+      :remove => tab.press("delete")
+
+      // This is one step, though the other tab hears of three changes.
+      :nudge => for key in ["left", "left", "up", "n"] { tab.press(key) }
+      :replace => tab.click(if at == 0 { "Surprise me" } else { "Start over" })
+      :undo => plots[at].undo_in(tab)
+      :reload => tab.reload()
+      :visit => {
+        shown[actor] = rng.below(plots.size)
+        tab.visit(plots[shown[actor]].address)
+      }
+    }
+
+    edit plot = plots[at]
+    if saved_copies(tab, plot.key) is some(copies) and copies != plot.copies {
+      plot.past.push(replace(edit plot.copies, copies))
+    }
+
+    expect tabs.map(it => it.is_enabled("Undo")) == shown.map(i => not plots[i].past.is_empty())
+  }
+
+  for edit plot in plots {
+    tabs[0].visit(plot.address)
+    while not plot.past.is_empty() { plot.undo_in(tabs[0]) }
+    expect tabs[0].is_disabled("Undo")
+  }
+}
+
+// Each step makes the selected copy 1% larger.
+fn take_steps(tab: BrowserTab, count: Int) {
+  for _ in 0..count {
+    tab.press("w")
+    tab.click("Copy 2")
+  }
+}
+
+fn undo_all(tab: BrowserTab) -> Int {
+  var count = 0
+  while tab.is_enabled("Undo") {
+    tab.click("Undo")
+    count += 1
+  }
+
+  count
+}
+
+test "a reload keeps the last 30 steps, and until then Undo goes further back" {
+  set_time_limit(120s)
+  tab = open_game("/?plant=fern")
+  take_steps(tab, 32)
+  reloads = each(true, false)
+  if reloads { tab.reload() }
+  expect (undo_all(tab), readings(tab)[0]) == if reloads { (30, "57%") } else { (32, "55%") }
+}
+
+// Fills Chromium's 5 MB, but for about this many bytes.
+fn leave_room(tab: BrowserTab, room: Int) {
+  // The tests' own browser takes a little over 100 bytes.
+  used = 150 + tab.stored_keys(:local).sum(key => key.size + (tab.stored(:local, key) else "").size)
+  tab.store(:local, "filler", "x".repeat(5 * 1024 * 1024 - used - room))
+}
+
+test "when storage runs short, other plants' steps give way to copies, stars and new steps" {
+  set_time_limit(120s)
+  tab = open_game("/?plant=fern")
+  take_steps(tab, 20)
+  leave_room(tab, 100)
+  choose(tab, "Cauliflower")
+  solve_cauliflower(tab)
+  expect not tab.is_visible(not_saved)
+  tab.reload()
+  expect tab.name_of(css("[aria-current] .stars")) == "3 stars" and undo_all(tab) == 2
+  choose(tab, "Fern")
+  expect readings(tab) == ["75%", "20°"] and tab.is_disabled("Undo")
+}
+
+test "when storage runs short, a plant's own steps give way to its copies, the oldest first" {
+  set_time_limit(120s)
+  tab = open_game("/?plant=fern")
+  take_steps(tab, 20)
+  leave_room(tab, 100)
+  for _ in 0..5 { tab.click("Add a copy") }
+  expect not tab.is_visible(not_saved)
+  tab.reload()
+  expect copy_count(tab) == 7
+  tab.click("Undo")
+  expect copy_count(tab) == 6 and undo_all(tab) < 24
+}
+
+test "with no storage at all, the page says so, and Undo still works" {
+  tab = open_game("/?plant=fern")
+  tab.set_storage_full(true)
+  take_steps(tab, 2)
+  expect tab.is_visible(not_saved) and undo_all(tab) == 2
+}
+
+test "progress that was saved without any steps still opens" {
+  tab = open_game("/?plant=fern")
+  placed = `{"x":0,"y":100,"size":70,"turn":5,"is_mirrored":false}`
+  tab.store(:local, "journal", `{"entries":{"fern":{"copies":[` + placed + `],"best":91}}}`)
+  tab.reload()
+  expect readings(tab) == ["70%", "5°"] and tab.is_disabled("Undo")
+  tab.click("Start over")
+  tab.reload()
+  tab.click("Undo")
+  expect readings(tab) == ["70%", "5°"] and tab.name_of(css("[aria-current] .stars")) == "2 stars"
+}
