@@ -17,9 +17,6 @@ It's written in Stet, whose pages are experimental. It has been tried only in Ch
 
 ## Questions for the owner
 
-- **Should a replaced plant be kept?** "Surprise me" and "Start over" save over the player's copies.
-  Undo brings them back, but not after a reload or a visit to another plant. The page could save its
-  history, or ask first.
 - **Should a hint say to remove a copy?** It only shows where one belongs. With the fern's three
   copies exact and a spare one left over, the match is 68%, and the hint marks a copy that's already
   there. Nor does it ask for the second of two identical copies.
@@ -48,7 +45,12 @@ It's written in Stet, whose pages are experimental. It has been tried only in Ch
   and a third star. Hints cost nothing, and every plant is open from the start.
 - A challenge opens with two copies on the board, or with none if those two would win it.
 - A challenge's link holds its arrangement. That's obscured, but it isn't secret.
-- Tabs on the same plant show the same copies, and Undo takes back a change from any of them.
+- Every plant, every challenge and the greenhouse keeps its own last 30 steps to undo, through
+  reloads and visits. Redo isn't kept.
+- If storage runs short, steps give way before any copies or stars do: first other puzzles' steps,
+  and then the oldest of this one's.
+- Tabs on the same plant show the same copies and share those 30 steps, so Undo takes back a change
+  from any of them.
 
 ## What's proved
 

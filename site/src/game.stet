@@ -1,7 +1,6 @@
 // The state of the game that's being played.
 import storage
 import ./addresses { puzzle_at_address }
-import ./rules/arrangement { Arrangement }
 import ./rules/bench { Bench }
 import ./rules/coloring { Coloring }
 import ./rules/grid { cells_of }
@@ -10,16 +9,18 @@ import ./rules/journal { Journal }
 import ./rules/placement { Placement }
 import ./rules/puzzle { Origin, greenhouse }
 import ./rules/score { judge, stars_for }
+import ./trails
 
 live saved = storage.slot("journal", Journal(), on.outside_change: follow_other_tab())
+live saved_trails = storage.watch(trails.prefix, on.outside_change: follow_other_tab())
 live chosen_coloring = storage.slot("coloring", greenhouse.coloring)
 
 // These two change together, so that one puzzle's copies are never judged against another.
 pub var puzzle = puzzle_at_address()
-pub var bench = Bench(resumed_copies())
+pub var bench = resumed_bench()
 
 // A tab saves only what it has changed, so that an idle one doesn't overwrite another's work.
-var noted_copies = @bench.copies
+var noted = @bench.trail()
 
 pub var hint: Placement? = none
 
@@ -34,22 +35,31 @@ task follow_address {
   restart on @addressed
 
   @puzzle = @addressed
-  @bench = Bench(resumed_copies())
-  @noted_copies = @bench.copies
+  @bench = resumed_bench()
+  @noted = @bench.trail()
   @hint = none
 }
 
-fn resumed_copies() -> Arrangement {
-  @saved.value.copies(@puzzle.origin.key()) else @puzzle.opening
+fn resumed_bench() -> Bench {
+  key = @puzzle.origin.key()
+  resumed = @saved.value.copies(key) else @puzzle.opening
+  Bench(resumed, trails.load(key)?.steps_before(resumed) else [])
 }
 
-// Otherwise this tab's next change would be saved over the other's work. It's a step to undo, so
-// the copies that were here aren't lost either.
+// Otherwise this tab's next change would be saved over the other's copies and steps. If the other
+// couldn't save its steps, this one keeps its own, and the change is one more.
 fn follow_other_tab() {
-  theirs = @saved.value.copies(@puzzle.origin.key()) else return
-  if theirs == @noted_copies { return }
-  @noted_copies = theirs
-  @bench.replace(theirs)
+  key = @puzzle.origin.key()
+  theirs = @saved.value.copies(key) else return
+  if trails.load(key) is some(trail) and trail.copies == theirs {
+    if trail == @noted { return }
+    @bench = Bench(theirs, trail.steps)
+  } else {
+    if theirs == @noted.copies { return }
+    @bench.replace(theirs)
+  }
+
+  @noted = @bench.trail()
   @hint = none
 }
 
@@ -57,7 +67,7 @@ pub fn best_stars(origin: Origin) -> Int { stars_for(@saved.value.best(origin.ke
 
 pub fn change(make_change: fn(edit Bench)) {
   make_change(edit @bench)
-  if @bench.is_dragging() or @copies == @noted_copies { return }
+  if @bench.is_dragging() or @bench.trail() == @noted { return }
   save()
   if @hint is some(wanted) and is_found(wanted, @copies) { @hint = none }
 }
@@ -70,8 +80,11 @@ pub fn toggle_hint() {
 
 fn save() {
   (key, latest, percent) = (@puzzle.origin.key(), @copies, @score.percent())
-  @saved.change(it => it.note(key, latest, percent))
-  @noted_copies = latest
+  @noted = @bench.trail()
+  trails.save(key, @noted, () => {
+    @saved.change(it => it.note(key, latest, percent))
+    not @saved.has_failed
+  })
 }
 
 pub fn start_over() {

@@ -1,6 +1,6 @@
 // The steps to undo outlast a reload or a visit, unless storage runs short.
 import random
-import test_tabs { BrowserTab, css }
+import test_tabs { BrowserTab, css, role }
 import ./helpers { choose, copy_count, open_game, readings, saved_copies, solve_cauliflower }
 import ./rules/arrangement { Arrangement, seedling }
 import ./rules/puzzle { greenhouse }
@@ -8,6 +8,9 @@ import ./rules/puzzle { greenhouse }
 with test_tabs
 
 const twins = "865341be8-6b73bc9fc-6b73bc9fc-teal"
+
+// Its tooltip says "Undo" too.
+const undo = role(:button, "Undo")
 const not_saved = "Your changes couldn't be saved on this device."
 
 type Deed = add | remove | nudge | replace | undo | reload | visit
@@ -17,7 +20,7 @@ type Plot { key: Text, address: Text, copies: Arrangement, past: List<Arrangemen
 
 fn Plot.undo_in(edit self, tab: BrowserTab) {
   @copies = @past.pop() else return
-  tab.click("Undo")
+  tab.click(undo)
   expect saved_copies(tab, @key) == @copies and copy_count(tab) == @copies.size
 }
 
@@ -55,13 +58,13 @@ test "whatever two tabs do, each puzzle's Undo retraces its own steps, one at a 
       plot.past.push(replace(edit plot.copies, copies))
     }
 
-    expect tabs.map(it => it.is_enabled("Undo")) == shown.map(i => not plots[i].past.is_empty())
+    expect tabs.map(it => it.is_enabled(undo)) == shown.map(i => not plots[i].past.is_empty())
   }
 
   for edit plot in plots {
     tabs[0].visit(plot.address)
     while not plot.past.is_empty() { plot.undo_in(tabs[0]) }
-    expect tabs[0].is_disabled("Undo")
+    expect tabs[0].is_disabled(undo)
   }
 }
 
@@ -75,8 +78,8 @@ fn take_steps(tab: BrowserTab, count: Int) {
 
 fn undo_all(tab: BrowserTab) -> Int {
   var count = 0
-  while tab.is_enabled("Undo") {
-    tab.click("Undo")
+  while tab.is_enabled(undo) {
+    tab.click(undo)
     count += 1
   }
 
@@ -110,7 +113,7 @@ test "when storage runs short, other plants' steps give way to copies, stars and
   tab.reload()
   expect tab.name_of(css("[aria-current] .stars")) == "3 stars" and undo_all(tab) == 2
   choose(tab, "Fern")
-  expect readings(tab) == ["75%", "20°"] and tab.is_disabled("Undo")
+  expect readings(tab) == ["75%", "20°"] and tab.is_disabled(undo)
 }
 
 test "when storage runs short, a plant's own steps give way to its copies, the oldest first" {
@@ -122,7 +125,7 @@ test "when storage runs short, a plant's own steps give way to its copies, the o
   expect not tab.is_visible(not_saved)
   tab.reload()
   expect copy_count(tab) == 7
-  tab.click("Undo")
+  tab.click(undo)
   expect copy_count(tab) == 6 and undo_all(tab) < 24
 }
 
@@ -138,9 +141,39 @@ test "progress that was saved without any steps still opens" {
   placed = `{"x":0,"y":100,"size":70,"turn":5,"is_mirrored":false}`
   tab.store(:local, "journal", `{"entries":{"fern":{"copies":[` + placed + `],"best":91}}}`)
   tab.reload()
-  expect readings(tab) == ["70%", "5°"] and tab.is_disabled("Undo")
+  expect readings(tab) == ["70%", "5°"] and tab.is_disabled(undo)
   tab.click("Start over")
   tab.reload()
-  tab.click("Undo")
+  tab.click(undo)
   expect readings(tab) == ["70%", "5°"] and tab.name_of(css("[aria-current] .stars")) == "2 stars"
+}
+
+// A tab that wakes up hears of many changes as one.
+test "a tab takes up another's steps even if they led back to the same copies" {
+  tab = open_game("/?plant=greenhouse")
+  tab.click("Mirror")
+  (start, mirrored) = (greenhouse.opening, saved_copies(tab, "greenhouse") else [])
+  theirs = Trail { steps: [start, mirrored, seedling], copies: mirrored }
+  tab.store(:local, "trail/greenhouse", json.encode(theirs))
+  tab.click("Add a copy")
+  tab.reload()
+  for _ in 0..2 { tab.click(undo) }
+  expect saved_copies(tab, "greenhouse") == seedling
+}
+
+test "a damaged trail costs only its steps" {
+  tab = open_game()
+  solve_cauliflower(tab)
+  tab.store(:local, "trail/cauliflower", `{"steps":[[{"x":0,"y":0,"size":100}]],"copies":[]}`)
+  tab.reload()
+  expect tab.is_visible("Best in show!") and tab.is_disabled(undo)
+}
+
+test "copies that an older page saved since come after the steps that were kept" {
+  tab = open_game("/?plant=fern")
+  tab.click("Add a copy")
+  tab.store(:local, "journal", `{"entries":{"fern":{"copies":[],"best":0}}}`)
+  tab.reload()
+  tab.click(undo)
+  expect copy_count(tab) == 3 and undo_all(tab) == 1
 }

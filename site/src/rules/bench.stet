@@ -2,6 +2,7 @@
 import extra/undo { History }
 import ./arrangement { Arrangement, most_copies }
 import ./placement { Placement }
+import ./trail { Trail, kept_steps }
 
 // A change to one copy.
 pub type Tweak = move(right: Int, up: Int) | resize(size: Int) | turn(degrees: Int) | mirror
@@ -17,8 +18,19 @@ pub type Bench {
   claim if @selected is some(index) { index < @copies.size }
   claim if @before_drag is some(before) { before.size == @copies.size }
 
-pub fn Bench.new(copies: Arrangement) -> Bench {
-  Bench { copies, selected: last_index(copies), history: History<Arrangement>.new() }
+// Undo brings back the `steps`, from the last to the first.
+pub fn Bench.new(copies: Arrangement, steps: [Arrangement] = []) -> Bench {
+  var history = History<Arrangement>.new()
+  for step in steps { history.record(step) }
+  Bench { copies, selected: last_index(copies), history }
+}
+
+// A History only shows its steps by undoing them, so this undoes a copy of it.
+pub fn Bench.trail(self) -> Trail {
+  var history = copy @history, earlier: Arrangement = copy @copies
+  var steps = List<Arrangement>()
+  while steps.size < kept_steps and history.undo(edit earlier) { steps.push(earlier) }
+  Trail { steps: steps.reversed(), copies: @copies }
 }
 
 pub fn Bench.selection(self) -> Placement? { @copies[try @selected] }
