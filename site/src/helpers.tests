@@ -13,6 +13,21 @@ pub fn open_game(address: Str = "/") -> BrowserTab {
   tab
 }
 
+// Reloads the puzzle that has this key, with these copies left on its board.
+pub fn place(tab: BrowserTab, key: Str, copies: Arrangement) {
+  var journal = Journal()
+  journal.note(key, copies, 0)
+  tab.store(:local, "journal", json.encode(journal))
+  tab.reload()
+}
+
+// Opens one of the twelve plants or the greenhouse, with these copies on its board.
+pub fn open_with(plant: Str, copies: Arrangement) -> BrowserTab {
+  tab = open_game("/?plant={plant}")
+  place(tab, plant, copies)
+  tab
+}
+
 // The copies that a reload would bring, for the puzzle that has this key.
 pub fn saved_copies(tab: BrowserTab, key: Str) -> Arrangement? {
   json.try_decode<Journal>(try tab.stored(:local, "journal"))?.copies(key)

@@ -1,13 +1,11 @@
 // What a player sees has to be what's scored. These read the canvases back, cell by cell.
-import json
 import test_tabs { BrowserTab, TestColor, css, wait }
-import ../helpers { color_at, copy_count, drag, is_painted, open_game }
+import ../helpers { color_at, copy_count, drag, is_painted, open_game, open_with }
 import ../rules/arrangement { Arrangement }
 import ../rules/challenge { Challenge }
 import ../rules/grid { Cells, cells_of }
 import ../rules/samples { Oddity, scattered }
 import ../rules/species { Species }
-import ../rules/journal { Journal }
 import ../rules/placement { Placement }
 
 with test_tabs
@@ -88,16 +86,6 @@ fn open_bare(secret: Arrangement) -> BrowserTab {
   tab
 }
 
-// Opens the fern, with these copies left on its board.
-fn open_fern_with(copies: Arrangement) -> BrowserTab {
-  var journal = Journal()
-  journal.note("fern", copies, 0)
-  tab = open_game("/?plant=fern")
-  tab.store(:local, "journal", json.encode(journal))
-  tab.reload()
-  tab
-}
-
 test "the silhouette of an odd challenge is the one that's scored" {
   set_time_limit(120s)
   secret = each(Oddity.all).copies()
@@ -158,7 +146,7 @@ test "the garden and a challenge's preview show the plant that the player's copi
     Oddity.slow_spiral.copies(),
     scattered(3),
   )
-  tab = open_fern_with(copies)
+  tab = open_with("fern", copies)
   expect Canvas(tab, "#plant").flaws_past_a_cell(cells_of(copies)) == []
   tab.click("Challenge a friend")
   expect Canvas(tab, "#preview").flaws(cells_of(copies)) == []
@@ -167,7 +155,7 @@ test "the garden and a challenge's preview show the plant that the player's copi
 test "the grid marks just the missed and spilled cells that are counted, on any screen" {
   set_time_limit(120s)
   (wanted, grown) = (cells_of(Species.fern.secret()), cells_of(scattered(3)))
-  tab = open_fern_with(scattered(3))
+  tab = open_with("fern", scattered(3))
   (width, pixel_ratio) = each((1280, 1.0), (390, 3.0))
   tab.resize(width, 800, pixel_ratio)
   tab.click("Show cells")

@@ -1,7 +1,15 @@
-import test_tabs { TestColor, css }
-import ../helpers { choose, color_at, drag, open_game, percent }
+import test_tabs { BrowserTab, TestColor, css }
+import ../helpers { choose, color_at, drag, open_game, open_with, percent, place }
+import ../rules/placement { Placement }
+import ../rules/species { Species }
 
 with test_tabs
+
+const fern = Species.fern.secret()
+const stray = Placement { x: 200, y: 400, size: 45 }
+
+// It's empty if no hint is showing.
+fn hint_text(tab: BrowserTab) -> Text { tab.texts(css(".hint")).join("") }
 
 test "a hint marks a missing copy without changing the score, and goes once that's in place" {
   tab = open_game()
@@ -25,4 +33,23 @@ test "a hint can be put away, and doesn't follow the player to another plant" {
   tab.click("Hint")
   choose(tab, "Fern")
   expect tab.count(css(".hint")) == 0
+}
+
+test "a hint says to remove a spare copy, and then that the match is perfect" {
+  (spare, match_with_it) = each((stray, "74%"), (fern[1], "88%"))
+  tab = open_with("fern", fern + [spare])
+  tab.click("Hint")
+  expect percent(tab) == match_with_it and hint_text(tab) == "Remove copy 4."
+  tab.click("Remove")
+  tab.click("Hint")
+  expect percent(tab) == "100%" and hint_text(tab) == "This is a perfect match."
+}
+
+test "a hint asks for the second of two identical copies" {
+  code = "865341be8-6b73bc9fc-6b73bc9fc-teal"
+  tab = open_game("/?challenge={code}")
+  twin = Placement { x: -100, y: 150, size: 45, turn: -62 }
+  place(tab, code, [Placement { x: 0, y: 240, size: 72 }, twin])
+  tab.click("Hint")
+  expect percent(tab) == "97%" and hint_text(tab).starts_with("Add a copy: size 45%, turn -62°.")
 }
