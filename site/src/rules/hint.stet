@@ -9,6 +9,9 @@ const close_enough = 30.0
 
 // The part of the secret that the player is furthest from having found.
 pub fn next_hint(secret: [Placement], copies: [Placement]) -> Placement? {
+  // A hint only marks a place that's still waiting for a copy.
+  claim if result is some(wanted) { copies.count_of(wanted) < secret.count_of(wanted) }
+
   secret.max_by(wanted => (gap_to(wanted, copies).to_int_clamped(), wanted.size))
 }
 

@@ -1,6 +1,7 @@
 import test_tabs { BrowserTab, TestColor, css }
 import ../helpers { choose, color_at, drag, open_game, open_with, percent, place }
-import ../rules/placement { Placement }
+import ../rules/placement { Placement, fresh_copy }
+import ../rules/samples { scattered }
 import ../rules/species { Species }
 
 with test_tabs
@@ -52,4 +53,42 @@ test "a hint asks for the second of two identical copies" {
   place(tab, code, [Placement { x: 0, y: 240, size: 72 }, twin])
   tab.click("Hint")
   expect percent(tab) == "97%" and hint_text(tab).starts_with("Add a copy: size 45%, turn -62°.")
+}
+
+// Goes by the hint's words alone, but for the foot, which the size and the turn identify.
+fn obey(text: Str, secret: [Placement], edit copies: List<Placement>) {
+  if text.starts_with("Remove") {
+    _ = copies.remove(number_in(text) - 1)
+    return
+  }
+
+  if not text.starts_with("Move") { copies.push(fresh_copy) }
+  at = if text.starts_with("Move") { number_in(text) - 1 } else { copies.size - 1 }
+  expect copies.count(it => it == copies[at]) > secret.count(it => it == copies[at])
+  marked = secret.first_where(it => text.contains("size {it.size}%, turn {it.turn}°"))
+    else panic("a hint marks one of the answer's copies")
+  is_mirrored =
+    text.contains("mirrored") or (copies[at].is_mirrored and not text.contains("Mirror off"))
+  copies[at] = Placement { ..marked, is_mirrored }
+}
+
+fn number_in(text: Str) -> Int {
+  text.words().list()[2].first_bytes(1).to_int() else panic("the hint names a copy")
+}
+
+test "doing what each hint says ends at 100%, and never moves a copy that's in its place" {
+  set_time_limit(120s)
+  seed = each(0..8)
+  secret = Species.staghorn.secret()
+  var copies: List<Placement> = scattered(seed)
+  for i in 0..copies.size by 2 { copies[i] = secret[(seed + i / 4) % 3] }
+  tab = open_with("staghorn", copies)
+  for _ in 0..max(copies.size, secret.size) {
+    if percent(tab) == "100%" { break }
+    tab.click("Hint")
+    obey(hint_text(tab), secret, edit copies)
+    place(tab, "staghorn", copies)
+  }
+
+  expect percent(tab) == "100%"
 }
