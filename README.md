@@ -17,9 +17,6 @@ It's written in Stet, whose pages are experimental. It has been tried only in Ch
 
 ## Questions for the owner
 
-- **Should a hint say to remove a copy?** It only shows where one belongs. With the fern's three
-  copies exact and a spare one left over, the match is 68%, and the hint marks a copy that's already
-  there. Nor does it ask for the second of two identical copies.
 - **Is 80% too strict for thin plants?** A challenge with one large copy can be lost by a unit or
   two, which is about a pixel. Shift and an arrow moves that finely, but a touch screen has only
   dragging. It could have buttons to nudge with, or the score could forgive a near miss.
@@ -43,6 +40,12 @@ It's written in Stet, whose pages are experimental. It has been tried only in Ch
   shows a quicker sketch, which is smaller if several copies are large.
 - Any arrangement that reaches 80% wins, in whatever order it was placed. 90% and 95% earn a second
   and a third star. Hints cost nothing, and every plant is open from the start.
+- A hint gives one step: a copy to add, or one to move or remove, by its number. Each copy stands
+  for at most one of the answer's, and one that's exactly in a place of its own is left alone. Of
+  identical spares, the highest number goes. At 100% it says "This is a perfect match."
+- A hint to add or move a copy has a solid ring for its foot and a dashed one for its handle, and
+  stays until the copy is exactly there. Any other change puts a hint away, unless it's still the
+  one that would be given, and removing a copy always does.
 - A challenge opens with two copies on the board, or with none if those two would win it.
 - A challenge's link holds its arrangement. That's obscured, but it isn't secret.
 - Every plant, every challenge and the greenhouse keeps its own last 30 steps to undo, through

@@ -4,9 +4,8 @@ import ./addresses { puzzle_at_address }
 import ./rules/bench { Bench }
 import ./rules/coloring { Coloring }
 import ./rules/grid { cells_of }
-import ./rules/hint { is_found, next_hint }
+import ./rules/hint { Hint, next_hint }
 import ./rules/journal { Journal }
-import ./rules/placement { Placement }
 import ./rules/puzzle { Origin, greenhouse }
 import ./rules/score { judge, stars_for }
 import ./trails
@@ -22,12 +21,14 @@ pub var bench = resumed_bench()
 // A tab saves only what it has changed, so that an idle one doesn't overwrite another's work.
 var noted = @bench.trail()
 
-pub var hint: Placement? = none
+// This is for the noted copies, which `hint` carries over to those on the board.
+var noted_hint: Hint? = none
 
 pub live copies = @bench.copies
 pub live coloring = if @puzzle.has_target() { @puzzle.coloring } else { @chosen_coloring.value }
 pub live target = cells_of(@puzzle.secret)
 pub live score = judge(@target, @copies)
+pub live hint = @noted_hint?.carried_over(@puzzle.secret, @noted.copies, @copies, @score.percent())
 
 live addressed = puzzle_at_address()
 
@@ -37,7 +38,7 @@ task follow_address {
   @puzzle = @addressed
   @bench = resumed_bench()
   @noted = @bench.trail()
-  @hint = none
+  @noted_hint = none
 }
 
 fn resumed_bench() -> Bench {
@@ -60,7 +61,7 @@ fn follow_other_tab() {
   }
 
   @noted = @bench.trail()
-  @hint = none
+  @noted_hint = none
 }
 
 pub fn best_stars(origin: Origin) -> Int { stars_for(@saved.value.best(origin.key())) }
@@ -68,14 +69,18 @@ pub fn best_stars(origin: Origin) -> Int { stars_for(@saved.value.best(origin.ke
 pub fn change(make_change: fn(edit Bench)) {
   make_change(edit @bench)
   if @bench.is_dragging() or @bench.trail() == @noted { return }
+  @noted_hint = @hint
   save()
-  if @hint is some(wanted) and is_found(wanted, @copies) { @hint = none }
 }
 
 pub fn choose_coloring(choice: Coloring) { @chosen_coloring.set(choice) }
 
 pub fn toggle_hint() {
-  @hint = if @hint is none { next_hint(@puzzle.secret, @copies) } else { none }
+  @noted_hint = if @hint is none {
+    next_hint(@puzzle.secret, @copies, @score.percent())
+  } else {
+    none
+  }
 }
 
 fn save() {

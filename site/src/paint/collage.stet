@@ -48,16 +48,22 @@ fn paint_copies(pen: Pen, stamp: Stamp, bench: Bench) {
   pen.global_alpha = 1.0
 }
 
-// These show where a copy's foot and its handle belong.
+// A solid ring shows where a copy's foot belongs, and a dashed one its handle.
 fn paint_rings(pen: Pen, wanted: Placement) {
-  for center in [wanted.foot(), handle_of(wanted)] {
-    draw_mark(pen, center, () => {
+  paint_ring(pen, wanted.foot(), 1, 1.0)
+  paint_ring(pen, handle_of(wanted), 8, 0.6)
+}
+
+// The ring is in this many dashes, which together cover the `share` of it.
+fn paint_ring(pen: Pen, center: Point, dashes: Int, share: F64) {
+  draw_mark(pen, center, () => {
+    for dash in 0..dashes {
       pen.begin_path()
-      pen.arc(0, 0, 17, 0, tau)
-      stroke_with(pen, "white", 6.0)
-      stroke_with(pen, hint_color, 3.0)
-    })
-  }
+      pen.arc(0, 0, 18, tau * F64(dash) / F64(dashes), tau * (F64(dash) + share) / F64(dashes))
+      stroke_with(pen, "white", 7.0)
+      stroke_with(pen, hint_color, 4.0)
+    }
+  })
 }
 
 fn paint_handles(pen: Pen, bench: Bench) {

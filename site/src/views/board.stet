@@ -90,7 +90,7 @@ fn board_pixels() -> Int { screen_pixels(document.element("canvas#board")) }
 
 fn paint() {
   pen = fresh_pen(document.element("canvas#board"))
-  paint_collage(pen, @stamps else return, game.bench, game.hint)
+  paint_collage(pen, @stamps else return, game.bench, game.hint?.wanted())
 }
 
 fn is_holding(event: PointerEvent) -> Bool { @hold?.pointer == event.id }

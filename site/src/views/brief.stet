@@ -2,7 +2,6 @@
 import icons { Icon }
 import ../addresses { is_link_damaged }
 import ../game
-import ../rules/hint { describe }
 
 pub view Brief() {
   live par = game.puzzle.secret.size.with_noun("copy", "copies")
@@ -25,7 +24,7 @@ pub view Brief() {
       </button>
     }
     <p id="tip" class.hint={game.hint is not none} aria-live="polite">
-      {game.hint.map(describe) else game.puzzle.tip}
+      {game.hint?.describe(game.copies) else game.puzzle.tip}
     </p>
   </header>
 }

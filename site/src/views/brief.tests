@@ -1,5 +1,5 @@
 import test_tabs { BrowserTab, TestColor, css }
-import ../helpers { choose, color_at, drag, open_game, open_with, percent, place }
+import ../helpers { choose, color_at, drag, open_game, open_with, percent, place, pull }
 import ../rules/placement { Placement, fresh_copy }
 import ../rules/samples { scattered }
 import ../rules/species { Species }
@@ -18,7 +18,8 @@ test "a hint marks a missing copy without changing the score, and goes once that
   tab.click("Hint")
 
   // Copy 5 is the nearest to both gaps. It's 291 from the upper one, and 259 from the lower.
-  expect tab.texts(css(".hint")) == ["A copy fits between the pink rings: size 47%, turn 35°."]
+  expect hint_text(tab)
+    == "Move copy 5: size 47%, turn 35°. Foot in the solid ring, handle in the dashed ring."
   expect percent(tab) == before
   drag(tab, (170, 230), (-400, 0))
   expect color_at(tab, "#board", 170, 427) == TestColor { r: 0xff, g: 0x2d, b: 0x95, a: 255 }
@@ -91,4 +92,36 @@ test "doing what each hint says ends at 100%, and never moves a copy that's in i
   }
 
   expect percent(tab) == "100%"
+}
+
+test "a hint that's showing goes when the copies are renumbered, and Undo doesn't bring it back" {
+  tab = open_with("fern", [fern[0], stray, stray.mirrored(), fern[1], fern[2]])
+  tab.click("Hint")
+  expect hint_text(tab).starts_with("Remove copy")
+  tab.click("Copy 1")
+  tab.click("Remove")
+  expect hint_text(tab) == ""
+  tab.press("ctrl+z")
+  expect hint_text(tab) == ""
+}
+
+test "a hint to add a copy names it once it's there, and stays until it's exactly in place" {
+  tab = open_with("fern", [fern[0], fern[1].moved(40, 0)])
+  tab.click("Hint")
+  expect hint_text(tab).starts_with("Add a copy: size 38%, turn 55°.")
+  tab.click("Add a copy")
+  drag(tab, (0, 400), (14, 90))
+  tab.type("Size", "38")
+  tab.type("Turn", "55")
+  expect hint_text(tab).starts_with("Move copy 3: size 38%, turn 55°.")
+  tab.press_in(css("#board"), "shift+right")
+  expect hint_text(tab) == ""
+}
+
+test "a perfect match stops being called one as soon as a drag spoils it" {
+  tab = open_with("fern", fern)
+  tab.click("Hint")
+  expect hint_text(tab) == "This is a perfect match."
+  pull(tab, (15, 90), (200, 400))
+  expect hint_text(tab) == ""
 }
