@@ -2,7 +2,9 @@
 // score.
 import ./arrangement { Arrangement }
 import ./frame { Point }
+import ./grid { cells_of }
 import ./placement { Placement }
+import ./score { judge }
 
 const crown = Point { y: 850.0 }
 
@@ -127,6 +129,7 @@ fn count_in(placements: [Placement], one: Placement) -> Int {
 // Pairs each copy that's exactly right with a place of its own, and returns the copies and the
 // places that are left.
 fn unpaired(secret: [Placement], copies: [Placement]) -> (List<Placement>, List<Placement>) {
+  claim result.1.size <= secret.size
   claim result.0.size - result.1.size == copies.size - secret.size
   claim every one: Placement {
     result.0.count_of(one) == max(copies.count_of(one) - secret.count_of(one), 0)
@@ -135,7 +138,7 @@ fn unpaired(secret: [Placement], copies: [Placement]) -> (List<Placement>, List<
 
   var spares = List<Placement>(), vacancies: List<Placement> = secret
   for done, placed in copies {
-    invariant spares.size - vacancies.size == done - secret.size
+    invariant spares.size - vacancies.size == done - secret.size and spares.size <= done
     invariant every one: Placement {
       spares.count_of(one) == max(copies[..done].count_of(one) - secret.count_of(one), 0)
         and vacancies.count_of(one) == max(secret.count_of(one) - copies[..done].count_of(one), 0)
@@ -194,4 +197,59 @@ fn gap(first: Placement, second: Placement) -> Int {
   crowns = (first.frame().place(crown) - second.frame().place(crown)).length()
   (feet + crowns).to_int_clamped()
     + (if first.is_mirrored == second.is_mirrored { 0 } else { mirror_gap })
+}
+
+// Doing exactly as each hint says, from any board, ends at 100%. There are at most eight steps to
+// go, each hint takes one off, and the hints only stop at 100%.
+pub proof fn hints_end_at_a_perfect_match(
+  secret: Arrangement,
+  copies: Arrangement,
+  percent: Int,
+  hint: Hint,
+) {
+  require not secret.is_empty() and percent == judge(cells_of(secret), copies).percent()
+  require hint == next_hint(secret, copies, percent)
+  claim 0 <= steps_left(secret, copies) <= 8
+  claim (hint == :perfect) == (percent == 100)
+  claim if hint != :perfect {
+    steps_left(secret, obeyed(hint, copies)) == steps_left(secret, copies) - 1
+  }
+
+  if is_permutation(copies, secret) {
+    score.every_target_can_be_matched(secret)
+    score.scores_alike_in_any_order(cells_of(secret), copies, secret)
+  } else if hint != :perfect {
+    sound_steps_help(hint, secret, copies)
+  }
+}
+
+// Only the proofs use this.
+fn obeyed(hint: Hint, copies: Arrangement) -> Arrangement {
+  var board: List<Placement> = copies
+  match hint {
+    :add(wanted) => board.push(wanted)
+    :move(index, wanted) => board[index] = wanted
+    :remove(index) => _ = board.remove(index)
+    :perfect => {}
+  }
+
+  board
+}
+
+spec fn steps_left(secret: Arrangement, copies: Arrangement) -> Int {
+  unpaired(secret, copies).1.size + max(copies.size - secret.size, 0)
+}
+
+proof fn sound_steps_help(hint: Hint, secret: Arrangement, copies: Arrangement) {
+  require hint.is_sound(secret, copies)
+  claim obeyed(hint, copies) returns _
+  claim steps_left(secret, obeyed(hint, copies)) == steps_left(secret, copies) - 1
+
+  spec before = unpaired(secret, copies).1
+  spec after = unpaired(secret, obeyed(hint, copies)).1
+  match hint {
+    :add(wanted) => prove is_permutation(after + [wanted], before)
+    :move(_, wanted) => prove is_permutation(after + [wanted], before)
+    else => prove is_permutation(after, before)
+  }
 }

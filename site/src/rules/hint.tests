@@ -61,3 +61,12 @@ expect Hint.move(0, large).describe([stray]) == "Move copy 1: size 80%, turn 0°
 
 expect Hint.move(0, large).describe([small])
   == "Move copy 1: size 80%, turn 0°, Mirror off. {rings}"
+
+// The proof takes it for granted that choosing a hint doesn't panic.
+test "from any board, eight hints reach the answer" (answer: Arrangement, start: Arrangement) {
+  set_time_limit(120s)
+  (secret, board) = each((answer, start), (scattered(7), start), (answer, scattered(15)))
+  var copies: Arrangement = board
+  for _ in 0..8 { copies = obeyed(hint_for(secret, copies), copies) }
+  expect copies.sorted_by(it => it.code()) == secret.sorted_by(it => it.code())
+}
