@@ -43,9 +43,9 @@ It's written in Stet, whose pages are experimental. It has been tried only in Ch
 - A hint gives one step: a copy to add, or one to move or remove, by its number. Each copy stands
   for at most one of the answer's, and one that's exactly in a place of its own is left alone. Of
   identical spares, the highest number goes. At 100% it says "This is a perfect match."
-- A hint to add or move a copy has a solid ring for its foot and a dashed one for its handle, and
-  stays until the copy is exactly there. Any other change puts a hint away, unless it's still the
-  one that would be given, and removing a copy always does.
+- A hint to add or move a copy draws it in pink stripes, with a solid ring for its foot and a dashed
+  one for its handle, and stays until the copy is exactly there. Any other change puts a hint away,
+  unless it's still the one that would be given, and removing a copy always does.
 - A challenge opens with two copies on the board, or with none if those two would win it.
 - A challenge's link holds its arrangement. That's obscured, but it isn't secret.
 - Every plant, every challenge and the greenhouse keeps its own last 30 steps to undo, through

@@ -4,15 +4,18 @@ import math { tau }
 import ../rules/bench { Bench }
 import ../rules/frame { Frame, Point }
 import ../rules/grip { handle_of }
-import ../rules/placement { Placement }
+import ../rules/placement { Placement, board_size }
 import ../rules/stalks { stalks_of }
 import ./foliage { outline_of }
-import ./pen { Pen, draw_within, fill_circle, pixel_of }
+import ./pen { Pen, board_corner, draw_within, fill_circle, pixel_of }
 import ./stamp { Stamp }
 
 pub const ink = "#1e2b24"
 const hint_color = "#ff2d95"
 const trunk_color = "#a9b592"
+
+// In CSS pixels, from side to side.
+const stripe_spacing = 9.0
 
 pub const copy_colors: List<Literal> = [
   "#f2a93b", "#4fb3e8", "#8cc152", "#b58cf0", "#f2705a", "#36c4ab", "#f08cc0", "#d6c52e",
@@ -23,9 +26,12 @@ pub data Stamps { silhouette: Stamp, copies: Stamp }
 pub fn paint_collage(pen: Pen, stamps: Stamps, bench: Bench, hint: Placement?) {
   pen.image_smoothing_quality = :medium
   stamps.silhouette.press(pen, Frame {}, ink)
-  if hint is some(wanted) { stamps.copies.press(pen, wanted.frame(), hint_color) }
   paint_copies(pen, stamps.copies, bench)
-  if hint is some(wanted) { paint_rings(pen, wanted) }
+  if hint is some(wanted) {
+    paint_stripes(pen, stamps.copies, wanted)
+    paint_rings(pen, wanted)
+  }
+
   paint_handles(pen, bench)
 }
 
@@ -48,6 +54,31 @@ fn paint_copies(pen: Pen, stamp: Stamp, bench: Bench) {
   pen.global_alpha = 1.0
 }
 
+// No copy is striped. These are opaque and lie over the copies, so that no color mixes with theirs,
+// and the copies show in the gaps between them.
+fn paint_stripes(pen: Pen, stamp: Stamp, wanted: Placement) {
+  for (color, width) in [("white", 6.0), (hint_color, 4.0)] {
+    pen.save()
+    pen.clip(stripes(width * pixel_of(pen), stripe_spacing * pixel_of(pen)))
+    stamp.press(pen, wanted.frame(), color)
+    pen.restore()
+  }
+}
+
+// They slant right across the board.
+fn stripes(width: F64, spacing: F64) -> Path2D {
+  (path, side) = (Path2D(), F64(board_size))
+  for stripe in 0..(2.0 * side / spacing).to_int_clamped() {
+    top = board_corner + Point { x: F64(stripe) * spacing - width / 2.0 }
+    path.move_to(top.x, top.y)
+    path.line_to(top.x + width, top.y)
+    path.line_to(top.x + width - side, top.y - side)
+    path.line_to(top.x - side, top.y - side)
+  }
+
+  path
+}
+
 // A solid ring shows where a copy's foot belongs, and a dashed one its handle.
 fn paint_rings(pen: Pen, wanted: Placement) {
   paint_ring(pen, wanted.foot(), 1, 1.0)
@@ -60,7 +91,7 @@ fn paint_ring(pen: Pen, center: Point, dashes: Int, share: F64) {
     for dash in 0..dashes {
       pen.begin_path()
       pen.arc(0, 0, 18, tau * F64(dash) / F64(dashes), tau * (F64(dash) + share) / F64(dashes))
-      stroke_with(pen, "white", 7.0)
+      stroke_with(pen, ink, 7.0)
       stroke_with(pen, hint_color, 4.0)
     }
   })

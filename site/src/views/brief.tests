@@ -1,5 +1,5 @@
-import test_tabs { BrowserTab, TestColor, css }
-import ../helpers { choose, color_at, drag, open_game, open_with, percent, place, pull }
+import test_tabs { BrowserTab, TestColor, css, wait }
+import ../helpers { choose, color_at, drag, open_game, open_with, percent, pixels, place, pull }
 import ../rules/placement { Placement, fresh_copy }
 import ../rules/samples { scattered }
 import ../rules/species { Species }
@@ -8,6 +8,21 @@ with test_tabs
 
 const fern = Species.fern.secret()
 const stray = Placement { x: 200, y: 400, size: 45 }
+const pink = TestColor { r: 0xff, g: 0x2d, b: 0x95, a: 255 }
+
+// These span one of a hint's stripes and the gap beside it.
+fn colors_across(tab: BrowserTab, x: Int, y: Int) -> List<TestColor> {
+  List.filled_by(10, i => color_at(tab, "#board", x - 9 + 2 * i, y))
+}
+
+// How many of 40 points round a ring at this place are pink.
+fn pink_round(tab: BrowserTab, x: Int, y: Int) -> Int {
+  wait(50ms)
+  (left, top) = pixels(tab, "#board", x, y)
+  List.filled_by(40, i => F64(9 * i).to_radians()).count(angle => {
+    tab.color_at(css("#board"), left + 18.0 * angle.cos(), top + 18.0 * angle.sin()) == pink
+  })
+}
 
 // It's empty if no hint is showing.
 fn hint_text(tab: BrowserTab) -> Text { tab.texts(css(".hint")).join("") }
@@ -22,7 +37,7 @@ test "a hint marks a missing copy without changing the score, and goes once that
     == "Move copy 5: size 47%, turn 35°. Foot in the solid ring, handle in the dashed ring."
   expect percent(tab) == before
   drag(tab, (170, 230), (-400, 0))
-  expect color_at(tab, "#board", 170, 427) == TestColor { r: 0xff, g: 0x2d, b: 0x95, a: 255 }
+  expect colors_across(tab, 170, 427).has(pink)
   drag(tab, (-400, 0), (130, 370))
   expect tab.count(css(".hint")) == 0
 }
@@ -37,14 +52,20 @@ test "a hint can be put away, and doesn't follow the player to another plant" {
   expect tab.count(css(".hint")) == 0
 }
 
+fn marks(tab: BrowserTab) -> Int {
+  (fern + [stray]).sum(placed => pink_round(tab, placed.x, placed.y))
+}
+
 test "a hint says to remove a spare copy, and then that the match is perfect" {
+  set_time_limit(120s)
   (spare, match_with_it) = each((stray, "74%"), (fern[1], "88%"))
   tab = open_with("fern", fern + [spare])
   tab.click("Hint")
   expect percent(tab) == match_with_it and hint_text(tab) == "Remove copy 4."
+  expect marks(tab) == 0
   tab.click("Remove")
   tab.click("Hint")
-  expect percent(tab) == "100%" and hint_text(tab) == "This is a perfect match."
+  expect percent(tab) == "100%" and hint_text(tab) == "This is a perfect match." and marks(tab) == 0
 }
 
 test "a hint asks for the second of two identical copies" {
@@ -54,6 +75,23 @@ test "a hint asks for the second of two identical copies" {
   place(tab, code, [Placement { x: 0, y: 240, size: 72 }, twin])
   tab.click("Hint")
   expect percent(tab) == "97%" and hint_text(tab).starts_with("Add a copy: size 45%, turn -62°.")
+
+  // Otherwise the twin's lever crosses the ring.
+  tab.click("Copy 1")
+
+  // The handle is 45% of 850 from the foot, at 62° left of upright.
+  expect pink_round(tab, -100, 150) == 40
+  expect 15 <= pink_round(tab, -438, 330) <= 30
+}
+
+test "a hint's stripes keep their own color over a copy, which shows between them" {
+  tab = open_game()
+  drag(tab, (170, 230), (136, 370))
+  drag(tab, (120, 90), (150, 260))
+  covered = color_at(tab, "#board", 170, 427)
+  tab.click("Hint")
+  expect hint_text(tab).starts_with("Move copy 5")
+  expect colors_across(tab, 170, 427).has(pink) and colors_across(tab, 170, 427).has(covered)
 }
 
 // Goes by the hint's words alone, but for the foot, which the size and the turn identify.
