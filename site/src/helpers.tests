@@ -5,9 +5,14 @@ import ./rules/arrangement { Arrangement }
 import ./rules/journal { Journal }
 
 // Opens the page with its plant fully grown, and waits until it has been painted.
-pub fn open_game(address: Str = "/") -> BrowserTab {
+pub fn open_game(address: Str = "/", on_phone: Bool = false) -> BrowserTab {
   tab = open_blank_tab()
   tab.set_reduced_motion(true)
+  if on_phone {
+    tab.add_touch_screen()
+    tab.resize(390, 800, 3.0)
+  }
+
   tab.visit(address)
   wait(50ms)
   tab
