@@ -1,5 +1,7 @@
+import random
 import test_tabs { BrowserTab, css, role }
-import ../helpers { open_game, percent, pixels, place }
+import ../helpers { open_game, percent, pixels, place, saved_copies }
+import ../rules/arrangement { seedling }
 import ../rules/placement { Placement }
 import ../rules/species { Species }
 
@@ -22,4 +24,64 @@ test "taps alone finish a fern whose large copy is a little off" {
   }
 
   expect percent(tab) == "100%"
+}
+
+fn tap_toward(tab: BrowserTab, gap: Int, less: Str, more: Str) {
+  for _ in 0..gap.abs() {
+    tab.tap(button(if gap < 0 { less } else { more }))
+  }
+}
+
+test "taps take a copy exactly to a placement nearby, up to every limit and round the dial" {
+  set_time_limit(120s)
+  (start, wanted) = each(
+    (
+      Placement { x: 1, y: 300, size: 50, turn: 1 },
+      Placement { x: -2, y: 301, size: 48, turn: -1 },
+    ),
+    (
+      Placement { x: 498, y: 937, size: 88, turn: 178 },
+      Placement { x: 500, y: 940, size: 90, turn: -179, is_mirrored: true },
+    ),
+    (
+      Placement { x: -499, y: -58, size: 11, turn: -179, is_mirrored: true },
+      Placement { x: -500, y: -60, size: 10, turn: 179 },
+    ),
+  )
+
+  tab = open_game("/?plant=fern", on_phone: true)
+  place(tab, "fern", [start, seedling[0]])
+  tab.tap("Copy 1")
+  tap_toward(tab, wanted.x - start.x, "Move left", "Move right")
+  tap_toward(tab, wanted.y - start.y, "Move down", "Move up")
+  tap_toward(tab, wanted.size - start.size, "Shrink", "Enlarge")
+  tap_toward(tab, (wanted.turn - start.turn + 180).floor_mod(360) - 180, "Turn left", "Turn right")
+  if wanted.is_mirrored != start.is_mirrored { tab.tap(button("Mirror")) }
+  expect saved_copies(tab, "fern") == [wanted, seedling[0]]
+}
+
+const keys_by_label: List<(Text, Text)> = [
+  ("Move left", "shift+left"), ("Move right", "shift+right"), ("Move up", "shift+up"),
+  ("Move down", "shift+down"), ("Turn left", "q"), ("Turn right", "e"), ("Shrink", "s"),
+  ("Enlarge", "w"), ("Mirror", "m"), ("Undo", "ctrl+z"),
+]
+
+// The fern and the kelp open with the same two copies.
+test "any run of taps, clicks or presses of Enter acts and undoes just as the keys do" {
+  set_time_limit(120s)
+  var rng = random.new(1)
+  (tapped, typed) = (open_game("/?plant=fern", on_phone: true), open_game("/?plant=kelp"))
+  for turn in 0..50 {
+    (label, key) = keys_by_label[if turn < 10 { turn } else { rng.below(keys_by_label.size) }]
+    if tapped.is_disabled(button(label)) { continue }
+    match rng.below(3) {
+      0 => tapped.tap(button(label))
+      1 => tapped.click(button(label))
+      else => tapped.press_in(button(label), "enter")
+    }
+
+    typed.press(key)
+    expect saved_copies(tapped, "fern") == saved_copies(typed, "kelp")
+    expect tapped.stored(:local, "trail/fern") == typed.stored(:local, "trail/kelp")
+  }
 }
