@@ -6,7 +6,8 @@ they grow into a plant. There are twelve plants to match, a greenhouse for inven
 link that turns any arrangement into a challenge for a friend.
 
 Drag a copy to move it, and pull its white handle to turn and resize it. The buttons under the board
-add, mirror and remove copies, and "How to play" lists the keys. Progress is kept in the browser.
+add, nudge, mirror and remove copies, and "How to play" lists the keys. Progress is kept in the
+browser.
 
     stet run --watch    # serves the page
     stet test           # runs the tests, which need Chromium and take a few minutes
@@ -17,9 +18,6 @@ It's written in Stet, whose pages are experimental. It has been tried only in Ch
 
 ## Questions for the owner
 
-- **Is 80% too strict for thin plants?** A challenge with one large copy can be lost by a unit or
-  two, which is about a pixel. Shift and an arrow moves that finely, but a touch screen has only
-  dragging. It could have buttons to nudge with, or the score could forgive a near miss.
 - **Should a challenge have to fit the board?** Any arrangement can be sent. So a friend may be
   scored on edge cells for growth that they can't see, or get a speck of two cells. The dialog could
   warn the sender. Also, about one surprise in 65 droops past the board's bottom edge.
@@ -40,6 +38,9 @@ It's written in Stet, whose pages are experimental. It has been tried only in Ch
   shows a quicker sketch, which is smaller if several copies are large.
 - Any arrangement that reaches 80% wins, in whatever order it was placed. 90% and 95% earn a second
   and a third star. Hints cost nothing, and every plant is open from the start.
+- The nudge buttons change the selected copy by one unit, one degree or 1%, so taps alone reach any
+  placement. They act and undo as the keys do, and repeat while they're held. On a 390 by 800 screen
+  they're in view with the board, the match and Mirror, and a 1280 by 800 window doesn't scroll.
 - A hint gives one step: a copy to add, or one to move or remove, by its number. Each copy stands
   for at most one of the answer's, and one that's exactly in a place of its own is left alone. Of
   identical spares, the highest number goes. At 100% it says "This is a perfect match."

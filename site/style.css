@@ -30,7 +30,7 @@ canvas {
 
 /* The two squares are as large as they can be with their controls still in the window. */
 .page {
-  --square: max(25rem, 100dvh - 16rem);
+  --square: max(25rem, 100dvh - 18rem);
   display: grid;
   grid-template: "masthead masthead" "shelf main" / 11rem minmax(0, 1fr);
   gap: 0.75rem 1.25rem;
@@ -58,13 +58,13 @@ main {
 /* On a phone the garden goes above the board, where a dragging hand doesn't hide it. */
 @media (width < 40rem) {
   :root { --panel-radius: 12px }
-  .page { gap: 0.5rem; padding: 0.5rem 0.75rem 1.5rem }
+  .page { gap: 0.3rem; padding: 0.25rem 0.75rem 1.5rem }
   .masthead { gap: 0.25rem }
   .masthead h1 { font-size: 1.1rem }
   .caption { position: absolute; width: 1px; overflow: hidden; clip-path: inset(50%) }
 
   main {
     grid-template-areas: "brief brief" "garden score" "board board" "tools tools" "growth growth";
-    gap: 0.6rem 0.75rem;
+    gap: 0.4rem 0.75rem;
   }
 }

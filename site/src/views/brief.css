@@ -16,5 +16,5 @@ p { grid-column: 1 / -1; margin: 0 }
 
 /* The board mustn't move when a hint takes the place of a longer tip. */
 @media (width < 62rem) {
-  #tip { min-height: 2lh; font-size: 0.9rem }
+  #tip { min-height: 2lh; font-size: 0.9rem; line-height: 1.25rem }
 }

@@ -1,6 +1,6 @@
 import random
-import test_tabs { BrowserTab, css, role }
-import ../helpers { open_game, percent, pixels, place, saved_copies }
+import test_tabs { BrowserTab, css, role, wait }
+import ../helpers { drag, open_game, percent, pixels, place, saved_copies }
 import ../rules/arrangement { seedling }
 import ../rules/placement { Placement }
 import ../rules/species { Species }
@@ -84,4 +84,80 @@ test "any run of taps, clicks or presses of Enter acts and undoes just as the ke
     expect saved_copies(tapped, "fern") == saved_copies(typed, "kelp")
     expect tapped.stored(:local, "trail/fern") == typed.stored(:local, "trail/kelp")
   }
+}
+
+fn turn_of(tab: BrowserTab) -> Int { saved_copies(tab, "fern")?.last()?.turn else 20 }
+
+type Release = lift | cancel | slide_off | deselect
+
+test "a held button repeats after a pause, until it's let go, and is one step to undo" {
+  set_time_limit(120s)
+  tab = open_game("/?plant=fern", on_phone: true)
+  release = each(Release.all)
+  if release == :slide_off {
+    tab.hover(button("Turn right"))
+    tab.pointer_down()
+  } else {
+    tab.finger_down(button("Turn right"), 10.0, 10.0)
+  }
+
+  wait(300ms)
+  expect turn_of(tab) == 21
+  wait(700ms)
+  expect 27 <= turn_of(tab) <= 32
+  match release {
+    :lift => tab.finger_up()
+    :cancel => tab.cancel_touch()
+    :slide_off => tab.hover(css("h2"))
+    :deselect => tab.press("n")
+  }
+
+  held = saved_copies(tab, "fern")
+  wait(1s)
+  expect saved_copies(tab, "fern") == held
+  tab.press("ctrl+z")
+  expect saved_copies(tab, "fern") == seedling
+}
+
+test "Enter repeats a button while it's held" {
+  tab = open_game("/?plant=fern")
+  tab.focus(button("Turn right"))
+  tab.key_down("enter")
+  for _ in 0..2 { tab.key_repeat("enter") }
+  tab.key_up("enter")
+  expect turn_of(tab) == 23
+}
+
+test "the buttons are disabled with no copy selected" {
+  tab = open_game("/?plant=fern")
+  drag(tab, (-450, 880), (-450, 880))
+  expect keys_by_label[..9].all(pair => tab.is_disabled(button(pair.0)))
+  tab.click("Copy 1")
+  expect keys_by_label[..9].all(pair => tab.is_enabled(button(pair.0)))
+}
+
+fn is_in_view(tab: BrowserTab, target: Str, width: F64) -> Bool {
+  box = tab.bounding_box(target)
+  box.x >= 0.0 and box.y >= 0.0 and box.x + box.width <= width and box.y + box.height <= 800.0
+}
+
+test "a phone shows the board, the match, the buttons and Mirror without scrolling" {
+  set_time_limit(120s)
+  tab = open_game(on_phone: true)
+  for kind in Species.all {
+    tab.visit("/?plant={kind.name}")
+    board = tab.bounding_box(css("#board"))
+    tab.tap("Hint")
+    expect tab.bounding_box(css("#board")) == board
+    targets = [css("#board"), css("#percent")] + keys_by_label[..9].map(pair => button(pair.0))
+    expect targets.filter(target => not is_in_view(tab, target, 390.0)) == []
+  }
+}
+
+test "a 1280 by 800 window needs no scrolling, even with eight copies and a hint" {
+  tab = open_game(each("/", "/?plant=greenhouse"))
+  tab.resize(1280, 800)
+  for _ in 0..5 { tab.press("a") }
+  if tab.is_visible("Hint") { tab.click("Hint") }
+  expect is_in_view(tab, css(".page"), 1280.0)
 }

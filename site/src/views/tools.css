@@ -26,3 +26,12 @@
 
 .slider input { grid-column: 1 / -1; width: 100%; margin: 0 }
 .amount { color: var(--cream); font-variant-numeric: tabular-nums }
+
+.fine { flex-wrap: nowrap; align-items: stretch }
+
+/* On a phone these go right under the board, to be in view with it and the match. */
+@media (width < 40rem) {
+  .fine { order: -1; gap: 0.25rem }
+  .fine > button { flex: 1; flex-direction: column; gap: 0; min-width: 0; height: 2.25rem; padding: 0 }
+  .fine span { font-size: 0.7rem; line-height: 1.2 }
+}

@@ -4,6 +4,7 @@ import ../commands { keep_arrows, perform, tweak }
 import ../game
 import ../paint/collage { copy_colors }
 import ../rules/placement { largest_size, smallest_size }
+import ./nudges { NudgeButton }
 
 live selection = game.bench.selection()
 
@@ -33,17 +34,27 @@ pub view Tools() {
         amount={@selection?.turn}
         on.slide={tweak(:turn(value))}
       />
+      <IconButton label="Remove" disabled={@selection is none} on.click={perform(:remove)}>
+        <Icon name={icons.trash_2}/>
+      </IconButton>
+    </div>
+    <div class="line fine">
+      <NudgeButton label="Move left" icon={icons.arrow_left} step={:nudge(-1, 0)}/>
+      <NudgeButton label="Move right" icon={icons.arrow_right} step={:nudge(1, 0)}/>
+      <NudgeButton label="Move up" icon={icons.arrow_up} step={:nudge(0, 1)}/>
+      <NudgeButton label="Move down" icon={icons.arrow_down} step={:nudge(0, -1)}/>
+      <NudgeButton label="Turn left" icon={icons.rotate_ccw} step={:turn_by(-1)}/>
+      <NudgeButton label="Turn right" icon={icons.rotate_cw} step={:turn_by(1)}/>
+      <NudgeButton label="Shrink" icon={icons.minimize_2} step={:resize_by(-1)}/>
+      <NudgeButton label="Enlarge" icon={icons.maximize_2} step={:resize_by(1)}/>
       <button
         class="small"
         aria-pressed={@selection?.is_mirrored else false}
         disabled={@selection is none}
         on.click={perform(:mirror)}
       >
-        <Icon name={icons.flip_vertical_2}/>"Mirror"
+        <Icon name={icons.flip_vertical_2}/><span>"Mirror"</span>
       </button>
-      <IconButton label="Remove" disabled={@selection is none} on.click={perform(:remove)}>
-        <Icon name={icons.trash_2}/>
-      </IconButton>
     </div>
   </section>
 }

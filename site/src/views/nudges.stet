@@ -1,0 +1,48 @@
+// A finger is too coarse for the last unit or degree, so these buttons do what the keys do.
+import icons { Drawing, Icon }
+import ../commands { Action, perform }
+import ../game
+
+const repeat_delay = 400ms
+const repeat_interval = 60ms
+
+// Like a key, it acts as it goes down, and repeats while it's held.
+pub view NudgeButton(label: Str, icon: Drawing, step: Action) {
+  action repeat() {
+    restart if running
+
+    (puzzle, selected) = (game.puzzle.origin, game.bench.selected)
+
+    // A large plant can take longer to paint than the delay, and a tap should still be one step.
+    _ = await Window.next_frame()
+    await sleep(repeat_delay)
+    while game.puzzle.origin == puzzle and game.bench.selected == selected {
+      perform(step)
+      await sleep(repeat_interval)
+    }
+  }
+
+  fn press(event: PointerEvent) {
+    if event.button != 0 { return }
+    perform(step)
+    repeat()
+  }
+
+  <button
+    class="small"
+    aria-label={label}
+    data-tip={label}
+    disabled={game.bench.selected is none}
+    on.pointerdown={press(event)}
+    on.pointerup={repeat.stop()}
+    on.pointercancel={repeat.stop()}
+    on.pointerleave={repeat.stop()}
+    on.blur={repeat.stop()}
+    on.contextmenu={if repeat.running { event.prevent_default() }}
+    // A click with no count comes from the keyboard, and had no pointer to go down.
+    on.click={if event.click_count == 0 { perform(step) }}
+    on.keydown={if event.repeat and event.key is "Enter" | " " { perform(step) }}
+  >
+    <Icon name={icon}/>
+  </button>
+}
