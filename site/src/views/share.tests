@@ -1,5 +1,7 @@
 import test_tabs { css, role }
-import ../helpers { copy_count, drag, is_painted, open_game, percent, readings }
+import ../helpers { copy_count, drag, is_painted, open_game, open_with, percent, place, readings }
+import ../rules/placement { Placement }
+import ../rules/species { Species }
 
 with test_tabs
 
@@ -92,4 +94,31 @@ test "wherever a link is cut past the first word of its query, the page says tha
     tab.visit(address.first_bytes(size))
     expect tab.count(role(:alert)) == (if size < address.size { 1 } else { 0 })
   }
+}
+
+const off_board = "Part of this plant is off the board, where your friend can't see it."
+const very_small = "This plant is very small, so it will be hard to match."
+
+test "the sender of an unfair challenge is warned, and can still send it" {
+  set_time_limit(120s)
+  [top, left, right] = Species.romanesco.secret() else panic("a romanesco has three copies")
+  cases: List<(List<Placement>, List<Text>)> = [
+    ([Placement { x: 0, y: 400, size: 80 }, left, right], [off_board]),
+    ([top, Placement { x: -100, y: 50, size: 45, turn: -130 }, right], [off_board]),
+    ([Placement { x: 91, y: 86, size: 89, turn: -12 }], [very_small]),
+    ([Placement { x: 0, y: -60, size: 10 }], [off_board, very_small]),
+    (Species.cauliflower.secret(), []),
+  ]
+
+  (copies, warnings) = cases[each(0..5)]
+  tab = open_with("greenhouse", copies)
+  tab.click("Challenge a friend")
+  expect tab.texts(css("dialog .warning")) == warnings
+  tab.click("Copy the link")
+  link = tab.value("Link")
+  expect tab.copied() == link
+
+  tab.visit(address_in(link))
+  place(tab, link.cut('=').1 else "", copies)
+  expect percent(tab) == "100%" and tab.count(role(:alert)) == 0
 }
