@@ -2,6 +2,7 @@
 // This slow model works out the cells again, and must call none of the game's geometry. It adds up
 // angles where the game multiplies frames, and tries every disc of a stalk on an endless grid.
 import ./arrangement { Arrangement }
+import ./fairness { warnings_for }
 import ./grid { Cells, cells_of, cells_under }
 import ./growth { Detail, grow }
 import ./placement { Placement }
@@ -17,7 +18,13 @@ type Verdict = bare | either | covered
 // A copy at any depth. Its `flip` is -1 if it's mirrored.
 type Pose { x: F64 = 0.0, y: F64 = 0.0, scale: F64 = 1.0, degrees: Int = 0, flip: Int = 1 }
 
-type Model { copies: List<Placement>, girth: F64, verdicts: List<Verdict> }
+// `outside` is the verdict on all that lies past the board's edges.
+type Model {
+  copies: List<Placement>,
+  girth: F64,
+  verdicts: List<Verdict>,
+  outside: Verdict = :bare,
+}
 
 fn Pose.locate(self, x: F64, y: F64) -> (F64, F64) {
   bearing = F64(@degrees).to_radians() + F64(@flip) * x.atan2(y)
@@ -65,7 +72,9 @@ fn Model.add_plant(edit self, pose: Pose, buds: Int, is_sure: Bool) {
 
 fn Model.add_bud(edit self, pose: Pose, is_sure: Bool) {
   radius = (150.0 + 10.0 * @girth) / (1.0 + 5.0 * pose.scale)
-  for cell in @touch(pose.locate(0.0, 0.8 * radius), radius * pose.scale) {
+  center = pose.locate(0.0, 0.8 * radius)
+  @try_edges(center, radius * pose.scale, is_sure)
+  for cell in @touch(center, radius * pose.scale) {
     if is_sure { @verdicts[cell] = :covered }
   }
 }
@@ -84,6 +93,7 @@ fn Model.add_stalk(edit self, pose: Pose, placed: Placement, is_sure: Bool) {
     )
 
     radius = @girth * pose.scale * mix(1.0, F64(placed.size) / 100.0, along)
+    @try_edges(center, radius, is_sure)
     stays = Map.of(@touch(center, radius), cell => (cell, 1 + (stays.get(cell) else 0)))
     for cell, steps in stays {
       if is_sure and F64(steps) * pose.scale >= 1.0 { @verdicts[cell] = :covered }
@@ -97,6 +107,17 @@ fn bezier(second: F64, third: F64, last: F64, along: F64) -> F64 {
 }
 
 fn mix(from: F64, to: F64, along: F64) -> F64 { from + (to - from) * along }
+
+// The board's middle is at (0, 440), and each edge is 500 from there.
+fn Model.try_edges(edit self, center: (F64, F64), radius: F64, is_sure: Bool) {
+  overhang = max(center.0.abs(), (center.1 - 440.0).abs()) + radius - 500.0
+  if overhang > -tie and @outside == :bare { @outside = :either }
+  if overhang > tie and is_sure { @outside = :covered }
+}
+
+fn Model.allows_warnings_for(self, copies: Arrangement) -> Bool {
+  @outside == if warnings_for(copies).has(:off_board) { :covered } else { :bare }
+}
 
 // Notes the cells that a disc may cover, and returns those that it surely does.
 fn Model.touch(edit self, center: (F64, F64), radius: F64) -> List<Int> {
@@ -137,6 +158,7 @@ test "every species covers the cells that the model says" {
   secret = each(Species.all).secret()
   model = Model(secret, 12_000)
   expect model.disputes(cells_of(secret)) == []
+  expect model.outside == :bare and warnings_for(secret) == []
   expect model.is_decisive()
 }
 
@@ -145,13 +167,37 @@ test "from one to eight turned and mirrored copies cover the cells that the mode
   copies = scattered(each(0..8))
   model = Model(copies, 12_000)
   expect model.disputes(cells_of(copies)) == []
+  expect model.allows_warnings_for(copies)
   expect model.is_decisive()
 }
 
 test "the oddest arrangements cover the cells that the model says" {
   set_time_limit(120s)
   copies = each(Oddity.all).copies()
-  expect Model(copies, 12_000).disputes(cells_of(copies)) == []
+  model = Model(copies, 12_000)
+  expect model.disputes(cells_of(copies)) == []
+  expect model.allows_warnings_for(copies)
+}
+
+// Each copy's plant crosses one edge as it's moved, by a bud or by a bend in a stalk.
+test "the warning about the board comes at the very unit where the model passes an edge" {
+  set_time_limit(120s)
+  (start, right, up) = each(
+    (Placement { x: 0, y: 440, size: 50 }, 0, 1),
+    (Placement { x: 230, y: 100, size: 50 }, 1, 0),
+    (Placement { x: -230, y: 100, size: 50 }, -1, 0),
+    (Placement { x: 200, y: -15, size: 10, turn: -10 }, 0, -1),
+  )
+
+  var seen = Set<Verdict>()
+  for step in 0..40 {
+    copies: Arrangement = [start.moved(step * right, step * up)]
+    model = Model(copies, 12_000)
+    expect model.allows_warnings_for(copies)
+    seen.add(model.outside)
+  }
+
+  expect seen.size == 2
 }
 
 type FewBuds = Int where 1 <= it <= 500
