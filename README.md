@@ -18,9 +18,6 @@ It's written in Stet, whose pages are experimental. It has been tried only in Ch
 
 ## Questions for the owner
 
-- **Should a challenge have to fit the board?** Any arrangement can be sent. So a friend may be
-  scored on edge cells for growth that they can't see, or get a speck of two cells. The dialog could
-  warn the sender. Also, about one surprise in 65 droops past the board's bottom edge.
 - **Is the quick sketch close enough?** During a drag it matches the scored plant by 90% for the
   fern, and by 80% for eight of the largest copies. An exact one would be slower, and with two of
   the largest copies a frame already takes up to 0.8 seconds without a GPU.
@@ -48,6 +45,8 @@ It's written in Stet, whose pages are experimental. It has been tried only in Ch
   one for its handle, and stays until the copy is exactly there. Any other change puts a hint away,
   unless it's still the one that would be given, and removing a copy always does.
 - A challenge opens with two copies on the board, or with none if those two would win it.
+- Any arrangement can be sent. The sender is warned if any of the scored plant lies past an edge of
+  the board, and if it covers fewer than 100 cells.
 - A challenge's link holds its arrangement. That's obscured, but it isn't secret.
 - Every plant, every challenge and the greenhouse keeps its own last 30 steps to undo, through
   reloads and visits. Redo isn't kept.

@@ -8,6 +8,7 @@ import ../paint/collage { ink }
 import ../paint/foliage { fill_plant }
 import ../paint/pen { fresh_pen }
 import ../rules/challenge { Challenge }
+import ../rules/fairness { warnings_for }
 import ../rules/grid { scored_plant }
 import ../rules/puzzle { unnamed }
 
@@ -29,6 +30,7 @@ view ShareDialog(on.close) {
   // preview.
   var sent = Challenge { secret: game.copies, coloring: game.coloring }
   live link = "{@page_address}{challenge_link(@sent, @name)}"
+  live warnings = warnings_for(@sent.secret)
 
   action copy_link() {
     skip if running
@@ -52,6 +54,9 @@ view ShareDialog(on.close) {
       <h2>"Can they regrow this?"</h2>
       <canvas id="preview" role="img" aria-label="Your plant's silhouette"></canvas>
       <p>"Your friend sees only this silhouette, and has to find the copies that it's made of."</p>
+      for warning in @warnings {
+        <p class="alert warning" role="alert">{warning.message}</p>
+      }
       <label>
         "Name your plant"
         <input maxlength="40" placeholder={unnamed} value={edit @name} on.input={@notice = ""}/>
