@@ -1,4 +1,4 @@
-import ./grid { cells_of }
+import ./grid { cells_of, scored_plant }
 import ./portrait { portrait_of }
 
 test "a surprise with a long tip isn't cut off at the top of the garden" {
@@ -12,4 +12,9 @@ test "no surprise is scored in the board's top row or at its sides" {
     cells = cells_of(mutant(seed))
     for i in 0..50 { expect not (cells[i] or cells[i * 50] or cells[i * 50 + 49]) }
   }
+}
+
+test "a surprise doesn't droop past the bottom edge" {
+  buds = scored_plant(mutant(each(73, 82, 113))).buds
+  expect buds.count(bud => bud.disc.center.y - bud.disc.radius < -60.0) == 0
 }
