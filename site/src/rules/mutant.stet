@@ -1,6 +1,7 @@
 // Makes up new plants. Most random arrangements are weeds, so these are mutations of a species.
 import random { Rng }
 import ./arrangement { Arrangement }
+import ./fairness { warnings_for }
 import ./placement { Placement }
 import ./silhouette { Silhouette }
 import ./species { Species }
@@ -9,6 +10,8 @@ const most_spread = 450.0
 const most_height = 860.0
 
 pub fn mutant(seed: Int) -> Arrangement {
+  claim warnings_for(result).is_empty()
+
   var rng = random.new(seed)
   var copies = List<Placement>()
   for placed in Species.all[rng.below(Species.all.size)].secret() {
