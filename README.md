@@ -47,6 +47,7 @@ It's written in Stet, whose pages are experimental. It has been tried only in Ch
 - A challenge opens with two copies on the board, or with none if those two would win it.
 - Any arrangement can be sent. The sender is warned if any of the scored plant lies past an edge of
   the board, and if it covers fewer than 100 cells.
+- No surprise, and none of the twelve plants, earns either warning.
 - A challenge's link holds its arrangement. That's obscured, but it isn't secret.
 - Every plant, every challenge and the greenhouse keeps its own last 30 steps to undo, through
   reloads and visits. Redo isn't kept.

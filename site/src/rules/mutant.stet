@@ -12,7 +12,15 @@ const most_height = 860.0
 pub fn mutant(seed: Int) -> Arrangement {
   claim warnings_for(result).is_empty()
 
+  // About one in 65 droops off the board, and is passed over.
   var rng = random.new(seed)
+  loop {
+    copies = candidate(edit rng)
+    if warnings_for(copies).is_empty() { return copies }
+  }
+}
+
+fn candidate(edit rng: Rng) -> Arrangement {
   var copies = List<Placement>()
   for placed in Species.all[rng.below(Species.all.size)].secret() {
     copies.push(mutated(placed, edit rng))
