@@ -1,5 +1,5 @@
 // What a player sees has to be what's scored. These read the canvases back, cell by cell.
-import test_tabs { BrowserTab, TestColor, css, wait }
+import test_tabs { BrowserTab, TestColor, becomes_true, css, wait }
 import ../helpers { color_at, copy_count, drag, is_painted, open_game, open_with }
 import ../rules/arrangement { Arrangement }
 import ../rules/challenge { Challenge }
@@ -7,6 +7,7 @@ import ../rules/grid { Cells, cells_of }
 import ../rules/samples { Oddity, scattered }
 import ../rules/species { Species }
 import ../rules/placement { Placement }
+import ./png { Picture }
 
 with test_tabs
 
@@ -173,4 +174,32 @@ test "the grid marks just the missed and spilled cells that are counted, on any 
 
   expect missed > 0 and spilled > 0
   expect tab.texts(css(".count")) == ["{missed} missed", "{spilled} spilled"]
+}
+
+// The cells that have anything but the night sky in them.
+fn painted_cells(picture: Picture) -> Cells {
+  var cells: Cells = List.filled(2500, false)
+  for y in 0..picture.width by 2 {
+    for x in 0..picture.width by 2 {
+      cell = y * 50 / picture.width * 50 + x * 50 / picture.width
+      if picture.color(x, y) != 0x111b15 { cells[cell] = true }
+    }
+  }
+
+  cells
+}
+
+test "a saved picture shows the player's plant, and not the one that the greenhouse opens with" {
+  set_time_limit(120s)
+  fern = Species.fern.secret()
+  tab = open_with("greenhouse", fern)
+  tab.click("Save a picture")
+  expect becomes_true(5s, () => tab.downloads().size == 1)
+
+  (painted, scored) = (painted_cells(Picture.read(tab.downloads()[0].body)), cells_of(fern))
+  for cell in 0..2500 {
+    near = around(cell % 50, cell / 50)
+    if painted[cell] { expect near.any(other => scored[other]) }
+    if scored[cell] { expect near.any(other => painted[other]) }
+  }
 }
