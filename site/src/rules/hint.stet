@@ -45,7 +45,7 @@ pub fn next_hint(secret: Arrangement, copies: Arrangement, percent: Int) -> Hint
 }
 
 // What a hint for the copies `before` becomes, now that they've changed and match by `percent`. It
-// stays while it's still the hint that would be given, or while the player is carrying it out.
+// stays while the player is carrying it out, or while it's still the hint that would be given.
 pub fn Hint.carried_over(
   self,
   secret: Arrangement,
@@ -65,13 +65,13 @@ pub fn Hint.carried_over(
 
   // Removing a copy renumbers the ones after it.
   if after.size < before.size { return none }
-  fresh = next_hint(secret, after, percent)
-  if fresh == self { return self }
-  if fresh == :perfect { return none }
-  wanted = try @wanted()
-  index = if self is :move(named, _) { named } else { before.size }
-  kept = Hint.move(index, wanted)
-  if kept.is_sound(secret, after) and differ_only_at(index, before, after) { kept } else { none }
+  if percent != 100 and @wanted() is some(wanted) {
+    index = if self is :move(named, _) { named } else { before.size }
+    kept = Hint.move(index, wanted)
+    if kept.is_sound(secret, after) and differ_only_at(index, before, after) { return kept }
+  }
+
+  if next_hint(secret, after, percent) == self { self } else { none }
 }
 
 // The place that the board marks.

@@ -54,6 +54,12 @@ test carried {
   :perfect, [large, small], [large, stray]                               => none
 }
 
+test "a hint to add a copy names it once it's added, even if more are missing" (seed: u16) {
+  secret = scattered(8 * Int(seed) + 4)
+  :add(wanted) = hint_for(secret, []) else panic("a bare board needs a copy")
+  expect Hint.add(wanted).carried_over(secret, [], [stray], 50) == :move(0, wanted)
+}
+
 const rings = "Foot in the solid ring, handle in the dashed ring."
 
 expect Hint.add(small).describe([]) == "Add a copy: size 30%, turn 60°, mirrored. {rings}"
