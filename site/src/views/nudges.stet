@@ -11,7 +11,8 @@ pub view NudgeButton(label: Str, icon: Drawing, step: Action) {
   action repeat() {
     restart if running
 
-    (puzzle, selected) = (game.puzzle.origin, game.bench.selected)
+    puzzle = game.puzzle.origin
+    selected = game.bench.selected else return
 
     // A large plant can take longer to paint than the delay, and a tap should still be one step.
     _ = await Window.next_frame()
