@@ -16,12 +16,6 @@ browser.
 
 It's written in Stet, whose pages are experimental. It has been tried only in Chromium.
 
-## Questions for the owner
-
-- **Is the quick sketch close enough?** During a drag it matches the scored plant by 90% for the
-  fern, and by 80% for eight of the largest copies. An exact one would be slower, and with two of
-  the largest copies a frame already takes up to 0.8 seconds without a GPU.
-
 ## The rules
 
 - There are at most 8 copies, and each is from 10% to 90% of the whole.
@@ -32,7 +26,8 @@ It's written in Stet, whose pages are experimental. It has been tried only in Ch
   nearest cell. The score doesn't depend on the screen, or on how far the growth is wound back.
 - The silhouette on the board is the plant that's scored, and the garden's finer plant stays within
   a cell of its own scored one. That's once the player pauses. Until then, and in a replay, the page
-  shows a quicker sketch, which is smaller if several copies are large.
+  shows a quicker sketch, which is smaller if several copies are large. It matches the scored plant
+  by 90% for the fern, and by 80% for eight of the largest copies.
 - Any arrangement that reaches 80% wins, in whatever order it was placed. 90% and 95% earn a second
   and a third star. Hints cost nothing, and every plant is open from the start.
 - The nudge buttons change the selected copy by one unit, one degree or 1%, so taps alone reach any
@@ -40,17 +35,19 @@ It's written in Stet, whose pages are experimental. It has been tried only in Ch
   they're in view with the board, the match and Mirror, and a 1280 by 800 window doesn't scroll.
 - A hint gives one step: a copy to add, or one to move or remove, by its number. Each copy stands
   for at most one of the answer's, and one that's exactly in a place of its own is left alone. Of
-  identical spares, the highest number goes. At 100% it says "This is a perfect match."
+  identical spares, the highest number goes. Adding and removing come before moving. At 100% it says
+  "This is a perfect match." Doing exactly as each hint says, from any board, ends there.
 - A hint to add or move a copy draws it in pink stripes, with a solid ring for its foot and a dashed
   one for its handle, and stays until the copy is exactly there. Any other change puts a hint away,
-  unless it's still the one that would be given, and removing a copy always does.
+  unless it's still the one that would be given, and removing a copy always does. It says "Mirror
+  off" for a copy that's mirrored and shouldn't be.
 - A challenge opens with two copies on the board, or with none if those two would win it.
 - Any arrangement can be sent. The sender is warned if any of the scored plant lies past an edge of
   the board, and if it covers fewer than 100 cells.
 - No surprise, and none of the twelve plants, earns either warning.
 - A challenge's link holds its arrangement. That's obscured, but it isn't secret.
 - Every plant, every challenge and the greenhouse keeps its own last 30 steps to undo, through
-  reloads and visits. Redo isn't kept.
+  reloads and visits, so Undo brings back a plant that was replaced within them. Redo isn't kept.
 - If storage runs short, steps give way before any copies or stars do: first other puzzles' steps,
   and then the oldest of this one's.
 - Tabs on the same plant show the same copies and share those 30 steps, so Undo takes back a change
@@ -65,7 +62,14 @@ It's written in Stet, whose pages are experimental. It has been tried only in Ch
   order. That doesn't say that a person can find the answer.
 - No challenge is won by the copies that it opens with.
 - One move, resize, turn and mirror of the right amounts take a copy to any placement. That the keys
-  can make those amounts is only tested, and a pointer may be too coarse to.
+  and the nudge buttons can make those amounts is only tested, and a drag may be too coarse to.
+- Doing exactly as each hint says, from any board, ends at 100% within eight steps, and the match is
+  called perfect just at 100%. A hint only moves or removes a copy that has no place of its own, and
+  the last of identical ones, and only marks a place that's empty. That choosing one never panics,
+  that it picks a nearby copy, and that its words and rings say the step, are only tested.
+- After the board changes, a hint that stays is either the one that would be given now, or a move
+  of a spare copy to the same empty place, with the other copies and their numbers unchanged.
+- The warning that a plant is very small comes just when it covers fewer than 100 cells.
 - Growing and scoring always finish, and don't panic, given stack enough for 64 repeats. A plant
   keeps to its allowance of buds.
 - The same placements in any order grow the very same plant, and get the same score.
@@ -86,17 +90,22 @@ tested, and so is a code's trip through a link's address.
 Each time the garden or a saved picture would show a finer plant than the scored one, their cells
 are compared. If they're more than a cell apart, the scored plant is shown.
 
+Each surprise is checked for the two warnings, and another is made if it earns one. It's proved that
+none gets past that check. That one is soon found is only tested.
+
 ## What's only tested
 
 - The geometry: that a copy lands where its placement says, and which cells a plant covers. Those
   are held to answers worked by hand, and to a separate model that shares none of the game's
   geometry. The model checks the twelve plants and 17 other arrangements in full, and generated ones
   with up to 500 buds. It lets a cell go either way on a tie, or if a stalk only grazes it.
+- The warning about the board. The model checks it for those 29 arrangements, and unit by unit as a
+  plant crosses each edge. None of the twelve plants earns a warning.
 - That growth past each edge and corner counts in the nearest cell.
 - That what's painted is what's scored. The board is read back for those 29 arrangements and for
   generated ones, and the garden and a challenge's preview for four. That reads each cell along the
   outline, and one in seven of the rest. A cell at the edge needn't have paint, since it may stand
-  for growth that's out of sight. A saved picture's pixels aren't read.
+  for growth that's out of sight. A saved picture is read back for the fern, to within a cell.
 - That each of the twelve plants stays clear of the board's top and sides, and isn't won at the
   start or with one of its copies left out.
 - That each is still won after one fixed slip of every copy, by 3 units right, 2 down and 1 degree,
@@ -106,12 +115,14 @@ are compared. If they're more than a cell apart, the scored plant is shown.
 - That a code that's cut short is refused, and that the page then says its link is damaged. A link
   that's cut before the end of `?name` or `?challenge` just opens the first plant.
 - That "Surprise me" grows a plant that stays clear of the board's top and sides.
-- All else that the page does and draws: dragging, touch, keys, undo, hints, saving and its layout.
+- That Undo retraces each puzzle's steps through reloads, visits and two tabs, which is held to a
+  model, and that the steps give way when Chromium's storage is really full.
+- All else that the page does and draws: dragging, touch, keys, saving and its layout.
 
 ## The code
 
 In site/src, rules/ has the plain functions and their claims, paint/ draws on canvases, and views/
-has the markup and its styles. game.stet holds the state.
+has the markup and its styles. game.stet holds the state, and trails.stet stores the steps to undo.
 
 The page uses Stet's look, icons, dialog, tooltips, shortcuts and extra/undo. It leaves these parts:
 
@@ -119,4 +130,4 @@ The page uses Stet's look, icons, dialog, tooltips, shortcuts and extra/undo. It
 - extra/zoomable would only enlarge the garden's pixels, and the garden is meant to line up with
   the board. The greenhouse saves a large picture for a closer look.
 - widgets/tabs takes the arrow keys, which nudge a copy here, and each plant is a link anyway.
-- widgets/toasts isn't used, since the two notices belong beside the things that they're about.
+- widgets/toasts isn't used, since the notices belong beside the things that they're about.

@@ -216,6 +216,7 @@ pub proof fn hints_end_at_a_perfect_match(
   }
 
   if is_permutation(copies, secret) {
+    // With no step left, the board is the answer in some order, and that scores 100%.
     score.every_target_can_be_matched(secret)
     score.scores_alike_in_any_order(cells_of(secret), copies, secret)
   } else if hint != :perfect {
