@@ -32,11 +32,29 @@ It's written in Stet, whose pages are experimental. It has been tried only in Ch
   and a third star. Hints cost nothing, and every plant is open from the start.
 - The nudge buttons change the selected copy by one unit, one degree or 1%, so taps alone reach any
   placement. They act and undo as the keys do, and repeat while they're held. On a 390 by 800 screen
-  they're in view with the board, the match and Mirror, and a 1280 by 800 window doesn't scroll.
+  they're in view with the board, the match, Settle and Mirror, and a 1280 by 800 window doesn't
+  scroll. Regrow and the growth slider are clear of the garden's picture.
+- Settle, or F, shifts the copies a little so that the plant matches better. One press changes each
+  by at most 20 units across, 20 up or down, 4 in size and 6° in turn. It never adds, removes,
+  mirrors or renumbers a copy, and the selection stays. It isn't in the greenhouse, and it's
+  disabled with no copies, at 100% and during a drag.
+- Settle goes only by the target's cells and the player's copies, so it may move a copy that was
+  exactly right. It needn't find the best fit, and another press may find more. The same copies on
+  the same target always settle to the same placements, in any order and on a device of any speed.
+- With every foot within 10 units, every size within 2 and every turn within 3°, one press wins each
+  of the twelve plants at least 19 times in 20, within five seconds on a laptop. No plant is won by
+  one press on its opening.
+- If the shown match rises, the board changes once, as one step to undo, and the page says "Settled
+  from 55% to 91%." Otherwise nothing changes, and it says "Nothing nearby fits better." Either
+  message goes when the copies next change, or when Settle is pressed again.
+- While Settle works, its button reads "Stop". Stop, F, Escape, starting a drag, any change to the
+  copies in any tab, and leaving the puzzle all end it, and it never lands later. Selecting a copy
+  or asking for a hint doesn't end it.
 - A hint gives one step: a copy to add, or one to move or remove, by its number. Each copy stands
   for at most one of the answer's, and one that's exactly in a place of its own is left alone. Of
   identical spares, the highest number goes. Adding and removing come before moving. At 100% it says
-  "This is a perfect match." Doing exactly as each hint says, from any board, ends there.
+  "This is a perfect match." Doing exactly as each hint says, from any board, ends there. Asking for
+  a hint that names a copy selects that copy.
 - A hint to add or move a copy draws it in pink stripes, with a solid ring for its foot and a dashed
   one for its handle, and stays until the copy is exactly there. Any other change puts a hint away,
   unless it's still the one that would be given, and removing a copy always does. It says "Mirror
