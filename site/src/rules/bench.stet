@@ -41,7 +41,7 @@ pub fn Bench.can_redo(self) -> Bool { @history.can_redo() }
 
 pub fn Bench.select(edit self, index: Int) {
   if index < 0 or index >= @copies.size { return }
-  @settle()
+  @let_go()
   @selected = index
 }
 
@@ -50,7 +50,7 @@ pub fn Bench.select_next(edit self) {
 }
 
 pub fn Bench.deselect(edit self) {
-  @settle()
+  @let_go()
   @selected = none
 }
 
@@ -74,7 +74,7 @@ pub fn Bench.remove(edit self) {
 }
 
 pub fn Bench.replace(edit self, take copies: Arrangement) {
-  @settle()
+  @let_go()
   if copies == @copies { return }
   @history.record(@copies)
   @selected = last_index(copies)
@@ -91,9 +91,9 @@ pub fn Bench.tweak(edit self, tweak: Tweak) {
   @last_tweak = tweak
 }
 
-// All the tweaks from now until the bench settles are one step to undo.
+// All the tweaks from now until the copy is let go are one step to undo.
 pub fn Bench.begin_drag(edit self) {
-  @settle()
+  @let_go()
   @before_drag = @copies
 }
 
@@ -103,19 +103,19 @@ pub fn Bench.cancel_drag(edit self) {
 }
 
 // Ends any drag or run of tweaks, and keeps what it did.
-pub fn Bench.settle(edit self) {
+pub fn Bench.let_go(edit self) {
   if @before_drag.take() is some(before) and before != @copies { @history.record(before) }
   @last_tweak = none
 }
 
 pub fn Bench.undo(edit self) {
-  @settle()
+  @let_go()
   @history.undo(edit @copies)
   @selected = kept_selection(@selected, @copies)
 }
 
 pub fn Bench.redo(edit self) {
-  @settle()
+  @let_go()
   @history.redo(edit @copies)
   @selected = kept_selection(@selected, @copies)
 }

@@ -64,7 +64,7 @@ test "whatever is done, Undo leads back to the start and Redo to the end" (steps
     }
   }
 
-  bench.settle()
+  bench.let_go()
   end = bench.copies
   var undone = 0
   while bench.can_undo() {

@@ -58,7 +58,7 @@ pub view Board() {
     class.grabbing={@hold is not none}
     on.pointerdown={press(event)}
     on.pointermove={move(event)}
-    on.pointerup={if is_holding(event) { game.change(it => it.settle()) }}
+    on.pointerup={if is_holding(event) { game.change(it => it.let_go()) }}
     on.pointercancel={if is_holding(event) { game.change(it => it.cancel_drag()) }}
   ></canvas>
 }

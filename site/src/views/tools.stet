@@ -107,7 +107,7 @@ view Slider(label: Str, unit: Str, low: Int, high: Int, amount: Int?, on.slide: 
       disabled={amount is none}
       value={@position}
       on.input={on.slide(value)}
-      on.pointerup={game.change(it => it.settle())}
+      on.pointerup={game.change(it => it.let_go())}
       on.keydown={keep_arrows(event)}
     />
   </label>
