@@ -76,11 +76,14 @@ pub fn change(make_change: fn(edit Bench)) {
 pub fn choose_coloring(choice: Coloring) { @chosen_coloring.set(choice) }
 
 pub fn toggle_hint() {
-  @noted_hint = if @hint is none {
-    next_hint(@puzzle.secret, @copies, @score.percent())
-  } else {
-    none
+  if @hint is not none {
+    @noted_hint = none
+    return
   }
+
+  given = next_hint(@puzzle.secret, @copies, @score.percent())
+  if given.named() is some(index) and index != @bench.selected { change(it => it.select(index)) }
+  @noted_hint = given
 }
 
 fn save() {

@@ -75,6 +75,11 @@ pub fn readings(tab: BrowserTab) -> List<Text> { tab.texts(css(".amount")) }
 
 pub fn copy_count(tab: BrowserTab) -> Int { tab.count(css("button.copy")) }
 
+// The selected copy's number, which is empty if there's none.
+pub fn selected(tab: BrowserTab) -> Text {
+  tab.texts(css("button.copy[aria-pressed=true]")).join("")
+}
+
 pub fn percent(tab: BrowserTab) -> Text { tab.texts(css("#percent")).join("") }
 
 // Drags the first plant's two stray copies home.

@@ -79,6 +79,11 @@ pub fn Hint.wanted(self) -> Placement? {
   if self is :add(wanted) | :move(_, wanted) { wanted } else { none }
 }
 
+// The index of the copy that its words name.
+pub fn Hint.named(self) -> Int? {
+  if self is :move(index, _) | :remove(index) { index } else { none }
+}
+
 pub fn Hint.describe(self, copies: [Placement]) -> Text {
   match self {
     :add(wanted) => "Add a copy: {directions(wanted, false)}"

@@ -1,5 +1,8 @@
 import test_tabs { BrowserTab, TestColor, css, wait }
-import ../helpers { choose, color_at, drag, open_game, open_with, percent, pixels, place, pull }
+import ../helpers {
+  choose, color_at, drag, open_game, open_with, percent, pixels, place, point_at, pull,
+  saved_copies, selected,
+}
 import ../rules/placement { Placement, fresh_copy }
 import ../rules/samples { scattered }
 import ../rules/species { Species }
@@ -91,6 +94,9 @@ test "a hint's stripes keep their own color over a copy, which shows between the
   covered = color_at(tab, "#board", 170, 427)
   tab.click("Hint")
   expect hint_text(tab).starts_with("Move copy 5")
+
+  // The hint selects copy 5, whose lever crosses this spot.
+  tab.click("Copy 4")
   expect colors_across(tab, 170, 427).has(pink) and colors_across(tab, 170, 427).has(covered)
 }
 
@@ -179,4 +185,38 @@ test "the longest hint doesn't move the board" {
   tab.click("Hint")
   expect hint_text(tab).starts_with("Move copy 5: size 32%, turn -135°, Mirror off.")
   expect tab.bounding_box(css("#board")) == board
+}
+
+const nearly_right = Placement { x: 2, y: 149, size: 83, turn: 4 }
+
+test "asking for a hint selects the copy that it names, with no step to undo" {
+  (copies, words, number) = each(
+    ([nearly_right] + fern[1..], "Move copy 1", "1"),
+    ([fern[0], stray] + fern[1..], "Remove copy 2", "2"),
+  )
+
+  tab = open_with("fern", copies)
+  tab.click("Copy 3")
+  tab.click("Hint")
+  expect hint_text(tab).starts_with(words) and selected(tab) == number
+  expect tab.is_disabled("Undo")
+}
+
+test "a hint that names no copy leaves the selection, and so does putting a hint away" {
+  tab = open_with("fern", each(fern, fern[..2], [nearly_right] + fern[1..]))
+  if percent(tab) == "76%" { tab.click("Hint") }
+  tab.click("Copy 2")
+  tab.click("Hint")
+  expect not hint_text(tab).starts_with("Move") and selected(tab) == "2"
+}
+
+test "a hint that selects another copy ends a drag, so the pointer doesn't take that one" {
+  tab = open_with("fern", [stray] + fern[1..])
+  pull(tab, (15, 90), (17, 90))
+  tab.press_in("Hint", "enter")
+  held = saved_copies(tab, "fern")
+  point_at(tab, 300, 300)
+  tab.pointer_up()
+  expect hint_text(tab).starts_with("Move copy 1") and selected(tab) == "1"
+  expect saved_copies(tab, "fern") == held and held?.first() == stray
 }
