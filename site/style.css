@@ -46,7 +46,8 @@ canvas {
 main {
   grid-area: main;
   display: grid;
-  grid-template: "brief brief" "board garden" "tools score" / minmax(0, 1fr) minmax(0, 1fr);
+  grid-template:
+    "brief brief" "board garden" "tools growth" "tools score" 1fr / minmax(0, 1fr) minmax(0, 1fr);
   align-content: start;
   gap: 0.75rem 1.25rem;
 }

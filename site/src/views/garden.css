@@ -7,27 +7,25 @@ canvas {
 .bare { grid-area: garden; place-self: center; padding: 1rem; color: var(--muted-foreground) }
 
 .growth {
-  grid-area: garden;
-  align-self: end;
+  grid-area: growth;
   display: flex;
-  align-items: end;
+  align-items: center;
   justify-content: space-between;
-  padding: 0.6rem;
+  gap: 0.75rem;
 }
 
 label {
-  gap: 0;
-  padding: 0.3rem 0.6rem 0.1rem;
-  border-radius: 10px;
-  background: #0a130ec0;
+  display: flex;
+  align-items: center;
+  gap: 0.6rem;
   color: var(--muted-foreground);
   font-size: 0.8rem;
+  white-space: nowrap;
 }
 
 input { width: 7rem; margin: 0 }
 
 @media (width < 40rem) {
-  .growth { grid-area: growth; align-items: center; gap: 0.75rem; padding: 0 }
-  label { flex: 1; background: none }
+  label { flex: 1; display: grid; gap: 0 }
   input { width: 100% }
 }
