@@ -65,3 +65,10 @@ pub fn Oddity.copies(self) -> Arrangement {
 fn giants(count: Int) -> Arrangement {
   List.filled_by(count, i => Placement { x: 30 * i - 40, y: 80, size: 90, turn: 9 * i - 12 })
 }
+
+// This matches the fern by 55%.
+pub const slipped_fern: Arrangement = [
+  Placement { x: 8, y: 144, size: 82, turn: 6 },
+  Placement { x: -7, y: 124, size: 36, turn: -55 },
+  Placement { x: 23, y: 84, size: 36, turn: 58 },
+]

@@ -44,6 +44,11 @@ pub fn Score.percent(self) -> Int {
   if @matched == 0 { 0 } else { 100 * @matched / (@matched + @missed + @spilled) }
 }
 
+// Whether it's the better match, even by less than the percentage shows.
+pub fn Score.beats(self, other: Score) -> Bool {
+  i128(@matched) * (other.missed + other.spilled) > i128(other.matched) * (@missed + @spilled)
+}
+
 pub fn Score.is_win(self) -> Bool {
   claim result == (@matched > 0 and @matched >= 4 * (@missed + @spilled))
 
