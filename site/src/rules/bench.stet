@@ -7,16 +7,25 @@ import ./trail { Trail, kept_steps }
 // A change to one copy.
 pub type Tweak = move(right: Int, up: Int) | resize(size: Int) | turn(degrees: Int) | mirror
 
+// How far a press of Settle has got. If it has raised the match, `from` is the percentage before.
+pub type Settling = working | raised(from: Int) | no_better | unavailable
+
+type Press { copies: Arrangement, stage: Settling }
+
 // While a drag lasts, `before_drag` has the copies as they were when it began.
 pub type Bench {
   pub readonly copies: Arrangement,
   pub readonly selected: Size?,
   before_drag: Arrangement? = none,
   last_tweak: Tweak? = none,
+  press: Press? = none,
   history: History<Arrangement>,
 }
   claim if @selected is some(index) { index < @copies.size }
   claim if @before_drag is some(before) { before.size == @copies.size }
+  // Settle's work and its message are about these very copies, so any change has to end them.
+  claim if @press is some(press) { press.copies == @copies }
+  claim if @press is some(press) and press.stage == :working { @before_drag is none }
 
 // Undo brings back the `steps`, from the last to the first.
 pub fn Bench.new(copies: Arrangement, steps: [Arrangement] = []) -> Bench {
@@ -36,6 +45,8 @@ pub fn Bench.trail(self) -> Trail {
 pub fn Bench.selection(self) -> Placement? { @copies[try @selected] }
 pub fn Bench.has_room(self) -> Bool { @copies.size < most_copies }
 pub fn Bench.is_dragging(self) -> Bool { @before_drag is not none }
+pub fn Bench.settling(self) -> Settling? { @press?.stage }
+pub fn Bench.is_settling(self) -> Bool { @settling() == :working }
 pub fn Bench.can_undo(self) -> Bool { @history.can_undo() }
 pub fn Bench.can_redo(self) -> Bool { @history.can_redo() }
 
@@ -79,6 +90,7 @@ pub fn Bench.replace(edit self, take copies: Arrangement) {
   @history.record(@copies)
   @selected = last_index(copies)
   @copies = copies
+  @press = none
 }
 
 // A run of like tweaks, as from a slider or a held key, is one step to undo.
@@ -89,16 +101,22 @@ pub fn Bench.tweak(edit self, tweak: Tweak) {
   if not @is_dragging() and not continues(@last_tweak, tweak) { @history.record(@copies) }
   @copies[index] = changed
   @last_tweak = tweak
+  @press = none
 }
 
 // All the tweaks from now until the copy is let go are one step to undo.
 pub fn Bench.begin_drag(edit self) {
   @let_go()
+  @stop_settling()
   @before_drag = @copies
 }
 
 pub fn Bench.cancel_drag(edit self) {
-  if @before_drag.take() is some(before) { @copies = before }
+  if @before_drag.take() is some(before) and before != @copies {
+    @copies = before
+    @press = none
+  }
+
   @last_tweak = none
 }
 
@@ -110,14 +128,40 @@ pub fn Bench.let_go(edit self) {
 
 pub fn Bench.undo(edit self) {
   @let_go()
-  @history.undo(edit @copies)
+  if @history.undo(edit @copies) { @press = none }
   @selected = kept_selection(@selected, @copies)
 }
 
 pub fn Bench.redo(edit self) {
   @let_go()
-  @history.redo(edit @copies)
+  if @history.redo(edit @copies) { @press = none }
   @selected = kept_selection(@selected, @copies)
+}
+
+pub fn Bench.begin_settling(edit self) {
+  if not @is_dragging() { @press = Press { copies: @copies, stage: :working } }
+}
+
+pub fn Bench.stop_settling(edit self) {
+  if @is_settling() { @press = none }
+}
+
+// Takes what the search `found` for the `asked` copies, which matched by `percent`. That's none if
+// the search couldn't be run.
+pub fn Bench.finish_settling(edit self, asked: Arrangement, percent: Int, found: Arrangement?) {
+  if not @is_settling() or asked != @copies { return }
+  stage: Settling = match found {
+    none => :unavailable
+    some(ends) if ends == asked => :no_better
+    some(ends) => {
+      selected = @selected
+      @replace(ends)
+      @selected = if selected is none { none } else { kept_selection(selected, ends) }
+      :raised(percent)
+    }
+  }
+
+  @press = Press { copies: @copies, stage }
 }
 
 fn tweaked(placement: Placement, tweak: Tweak) -> Placement {
