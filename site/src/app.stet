@@ -13,7 +13,7 @@ import ./views/share { ShareButton }
 import ./views/shelf { Shelf }
 import ./views/tools { Tools }
 
-const config = site.Config { base: "./" }
+const config = site.Config { base: "./", wasm: ["site/src/rules/settle"] }
 
 view Page() {
   <div class="page dark" on.keydown={press_key(event)}>

@@ -12,7 +12,8 @@ pub type Action =
   | resize_by(Int)
   | turn_by(Int)
   | mirror
-  | cancel_drag
+  | settle
+  | cancel
   | undo
   | redo
   | start_over
@@ -33,7 +34,8 @@ pub const commands: List<Command<Action>> = [
   Command { id: :resize_by(-1), label: "Shrink", keys: "s" },
   Command { id: :resize_by(1), label: "Enlarge", keys: "w" },
   Command { id: :mirror, label: "Mirror", keys: "m" },
-  Command { id: :cancel_drag, label: "Cancel a drag", keys: "escape" },
+  Command { id: :settle, label: "Settle, or stop", keys: "f" },
+  Command { id: :cancel, label: "Cancel a drag", keys: "escape" },
   Command { id: :remove, label: "Remove", keys: "backspace" },
   Command { id: :undo, label: "Undo", keys: "mod+z" },
   Command { id: :redo, label: "Redo", keys: "mod+shift+z" },
@@ -44,7 +46,11 @@ const unlisted: List<Command<Action>> = [Command { id: :remove, label: "Remove",
 var listener = Listener()
 
 pub fn press_key(event: KeyEvent) {
-  if @listener.press(event, commands + unlisted) is some(chosen) { perform(chosen) }
+  chosen = @listener.press(event, commands + unlisted) else return
+
+  // Otherwise a held F would keep stopping Settle and starting it again.
+  if chosen == :settle and event.repeat { return }
+  perform(chosen)
 }
 
 // A slider that has the focus keeps the arrow keys for itself.
@@ -62,7 +68,11 @@ pub fn perform(chosen: Action) {
     :resize_by(step) => tweak(:resize(selection.size + step))
     :turn_by(step) => tweak(:turn(selection.turn + step))
     :mirror => tweak(:mirror)
-    :cancel_drag => game.change(it => it.cancel_drag())
+    :settle => game.toggle_settling()
+    :cancel => game.change(it => {
+      it.cancel_drag()
+      it.stop_settling()
+    })
     :undo => game.change(it => it.undo())
     :redo => game.change(it => it.redo())
     :start_over => game.start_over()

@@ -1,5 +1,6 @@
 // The state of the game that's being played.
 import storage
+import worker
 import ./addresses { puzzle_at_address }
 import ./rules/bench { Bench }
 import ./rules/coloring { Coloring }
@@ -8,6 +9,7 @@ import ./rules/hint { Hint, next_hint }
 import ./rules/journal { Journal }
 import ./rules/puzzle { Origin, greenhouse }
 import ./rules/score { judge, stars_for }
+import ./rules/settle { settle }
 import ./trails
 
 live saved = storage.slot("journal", Journal(), on.outside_change: follow_other_tab())
@@ -29,6 +31,9 @@ pub live coloring = if @puzzle.has_target() { @puzzle.coloring } else { @chosen_
 pub live target = cells_of(@puzzle.secret)
 pub live score = judge(@target, @copies)
 pub live hint = @noted_hint?.carried_over(@puzzle.secret, @noted.copies, @copies, @score.percent())
+
+pub live can_settle = @puzzle.has_target()
+  and not (@copies.is_empty() or @score.percent() == 100 or @bench.is_dragging())
 
 live addressed = puzzle_at_address()
 
@@ -84,6 +89,20 @@ pub fn toggle_hint() {
   given = next_hint(@puzzle.secret, @copies, @score.percent())
   if given.named() is some(index) and index != @bench.selected { change(it => it.select(index)) }
   @noted_hint = given
+}
+
+pub fn toggle_settling() {
+  if @bench.is_settling() { @bench.stop_settling() } else if @can_settle { @bench.begin_settling() }
+}
+
+// The search has a thread of its own, which ends with this task.
+task settle_copies {
+  run while @bench.is_settling()
+  restart on @puzzle, @copies
+
+  (cells, asked, percent) = (@target, @copies, @score.percent())
+  found = await worker.run(() => settle(cells, asked))
+  change(it => it.finish_settling(asked, percent, found))
 }
 
 fn save() {

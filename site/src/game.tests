@@ -2,11 +2,10 @@ import random
 import test_tabs { BrowserTab, css }
 import ./helpers {
   choose, copy_count, open_game, percent, point_at, pull, readings, saved_copies, solve_cauliflower,
+  stars_of,
 }
 
 with test_tabs
-
-fn stars_of(tab: BrowserTab, name: Str) -> Text { tab.name_of(css("a[href$={name}] .stars")) }
 
 test "a win earns stars that outlast starting over, and leads to the next plant" {
   tab = open_game()

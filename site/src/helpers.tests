@@ -82,6 +82,8 @@ pub fn selected(tab: BrowserTab) -> Text {
 
 pub fn percent(tab: BrowserTab) -> Text { tab.texts(css("#percent")).join("") }
 
+pub fn stars_of(tab: BrowserTab, name: Str) -> Text { tab.name_of(css("a[href$={name}] .stars")) }
+
 // Drags the first plant's two stray copies home.
 pub fn solve_cauliflower(tab: BrowserTab) {
   drag(tab, (170, 230), (130, 370))

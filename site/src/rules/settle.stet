@@ -7,9 +7,9 @@ import ./placement { Placement }
 import ./score { Score, judge }
 
 // How far one press may take a copy.
-pub const foot_reach = 20
-pub const size_reach = 4
-pub const turn_reach = 6
+const foot_reach = 20
+const size_reach = 4
+const turn_reach = 6
 
 // How far the search moves a copy at each try, from coarse to fine.
 data Stride { units: Int, size: Int, degrees: Int }

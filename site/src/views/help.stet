@@ -55,6 +55,12 @@ view Rules() {
       "Cells that you miss and cells that you spill into both count against you. "
       "Any arrangement that's close enough wins, in any order."
     </p>
+    <p>
+      <strong>"Settle a near miss. "</strong>
+      "When the copies look right, Settle shifts each a little so that the plant matches better. "
+      "It sees only the silhouette, and never adds, removes or mirrors a copy. "
+      "You can undo it, or press it again. While it works, Stop or Escape ends it."
+    </p>
   </div>
 }
 

@@ -141,7 +141,7 @@ fn is_in_view(tab: BrowserTab, target: Str, width: F64) -> Bool {
   box.x >= 0.0 and box.y >= 0.0 and box.x + box.width <= width and box.y + box.height <= 800.0
 }
 
-test "a phone shows the board, the match, the buttons and Mirror without scrolling" {
+test "a phone shows the board, the match, Settle, the buttons and Mirror without scrolling" {
   set_time_limit(120s)
   tab = open_game(on_phone: true)
   for kind in Species.all {
@@ -149,7 +149,8 @@ test "a phone shows the board, the match, the buttons and Mirror without scrolli
     board = tab.bounding_box(css("#board"))
     tab.tap("Hint")
     expect tab.bounding_box(css("#board")) == board
-    targets = [css("#board"), css("#percent")] + keys_by_label[..9].map(pair => button(pair.0))
+    targets = [css("#board"), css("#percent"), button("Settle")]
+      + keys_by_label[..9].map(pair => button(pair.0))
     expect targets.filter(target => not is_in_view(tab, target, 390.0)) == []
   }
 }

@@ -1,7 +1,8 @@
 .scoreboard {
   grid-area: score;
   display: grid;
-  grid-template: "match meter" "match tally" "verdict verdict" / 6rem minmax(0, 1fr);
+  grid-template:
+    "match settle meter" "match tally tally" "verdict verdict verdict" / 6rem 4rem minmax(0, 1fr);
   align-content: start;
   gap: 0.15rem 0.75rem;
   font-variant-numeric: tabular-nums lining-nums;
@@ -12,6 +13,8 @@ p { margin: 0 }
 .match { grid-area: match; color: var(--muted-foreground) }
 .match strong { display: block; font: 600 2.5rem/1 var(--font-heading); color: var(--cream) }
 .won .match strong { color: var(--leaf) }
+
+#settle { grid-area: settle }
 
 .meter {
   grid-area: meter;
@@ -48,18 +51,33 @@ p { margin: 0 }
   justify-content: space-between;
   gap: 0.75rem;
   min-height: 2.25rem;
+  line-height: 1.25;
   color: var(--muted-foreground);
 }
 
-.won .verdict p { color: var(--cream); font-weight: 600 }
+#settled { color: var(--leaf) }
+.won #verdict { color: var(--cream); font-weight: 600 }
+
+/* In a narrow column the meter needs its whole row. */
+@media (width < 62rem) {
+  .scoreboard { grid-template: "match meter" "settle tally" "verdict verdict" / 6rem minmax(0, 1fr) }
+  #settle { align-self: start }
+}
 
 /* Here the score is above the board, so its height is fixed, or it would move the board mid-drag. */
 @media (width < 40rem) {
   .scoreboard { display: block; position: relative; height: 11rem; font-size: 0.8rem }
   .match strong { display: inline; font-size: 1.75rem }
+  #settle { position: absolute; inset-block-start: 0; inset-inline-end: 0; width: 3.4rem; padding: 0 }
   .mark { font-size: 0.6rem; margin-bottom: 0.1rem }
-  .meter { margin-block: 1rem 0.35rem }
+  .meter { margin-block: 0.9rem 0.25rem }
   .tally { display: grid; grid-template-columns: 1fr auto; gap: 0; line-height: 1.35 }
   .tally button { grid-area: 1 / 2 / 3 }
-  .verdict { display: grid; justify-content: stretch; gap: 0.3rem; margin-top: 0.3rem; line-height: 1.25 }
+  .verdict { display: grid; justify-content: stretch; gap: 0.25rem; margin-top: 0.2rem; line-height: 1.15 }
+  .verdict a { min-height: 1.75rem; padding-block: 0 }
+}
+
+@media (width < 23rem) {
+  .match strong { font-size: 1.35rem; line-height: 1.75rem }
+  #settled { font-size: 0.72rem }
 }

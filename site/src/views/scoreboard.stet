@@ -1,8 +1,10 @@
 // How well the plant in the garden matches its target.
 import icons { Icon }
 import ../addresses { greenhouse_link, species_link }
+import ../commands { perform }
 import ../game
 import ../paint/cells { missed_color, spilled_color }
+import ../rules/bench { Settling }
 import ../rules/score { Score, star_marks, stars_for, winning_mark }
 import ./garden
 
@@ -11,6 +13,9 @@ pub view Scoreboard(score: Score) {
 
   <section class="scoreboard" class.won={score.is_win()} aria-label="Score">
     <p class="match"><strong id="percent">"{@percent}%"</strong> " match"</p>
+    <button id="settle" class="small" disabled={not game.can_settle} on.click={perform(:settle)}>
+      if game.bench.is_settling() { "Stop" } else { "Settle" }
+    </button>
     <Meter percent={@percent}/>
     <div class="tally">
       <span class="count">
@@ -28,7 +33,10 @@ pub view Scoreboard(score: Score) {
       </button>
     </div>
     <div class="verdict">
-      <p id="verdict" role="status">{verdict(stars_for(@percent))}</p>
+      <div>
+        <p id="settled" role="status">{report(game.bench.settling(), @percent)}</p>
+        <p id="verdict" role="status">{verdict(stars_for(@percent))}</p>
+      </div>
       if score.is_win() { <Onward/> }
     </div>
   </section>
@@ -51,6 +59,15 @@ view Meter(percent: Int) {
       <span class="mark" class.earned={percent >= mark} style.left="{mark}%">"★"</span>
     }
   </div>
+}
+
+fn report(settling: Settling?, percent: Int) -> Text {
+  match settling {
+    none | some(:working) => ""
+    some(:raised(from)) => "Settled from {from}% to {percent}%."
+    some(:no_better) => "Nothing nearby fits better."
+    some(:unavailable) => "Settle couldn't load. Try again."
+  }
 }
 
 fn verdict(stars: Int) -> Text {
