@@ -102,7 +102,18 @@ task settle_copies {
 
   (cells, asked, percent) = (@target, @copies, @score.percent())
   found = await worker.run(() => settle(cells, asked))
+
+  // A tab that was frozen meanwhile may not have heard of another's change.
+  @saved.read_again()
   change(it => it.finish_settling(asked, percent, found))
+}
+
+// A browser may keep a page that's left, and Back would then let Settle carry on.
+task stop_settling_when_left {
+  run while @bench.is_settling()
+
+  await Window.wait_for(["pagehide"])
+  @bench.stop_settling()
 }
 
 fn save() {

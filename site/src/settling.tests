@@ -1,10 +1,12 @@
 // Settle, from its button to the board. In these tests its search takes 10 ms of the page's time.
+import json
 import test_tabs { BrowserTab, css, role, wait }
 import ./helpers {
   choose, drag, open_game, open_with, percent, place, pull, saved_copies, selected, stars_of,
 }
 import ./rules/arrangement { Arrangement }
 import ./rules/grid { cells_of }
+import ./rules/journal { Journal }
 import ./rules/placement { Placement, fresh_copy }
 import ./rules/samples { slipped_fern }
 import ./rules/score { judge, stars_for }
@@ -135,4 +137,105 @@ test "a message and a win don't move or cover the board, or make a laptop's wind
   expect not tab.bounding_box("Settle").overlaps(tab.bounding_box(css("#percent")))
   expect not tab.overflows_horizontally(css("html"))
   if width == 1280 { expect tab.bounding_box(css(".page")).height <= 800.0 }
+}
+
+const nudged_fern: Arrangement = slipped_fern[..2] + [slipped_fern[2].moved(-1, 0)]
+
+type Interruption = stop | key | escape | drag | nudge | nudge_and_undo | other_tab | visit | leave
+
+test "whatever ends Settle, it never lands later, and the player's own change is kept" {
+  set_time_limit(120s)
+  interruption = each(Interruption.all)
+  tab = open_with("fern", slipped_fern)
+  other = if interruption == :other_tab { open_game("/?plant=fern") } else { tab }
+  tab.click("Settle")
+  expect tab.is_visible("Stop")
+  match interruption {
+    :stop => tab.click("Stop")
+    :key => tab.press("f")
+    :escape => tab.press("escape")
+    :drag => drag(tab, (23, 84), (23, 84))
+    :nudge | :other_tab => other.click(role(:button, "Move left"))
+    :nudge_and_undo => {
+      tab.press("shift+left")
+      tab.click("Undo")
+    }
+    :visit => choose(tab, "Zigzag kelp")
+    :leave => tab.fire_event(css("body"), "pagehide")
+  }
+
+  expect not tab.is_visible("Stop")
+  wait(10s)
+  is_changed = interruption is :nudge | :other_tab
+  expect saved_copies(tab, "fern") == if is_changed { nudged_fern } else { slipped_fern }
+  expect message(tab) == "" and tab.is_enabled("Undo") == is_changed
+  expect saved_copies(tab, "kelp") is none
+  expect stars_of(tab, "fern") == "0 stars" and stars_of(tab, "kelp") == "0 stars"
+}
+
+test "Settle doesn't follow the player to a plant that has the very same copies, or back again" {
+  set_time_limit(120s)
+  tab = open_game("/?plant=fern")
+  tab.click("Settle")
+  choose(tab, "Zigzag kelp")
+  if each(false, true) { tab.back() }
+  wait(10s)
+  expect tab.stored(:local, "journal") is none and message(tab) == ""
+}
+
+test "a press after a change settles the changed copies" {
+  set_time_limit(120s)
+  tab = open_with("fern", slipped_fern)
+  for key in ["f", "shift+left", "f"] { tab.press(key) }
+  wait(10s)
+  expect saved_copies(tab, "fern") == settle(cells_of(fern), nudged_fern)
+  tab.click("Undo")
+  expect saved_copies(tab, "fern") == nudged_fern
+}
+
+test "Settle goes on through a held F, a hint, a choice of copy and another tab's other plant" {
+  set_time_limit(120s)
+  (tab, other) = (open_with("fern", slipped_fern), open_game("/?plant=kelp"))
+  tab.key_down("f")
+  tab.key_repeat("f")
+  tab.key_up("f")
+  tab.click("Hint")
+  tab.click("Copy 2")
+  other.press("a")
+  expect tab.is_visible("Stop")
+  wait(50ms)
+  expect message(tab).starts_with("Settled from 55%") and selected(tab) == "2"
+}
+
+test "if two tabs settle one plant at once, it's shifted once" {
+  set_time_limit(120s)
+  tabs = [open_with("fern", slipped_fern), open_game("/?plant=fern")]
+  for tab in tabs { tab.click("Settle") }
+  wait(10s)
+  expect saved_copies(tabs[0], "fern") == settle(cells_of(fern), slipped_fern)
+  expect percent(tabs[0]) == percent(tabs[1])
+  tabs[1].click("Undo")
+  expect tabs.map(percent) == ["55%", "55%"] and tabs[0].is_disabled("Undo")
+}
+
+test "Settle doesn't overwrite another tab's change that this one hasn't heard of" {
+  set_time_limit(120s)
+  tab = open_with("fern", slipped_fern)
+  tab.click("Settle")
+  var journal = Journal()
+  journal.note("fern", nudged_fern, 0)
+  tab.store(:local, "journal", json.encode(journal), is_heard: false)
+  wait(10s)
+  expect saved_copies(tab, "fern") == nudged_fern and message(tab) == ""
+}
+
+test "Settle still lands when nothing can be saved" {
+  set_time_limit(120s)
+  tab = open_with("fern", slipped_fern)
+  tab.set_storage_full(true)
+  tab.press("shift+left")
+  press_and_wait(tab)
+  ends = settle(cells_of(fern), nudged_fern)
+  expect percent(tab) == "{judge(cells_of(fern), ends).percent()}%"
+  expect message(tab).starts_with("Settled")
 }
