@@ -143,12 +143,20 @@ pub fn Bench.begin_settling(edit self) {
 }
 
 pub fn Bench.stop_settling(edit self) {
+  claim not @is_settling() and @copies == old @copies
+
   if @is_settling() { @press = none }
 }
 
 // Takes what the search `found` for the `asked` copies, which matched by `percent`. That's none if
 // the search couldn't be run.
 pub fn Bench.finish_settling(edit self, asked: Arrangement, percent: Int, found: Arrangement?) {
+  spec is_awaited = old @is_settling() and asked == old @copies
+  claim if not is_awaited { identical(self, old self) }
+  claim if is_awaited { @copies == (found else asked) and not @is_settling() }
+  claim if @copies == old @copies { identical(@history, old @history) }
+  claim if @copies.size == old @copies.size { @selected == old @selected }
+
   if not @is_settling() or asked != @copies { return }
   stage: Settling = match found {
     none => :unavailable

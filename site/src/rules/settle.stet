@@ -27,16 +27,83 @@ const rounds_per_stride = 3
 const middle = Point { y: 400.0 }
 
 // Where one copy stood, and where it's to go.
-data Shift { from: Placement, to: Placement }
+type Shift { from: Placement, to: Placement }
+  claim is_allowed(@from, @to)
+
 type Shifts = List<Shift> where it.size <= most_copies
+
+spec fn is_allowed(from: Placement, to: Placement) -> Bool {
+  turned = (to.turn - from.turn).abs()
+  -20 <= to.x - from.x <= 20
+    and -20 <= to.y - from.y <= 20
+    and -4 <= to.size - from.size <= 4
+    and min(turned, 360 - turned) <= 6
+    and to.is_mirrored == from.is_mirrored
+}
 
 // Returns the copies as they are, unless it finds a way to raise the match that's shown.
 export fn settle(target: Cells, copies: Arrangement) -> Arrangement {
-  ends_of(in_order_of(copies, search(target, in_standard_order(copies))))
+  claim terminates
+  claim result.size == copies.size
+  claim every i in 0..copies.size { is_allowed(copies[i], result[i]) }
+  claim if judge(target, copies) returns before and judge(target, result) returns after {
+    result == copies or after.percent() > before.percent()
+  }
+
+  claim is_permutation(
+    journeys(copies, result),
+    pairs_of(search(target, in_standard_order(copies))),
+  )
+
+  starts = in_standard_order(copies)
+  shifts = search(target, starts)
+  ordered = in_order_of(copies, shifts)
+  ends = ends_of(ordered)
+  prove shifts.size == copies.size
+  prove if ends_of(shifts) == starts {
+    every shift in shifts { shift.to == shift.from }
+  }
+
+  prove if ends_of(shifts) == starts {
+    every shift in ordered { shift.to == shift.from }
+  }
+
+  prove if ends_of(shifts) == starts { ends == copies }
+  prove journeys(copies, ends) == pairs_of(ordered)
+  prove is_permutation(pairs_of(ordered), pairs_of(shifts)) by {
+    permutation_map(ordered, shifts, shift => (shift.from, shift.to))
+  }
+
+  prove is_permutation(journeys(copies, ends), pairs_of(shifts))
+  proof score.scores_alike_in_any_order(target, starts, copies)
+  proof score.scores_alike_in_any_order(target, ends, ends_of(shifts))
+  ends
+}
+
+// In any order, the same copies go from the same places to the same places.
+pub proof fn settles_alike_in_any_order(target: Cells, first: Arrangement, second: Arrangement) {
+  require is_permutation(first, second)
+  claim if settle(target, first) returns ends and settle(target, second) returns others {
+    is_permutation(journeys(first, ends), journeys(second, others))
+  }
+
+  arrangement.order_is_forgotten(first, second)
+}
+
+spec fn journeys(starts: [Placement], ends: [Placement]) -> [(Placement, Placement)] {
+  range_list(0, min(starts.size, ends.size)).map(i => (starts[i], ends[i]))
+}
+
+spec fn pairs_of(shifts: [Shift]) -> [(Placement, Placement)] {
+  shifts.map(shift => (shift.from, shift.to))
 }
 
 // Tries small steps of one copy at a time, and keeps each that helps.
 fn search(target: Cells, starts: Arrangement) -> Shifts {
+  claim starts_of(result) == starts
+  claim ends_of(result) == starts
+    or judge(target, ends_of(result)).percent() > judge(target, starts).percent()
+
   unmoved: Shifts = starts.map(start => Shift { from: start, to: start })
   first = judge(target, starts)
   var fit = Fit { shifts: unmoved, score: first }
@@ -55,6 +122,10 @@ fn search(target: Cells, starts: Arrangement) -> Shifts {
 type Fit { shifts: Shifts, score: Score }
 
 fn Fit.improve(edit self, target: Cells, index: Int, stride: Stride) {
+  proved require @score == judge(target, ends_of(@shifts))
+  claim @score == judge(target, ends_of(@shifts))
+  claim starts_of(@shifts) == starts_of(old @shifts)
+
   for step in Step.all {
     for sign in [1, -1] {
       shift = @shifts[index]
@@ -101,8 +172,13 @@ fn is_within_reach(from: Placement, to: Placement) -> Bool {
 
 // Gives each copy its own shift. Of identical copies, the first gets the first.
 fn in_order_of(copies: Arrangement, shifts: Shifts) -> Shifts {
+  claim starts_of(result) == copies
+  claim if shifts.size == copies.size { is_permutation(result, shifts) }
+
   var ordered = List<Shift>(), rest: List<Shift> = shifts
   for placed in copies {
+    invariant is_permutation(ordered + rest, shifts)
+
     at = rest.find_where(shift => shift.from == placed) else panic("each copy has a shift")
     ordered.push(rest.remove(at))
   }
@@ -110,4 +186,5 @@ fn in_order_of(copies: Arrangement, shifts: Shifts) -> Shifts {
   ordered
 }
 
+spec fn starts_of(shifts: [Shift]) -> [Placement] { shifts.map(shift => shift.from) }
 fn ends_of(shifts: Shifts) -> Arrangement { shifts.map(shift => shift.to) }
