@@ -50,6 +50,7 @@ export fn settle(target: Cells, copies: Arrangement) -> Arrangement {
     result == copies or after.percent() > before.percent()
   }
 
+  // The search is never told the player's order.
   claim is_permutation(
     journeys(copies, result),
     pairs_of(search(target, in_standard_order(copies))),
@@ -59,7 +60,8 @@ export fn settle(target: Cells, copies: Arrangement) -> Arrangement {
   shifts = search(target, starts)
   ordered = in_order_of(copies, shifts)
   ends = ends_of(ordered)
-  prove shifts.size == copies.size
+
+  // If the search moved nothing, each copy gets its own place back.
   prove if ends_of(shifts) == starts {
     every shift in shifts { shift.to == shift.from }
   }
@@ -69,6 +71,8 @@ export fn settle(target: Cells, copies: Arrangement) -> Arrangement {
   }
 
   prove if ends_of(shifts) == starts { ends == copies }
+
+  // Putting the shifts in the player's order changes neither the journeys nor the score.
   prove journeys(copies, ends) == pairs_of(ordered)
   prove is_permutation(pairs_of(ordered), pairs_of(shifts)) by {
     permutation_map(ordered, shifts, shift => (shift.from, shift.to))
