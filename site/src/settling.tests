@@ -239,3 +239,23 @@ test "Settle still lands when nothing can be saved" {
   expect percent(tab) == "{judge(cells_of(fern), ends).percent()}%"
   expect message(tab).starts_with("Settled")
 }
+
+test "Start over ends Settle, even on a board that hasn't been touched" {
+  set_time_limit(120s)
+  tab = open_game()
+  tab.click("Settle")
+  tab.click("Start over")
+  wait(10s)
+  expect percent(tab) == "69%" and message(tab) == ""
+}
+
+test "Escape ends Settle while a tooltip is showing" {
+  set_time_limit(120s)
+  tab = open_with("fern", slipped_fern)
+  tab.hover(role(:button, "Move left"))
+  wait(1s)
+  expect tab.is_visible(role(:tooltip))
+  for key in ["f", "escape"] { tab.press(key) }
+  wait(10s)
+  expect percent(tab) == "55%" and message(tab) == ""
+}

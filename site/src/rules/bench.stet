@@ -86,6 +86,7 @@ pub fn Bench.remove(edit self) {
 
 pub fn Bench.replace(edit self, take copies: Arrangement) {
   @let_go()
+  @stop_settling()
   if copies == @copies { return }
   @history.record(@copies)
   @selected = last_index(copies)
