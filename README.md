@@ -6,8 +6,8 @@ they grow into a plant. There are twelve plants to match, a greenhouse for inven
 link that turns any arrangement into a challenge for a friend.
 
 Drag a copy to move it, and pull its white handle to turn and resize it. The buttons under the board
-add, nudge, mirror and remove copies, and "How to play" lists the keys. Progress is kept in the
-browser.
+add, nudge, mirror and remove copies, Settle finishes a near miss, and "How to play" lists the keys.
+Progress is kept in the browser.
 
     stet run --watch    # serves the page
     stet test           # runs the tests, which need Chromium and take a few minutes
@@ -42,14 +42,16 @@ It's written in Stet, whose pages are experimental. It has been tried only in Ch
   exactly right. It needn't find the best fit, and another press may find more. The same copies on
   the same target always settle to the same placements, in any order and on a device of any speed.
 - With every foot within 10 units, every size within 2 and every turn within 3°, one press wins each
-  of the twelve plants at least 19 times in 20, within five seconds on a laptop. No plant is won by
-  one press on its opening.
+  of the twelve plants at least 19 times in 20, within five seconds on a laptop. None of them is won by
+  one press on its opening, though a challenge that's close to its opening may be.
 - If the shown match rises, the board changes once, as one step to undo, and the page says "Settled
   from 55% to 91%." Otherwise nothing changes, and it says "Nothing nearby fits better." Either
-  message goes when the copies next change, or when Settle is pressed again.
+  message goes when the copies next change, or when Settle is pressed again. If the search can't be
+  downloaded, it says "Settle couldn't load. Try again."
 - While Settle works, its button reads "Stop". Stop, F, Escape, starting a drag, any change to the
-  copies in any tab, and leaving the puzzle all end it, and it never lands later. Selecting a copy
-  or asking for a hint doesn't end it.
+  copies in any tab, Start over, and leaving the puzzle or the page all end it, and it never lands
+  later. Selecting a copy or asking for a hint doesn't end it. The page answers meanwhile, even with
+  eight of the largest copies, which take about half a minute.
 - A hint gives one step: a copy to add, or one to move or remove, by its number. Each copy stands
   for at most one of the answer's, and one that's exactly in a place of its own is left alone. Of
   identical spares, the highest number goes. Adding and removing come before moving. At 100% it says
@@ -87,6 +89,14 @@ It's written in Stet, whose pages are experimental. It has been tried only in Ch
   that it picks a nearby copy, and that its words and rings say the step, are only tested.
 - After the board changes, a hint that stays is either the one that would be given now, or a move
   of a spare copy to the same empty place, with the other copies and their numbers unchanged.
+- Settle's search always finishes. It returns as many copies as it was given, each within its reach
+  of the one with the same number, and mirrored as that was. Either they're all unchanged, or the
+  shown match is higher. In any order, the same copies go to the same places, though identical ones
+  may swap. That it finds anything at all, and never panics, is only tested.
+- Settle's result is taken only while Settle is still working, on the very copies that it was
+  pressed on, and it's never working during a drag. Taking it keeps the selection, and if no copy
+  moves, Undo and Redo too. That the buttons, the keys, another tab and leaving each stop it, and
+  that its change is one step to undo, are only tested.
 - The warning that a plant is very small comes just when it covers fewer than 100 cells.
 - Growing and scoring always finish, and don't panic, given stack enough for 64 repeats. A plant
   keeps to its allowance of buds.
@@ -100,7 +110,8 @@ It's written in Stet, whose pages are experimental. It has been tried only in Ch
 - The selected copy always exists.
 
 The proofs stop at the functions in rules/, and say nothing of a plant's shape. Growth can't depend
-on the target, because `grow` is never given it. That the page passes it the player's copies is only
+on the target, because `grow` is never given it. Nor can Settle depend on the answer or the clock,
+because `settle` is given only cells and copies. That the page passes them the right ones is only
 tested, and so is a code's trip through a link's address.
 
 ## What's checked as it runs
@@ -130,6 +141,10 @@ none gets past that check. That one is soon found is only tested.
   and in 50 tries where each foot slips by up to 3 units each way and the turns are exact. The board
   is 1,000 units wide, and sizes are exact in both. Other small slips can lose, most of all on the
   fern, the fiddlehead and the kelp.
+- How well Settle does: 20 unsteady hands on each plant, one fixed slip, and each opening. A larger
+  run by hand won all of 8,400 tries, and the lowest match was 82%. Its time isn't tested. Timed by
+  hand in Chromium, the fern took 0.4 seconds and the cauliflower, which is the slowest, took 0.8.
+  The message that it couldn't load was also only tried by hand.
 - That a code that's cut short is refused, and that the page then says its link is damaged. A link
   that's cut before the end of `?name` or `?challenge` just opens the first plant.
 - That "Surprise me" grows a plant that stays clear of the board's top and sides.
@@ -141,6 +156,7 @@ none gets past that check. That one is soon found is only tested.
 
 In site/src, rules/ has the plain functions and their claims, paint/ draws on canvases, and views/
 has the markup and its styles. game.stet holds the state, and trails.stet stores the steps to undo.
+Settle's search is rules/settle.stet, which runs as Wasm in a worker.
 
 The page uses Stet's look, icons, dialog, tooltips, shortcuts and extra/undo. It leaves these parts:
 
