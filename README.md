@@ -42,8 +42,8 @@ It's written in Stet, whose pages are experimental. It has been tried only in Ch
   exactly right. It needn't find the best fit, and another press may find more. The same copies on
   the same target always settle to the same placements, in any order and on a device of any speed.
 - With every foot within 10 units, every size within 2 and every turn within 3°, one press wins each
-  of the twelve plants at least 19 times in 20, within five seconds on a laptop. None of them is won by
-  one press on its opening, though a challenge that's close to its opening may be.
+  of the twelve plants at least 19 times in 20, within five seconds on a laptop. None of them is won
+  by one press on its opening, though a challenge that's close to its opening may be.
 - If the shown match rises, the board changes once, as one step to undo, and the page says "Settled
   from 55% to 91%." Otherwise nothing changes, and it says "Nothing nearby fits better." Either
   message goes when the copies next change, or when Settle is pressed again. If the search can't be
