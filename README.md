@@ -62,6 +62,16 @@ It's written in Stet, whose pages are experimental. It has been tried only in Ch
   unless it's still the one that would be given, and removing a copy always does. It says "Mirror
   off" for a copy that's mirrored and shouldn't be.
 - A challenge opens with two copies on the board, or with none if those two would win it.
+- The sender may give a head start, from one copy to one fewer than the plant has. It's "None"
+  whenever the dialog opens, and the choice is left out if there's no other. The link carries the
+  number as `given`, and the friend's board opens with that many of the sender's copies instead,
+  each exactly in its place. The largest come first, and of equal sizes, the one with the sender's
+  lower number. They're ordinary copies, and Start over brings them back. The page says "2 given",
+  and the silhouette is the same.
+- No challenge is won on arrival, so a head start that would match by 80% or more can't be given.
+  The dialog leaves out just those numbers. A link whose head start can't be given is the plain
+  link, with no warning.
+- Each head start keeps its own copies, best score and steps to undo, apart from the plain link's.
 - Any arrangement can be sent. The sender is warned if any of the scored plant lies past an edge of
   the board, and if it covers fewer than 100 cells.
 - No surprise, and none of the twelve plants, earns either warning.
