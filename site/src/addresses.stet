@@ -18,7 +18,8 @@ pub fn challenge_link(sent: Challenge, name: Str) -> Href {
 
 pub fn puzzle_at_address() -> Puzzle {
   if challenge_at_address() is some(received) {
-    return Puzzle.of_challenge(received, router.query("name") else "")
+    given = router.query("given")?.parse_digits(10) else 0
+    return Puzzle.of_challenge(received, router.query("name") else "", given)
   }
 
   name = router.query("plant") else ""
@@ -26,9 +27,9 @@ pub fn puzzle_at_address() -> Puzzle {
   Puzzle.of_species(Species.from_name(name) else :cauliflower)
 }
 
-// A link that has been cut short may end in its name, and have no code at all.
+// A link that has been cut short may end in its head start or its name, and have no code at all.
 pub fn is_link_damaged() -> Bool {
-  is_challenge = router.query("name") is not none or router.query("challenge") is not none
+  is_challenge = ["given", "name", "challenge"].any(word => router.query(word) is not none)
   is_challenge and challenge_at_address() is none
 }
 

@@ -3,6 +3,7 @@ import ./arrangement { Arrangement, seedling }
 import ./challenge { Challenge }
 import ./coloring { Coloring }
 import ./grid { cells_of }
+import ./head_start { head_start }
 import ./placement { Placement }
 import ./score { judge }
 import ./species { Species }
@@ -10,13 +11,15 @@ import ./species { Species }
 pub const unnamed = "Mystery vegetable"
 const most_name_bytes = 120
 
-pub type Origin = species(Species) | challenge(Challenge) | greenhouse
+// `given` is the number of copies in a challenge's head start, which is 0 for the plain link.
+pub type Origin = species(Species) | challenge(Challenge, given: Int) | greenhouse
 
 // The name that progress on a puzzle is saved under.
 pub fn Origin.key(self) -> Text {
   match self {
     :species(kind) => kind.name
-    :challenge(received) => received.code()
+    :challenge(received, 0) => received.code()
+    :challenge(received, given) => "{received.code()}/{given}"
     :greenhouse => "greenhouse"
   }
 }
@@ -47,18 +50,24 @@ pub fn Puzzle.of_species(kind: Species) -> Puzzle {
   }
 }
 
-pub fn Puzzle.of_challenge(received: Challenge, name: Str) -> Puzzle {
+// If the `given` number of copies can't be given, it's the plain link's puzzle.
+pub fn Puzzle.of_challenge(received: Challenge, name: Str, given: Int) -> Puzzle {
   // A friend always has something left to do.
   claim if judge(cells_of(result.secret), result.opening) returns start { not start.is_win() }
 
+  gift = head_start(received.secret, given)
   Puzzle {
-    origin: :challenge(received),
+    origin: :challenge(received, gift?.size else 0),
     title: if name.is_blank() { unnamed } else { name.first_bytes(most_name_bytes) },
     tip: "A friend grew this. Drag copies over it, and pull their handles until they cover it.",
     coloring: received.coloring,
     secret: received.secret,
-    opening: if judge(cells_of(received.secret), seedling).is_win() { [] } else { seedling },
+    opening: gift else plain_opening(received.secret),
   }
+}
+
+fn plain_opening(secret: Arrangement) -> Arrangement {
+  if judge(cells_of(secret), seedling).is_win() { [] } else { seedling }
 }
 
 pub const greenhouse = Puzzle {
@@ -81,12 +90,13 @@ pub proof fn every_challenge_can_be_won(
   code: Str,
   received: Challenge,
   name: Str,
+  given: Int,
   copies: Arrangement,
 ) {
   require Challenge.from_code(code) == some(received)
   require is_permutation(copies, received.secret)
 
-  spec puzzle = Puzzle.of_challenge(received, name)
+  spec puzzle = Puzzle.of_challenge(received, name, given)
   spec earned = judge(cells_of(puzzle.secret), copies)
   claim puzzle.has_target() and earned.is_win() and earned.percent() == 100
 

@@ -9,6 +9,7 @@ header {
 .title { display: flex; flex-wrap: wrap; align-items: baseline; column-gap: 0.6rem }
 h2 { margin: 0; overflow-wrap: anywhere }
 #par { color: var(--muted-foreground) }
+#given { color: var(--gold) }
 
 p { grid-column: 1 / -1; margin: 0 }
 #tip { font-size: 1rem; color: var(--leaf) }

@@ -17,6 +17,9 @@ pub view Brief() {
       if game.puzzle.has_target() {
         <span id="par">"made of {@par} of itself"</span>
       }
+      if game.puzzle.origin is :challenge(_, given) and given > 0 {
+        <span id="given">"{given} given"</span>
+      }
     </div>
     if game.puzzle.has_target() {
       <button class="small" aria-pressed={game.hint is not none} on.click={game.toggle_hint()}>
