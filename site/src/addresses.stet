@@ -8,11 +8,13 @@ pub fn species_link(kind: Species) -> Href { "?plant={kind.name}" }
 
 pub fn greenhouse_link() -> Href { "?plant=greenhouse" }
 
-pub fn challenge_link(sent: Challenge, name: Str) -> Href {
-  if name.is_blank() {
-    "?challenge={sent.code()}"
-  } else {
-    "?name={name.trim()}&challenge={sent.code()}"
+// The code comes last, so a link that has been cut short is always seen to be damaged.
+pub fn challenge_link(sent: Challenge, name: Str, given: Int) -> Href {
+  match (given, name.is_blank()) {
+    (0, true) => "?challenge={sent.code()}"
+    (0, false) => "?name={name.trim()}&challenge={sent.code()}"
+    (_, true) => "?given={given}&challenge={sent.code()}"
+    (_, false) => "?given={given}&name={name.trim()}&challenge={sent.code()}"
   }
 }
 

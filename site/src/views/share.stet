@@ -10,6 +10,7 @@ import ../paint/pen { fresh_pen }
 import ../rules/challenge { Challenge }
 import ../rules/fairness { warnings_for }
 import ../rules/grid { scored_plant }
+import ../rules/head_start { possible_head_starts }
 import ../rules/puzzle { unnamed }
 
 pub view ShareButton() {
@@ -23,14 +24,16 @@ pub view ShareButton() {
 
 view ShareDialog(on.close) {
   var name = ""
+  var given = 0
   var notice = ""
   var page_address = "{window.location.origin}{window.location.pathname}"
 
   // Another tab may change the copies meanwhile, but the link has to be of the plant in the
   // preview.
   var sent = Challenge { secret: game.copies, coloring: game.coloring }
-  live link = "{@page_address}{challenge_link(@sent, @name)}"
+  live link = "{@page_address}{challenge_link(@sent, @name, @given)}"
   live warnings = warnings_for(@sent.secret)
+  live head_starts = possible_head_starts(@sent.secret)
 
   action copy_link() {
     skip if running
@@ -53,7 +56,14 @@ view ShareDialog(on.close) {
     <form on.submit={copy_link()}>
       <h2>"Can they regrow this?"</h2>
       <canvas id="preview" role="img" aria-label="Your plant's silhouette"></canvas>
-      <p>"Your friend sees only this silhouette, and has to find the copies that it's made of."</p>
+      <p id="task">
+        if @given == 0 {
+          "Your friend sees only this silhouette, and has to find the copies that it's made of."
+        } else {
+          "Your friend starts with {@given.with_noun("copy", "copies")} in place, "
+          "and has to find the rest of what this silhouette is made of."
+        }
+      </p>
       for warning in @warnings {
         <p class="alert warning" role="alert">{warning.message}</p>
       }
@@ -61,6 +71,17 @@ view ShareDialog(on.close) {
         "Name your plant"
         <input maxlength="40" placeholder={unnamed} value={edit @name} on.input={@notice = ""}/>
       </label>
+      if not @head_starts.is_empty() {
+        <label>
+          "Head start"
+          <select value={edit @given} on.change={@notice = ""}>
+            <option value={0}>"None"</option>
+            for count in @head_starts {
+              <option value={count}>{count.with_noun("copy", "copies")}</option>
+            }
+          </select>
+        </label>
+      }
       <label>"Link" <input readonly value={@link}/></label>
       <p id="notice" role="status">{@notice}</p>
       <footer>

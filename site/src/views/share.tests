@@ -1,6 +1,7 @@
-import test_tabs { css, role }
+import test_tabs { BrowserTab, css, role }
 import ../helpers { copy_count, drag, is_painted, open_game, open_with, percent, place, readings }
 import ../rules/placement { Placement }
+import ../rules/samples { scattered }
 import ../rules/species { Species }
 
 with test_tabs
@@ -121,4 +122,93 @@ test "the sender of an unfair challenge is warned, and can still send it" {
   tab.visit(address_in(link))
   place(tab, link.cut('=').1 else "", copies)
   expect percent(tab) == "100%" and tab.count(role(:alert)) == 0
+}
+
+const fern_code = "864d15d2e-8244ae994-8a4fee9f6-green"
+const copied = "Copied. Now send it to someone."
+
+fn open_fern_dialog() -> BrowserTab {
+  tab = open_with("greenhouse", Species.fern.secret())
+  tab.click("Green")
+  tab.click("Challenge a friend")
+  tab
+}
+
+fn choices(tab: BrowserTab) -> List<Text> { tab.texts(css("dialog option")) }
+
+test "a head start goes in the link at once, and is None again the next time" {
+  set_time_limit(120s)
+  tab = open_fern_dialog()
+  expect choices(tab) == ["None", "1 copy", "2 copies"]
+  expect address_in(tab.value("Link")) == "/?challenge={fern_code}"
+  expect tab.has_text(css("#task"), "sees only")
+  tab.click("Copy the link")
+  expect tab.is_visible(copied)
+
+  tab.type("Head start", "2 copies")
+  expect address_in(tab.value("Link")) == "/?given=2&challenge={fern_code}"
+  expect not tab.is_visible(copied) and not tab.has_text(css("dialog"), "only")
+  expect tab.has_text(css("#task"), "starts with 2 copies in place")
+  tab.type("Name your plant", "Fred")
+  tab.click("Copy the link")
+  address = address_in(tab.value("Link"))
+  expect address == "/?given=2&name=Fred&challenge={fern_code}"
+  expect tab.copied() == tab.value("Link")
+
+  tab.type("Head start", "None")
+  expect address_in(tab.value("Link")) == "/?name=Fred&challenge={fern_code}"
+  expect not tab.is_visible(copied) and tab.has_text(css("#task"), "sees only")
+
+  tab.type("Head start", "1 copy")
+  tab.click("Close")
+  tab.click("Challenge a friend")
+  expect tab.texts(css("option:checked")) == ["None"]
+  expect address_in(tab.value("Link")) == "/?challenge={fern_code}"
+
+  tab.visit(address)
+  expect tab.texts(css("main .title > *")) == ["Fred", "made of 3 copies of itself", "2 given"]
+  expect percent(tab) == "46%"
+}
+
+test "a head start that would win isn't offered, and with none to offer there's no choice" {
+  set_time_limit(120s)
+  stem = Species.fern.secret()[0]
+  cases: List<(List<Placement>, List<Text>)> = [
+    ([stem], []),
+    ([stem, Placement { x: 0, y: 0, size: 10 }], []),
+    (scattered(14), ["None", "1 copy", "3 copies"]),
+  ]
+
+  (copies, offered) = cases[each(0..3)]
+  tab = open_with("greenhouse", copies)
+  tab.click("Challenge a friend")
+  expect choices(tab) == offered and tab.is_visible("Head start") == not offered.is_empty()
+}
+
+test "the keys choose a head start, and don't set off the shortcuts" {
+  tab = open_fern_dialog()
+  for key in ["down", "down", "a", "m", "backspace"] { tab.press_in("Head start", key) }
+  expect address_in(tab.value("Link")) == "/?given=2&challenge={fern_code}"
+  tab.click("Close")
+  expect copy_count(tab) == 3 and tab.is_disabled("Undo")
+}
+
+test "a name can't give a head start" {
+  tab = open_fern_dialog()
+  tab.type("Name your plant", "Fred&given=2")
+  tab.visit(address_in(tab.value("Link")))
+  expect tab.texts(css("main .title > *")) == ["Fred&given=2", "made of 3 copies of itself"]
+}
+
+test "wherever a link with a head start is cut, the page says that it's damaged" {
+  set_time_limit(120s)
+  tab = open_game("/?plant=fern")
+  tab.click("Challenge a friend")
+  tab.type("Name your plant", "é")
+  tab.type("Head start", "1 copy")
+  address = address_in(tab.value("Link"))
+  for size in "/?given".size..=address.size {
+    tab.visit(address.first_bytes(size))
+    expect tab.count(role(:alert)) == (if size < address.size { 1 } else { 0 })
+  }
 }
