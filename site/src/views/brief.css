@@ -9,7 +9,7 @@ header {
 .title { display: flex; flex-wrap: wrap; align-items: baseline; column-gap: 0.6rem }
 h2 { margin: 0; overflow-wrap: anywhere }
 #par { color: var(--muted-foreground) }
-#given { color: var(--gold) }
+#given { margin-inline-start: 0.3rem; white-space: nowrap; color: var(--gold) }
 
 p { grid-column: 1 / -1; margin: 0 }
 #tip { font-size: 1rem; color: var(--leaf) }
@@ -18,4 +18,10 @@ p { grid-column: 1 / -1; margin: 0 }
 /* The board mustn't move when a hint takes the place of a longer tip. */
 @media (width < 62rem) {
   #tip { min-height: 2lh; font-size: 0.9rem; line-height: 1.25rem }
+}
+
+/* A head start mustn't push the widest names onto a second line, or the window would scroll. */
+@media (width >= 62rem) {
+  .title:has(#given) { flex-wrap: nowrap; white-space: nowrap }
+  .title:has(#given) h2 { white-space: nowrap; overflow: hidden; text-overflow: ellipsis }
 }

@@ -15,10 +15,12 @@ pub view Brief() {
     <div class="title">
       <h2>{game.puzzle.title}</h2>
       if game.puzzle.has_target() {
-        <span id="par">"made of {@par} of itself"</span>
-      }
-      if game.puzzle.origin is :challenge(_, given) and given > 0 {
-        <span id="given">"{given} given"</span>
+        <span>
+          <span id="par">"made of {@par} of itself"</span>
+          if game.puzzle.origin is :challenge(_, given) and given > 0 {
+            " "<span id="given">"{given} given"</span>
+          }
+        </span>
       }
     </div>
     if game.puzzle.has_target() {

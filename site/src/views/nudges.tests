@@ -155,10 +155,28 @@ test "a phone shows the board, the match, Settle, the buttons and Mirror without
   }
 }
 
-test "a 1280 by 800 window needs no scrolling, even with eight copies and a hint" {
-  tab = open_game(each("/", "/?plant=greenhouse"))
+const head_start = "/?given=2&challenge=864d15d2e-8244ae994-8a4fee9f6-green"
+
+test "a phone shows a head start beside the count of copies, and still shows the buttons" {
+  tab = open_game("{head_start}&name={each("", "Fred")}", on_phone: true)
+  targets = [css("main h2"), css("#par"), css("#given"), button("Hint"), button("Mirror")]
+  expect targets.filter(target => not is_in_view(tab, target, 390.0)) == []
+  expect tab.bounding_box(css("#given")).y == tab.bounding_box(css("#par")).y
+}
+
+test "with a head start and the widest name, nothing is off a phone's side and a laptop fits" {
+  tab = open_game("{head_start}&name={"W".repeat(40)}")
+  tab.resize(390, 800)
+  expect is_in_view(tab, css("#given"), 390.0) and not tab.overflows_horizontally(css("main h2"))
+  expect not tab.overflows_horizontally(css("html"))
   tab.resize(1280, 800)
-  for _ in 0..5 { tab.press("a") }
+  expect is_in_view(tab, css(".page"), 1280.0) and is_in_view(tab, css("#given"), 1280.0)
+}
+
+test "a 1280 by 800 window needs no scrolling, even with eight copies and a hint" {
+  tab = open_game(each("/", "/?plant=greenhouse", head_start))
+  tab.resize(1280, 800)
+  for _ in 0..6 { tab.press("a") }
   if tab.is_visible("Hint") { tab.click("Hint") }
   expect is_in_view(tab, css(".page"), 1280.0)
 }

@@ -60,28 +60,30 @@ view ShareDialog(on.close) {
         if @given == 0 {
           "Your friend sees only this silhouette, and has to find the copies that it's made of."
         } else {
-          "Your friend starts with {@given.with_noun("copy", "copies")} in place, "
-          "and has to find the rest of what this silhouette is made of."
+          "Your friend gets this silhouette with {@given.with_noun("copy", "copies")} in place, "
+          "and has to find the rest."
         }
       </p>
       for warning in @warnings {
         <p class="alert warning" role="alert">{warning.message}</p>
       }
-      <label>
-        "Name your plant"
-        <input maxlength="40" placeholder={unnamed} value={edit @name} on.input={@notice = ""}/>
-      </label>
-      if not @head_starts.is_empty() {
+      <div class="choices">
         <label>
-          "Head start"
-          <select value={edit @given} on.change={@notice = ""}>
-            <option value={0}>"None"</option>
-            for count in @head_starts {
-              <option value={count}>{count.with_noun("copy", "copies")}</option>
-            }
-          </select>
+          "Name your plant"
+          <input maxlength="40" placeholder={unnamed} value={edit @name} on.input={@notice = ""}/>
         </label>
-      }
+        if not @head_starts.is_empty() {
+          <label>
+            "Head start"
+            <select value={edit @given} on.change={@notice = ""}>
+              <option value={0}>"None"</option>
+              for count in @head_starts {
+                <option value={count}>{count.with_noun("copy", "copies")}</option>
+              }
+            </select>
+          </label>
+        }
+      </div>
       <label>"Link" <input readonly value={@link}/></label>
       <p id="notice" role="status">{@notice}</p>
       <footer>

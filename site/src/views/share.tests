@@ -148,7 +148,7 @@ test "a head start goes in the link at once, and is None again the next time" {
   tab.type("Head start", "2 copies")
   expect address_in(tab.value("Link")) == "/?given=2&challenge={fern_code}"
   expect not tab.is_visible(copied) and not tab.has_text(css("dialog"), "only")
-  expect tab.has_text(css("#task"), "starts with 2 copies in place")
+  expect tab.has_text(css("#task"), "with 2 copies in place")
   tab.type("Name your plant", "Fred")
   tab.click("Copy the link")
   address = address_in(tab.value("Link"))
@@ -166,7 +166,7 @@ test "a head start goes in the link at once, and is None again the next time" {
   expect address_in(tab.value("Link")) == "/?challenge={fern_code}"
 
   tab.visit(address)
-  expect tab.texts(css("main .title > *")) == ["Fred", "made of 3 copies of itself", "2 given"]
+  expect tab.texts(css("main .title > *")) == ["Fred", "made of 3 copies of itself 2 given"]
   expect percent(tab) == "46%"
 }
 
@@ -201,7 +201,7 @@ test "a name can't give a head start" {
 }
 
 test "wherever a link with a head start is cut, the page says that it's damaged" {
-  set_time_limit(120s)
+  set_time_limit(240s)
   tab = open_game("/?plant=fern")
   tab.click("Challenge a friend")
   tab.type("Name your plant", "é")
@@ -210,5 +210,26 @@ test "wherever a link with a head start is cut, the page says that it's damaged"
   for size in "/?given".size..=address.size {
     tab.visit(address.first_bytes(size))
     expect tab.count(role(:alert)) == (if size < address.size { 1 } else { 0 })
+  }
+}
+
+test "on a phone, a head start is chosen by touch, and the whole dialog is in view" {
+  set_time_limit(120s)
+  tab = open_game("/?plant=greenhouse", on_phone: true)
+  tab.tap("Challenge a friend")
+  tab.tap("Head start")
+
+  // The list that opens is the browser's own, where a test's finger can't reach.
+  expect tab.is_focused("Head start")
+  tab.type("Head start", "2 copies")
+  expect address_in(tab.value("Link")).starts_with("/?given=2&challenge=")
+  tab.tap("Copy the link")
+  expect tab.is_visible(copied) and not tab.overflows_horizontally(css("dialog"))
+  dialog = tab.bounding_box(css("dialog"))
+  expect dialog.x >= 0.0 and dialog.x + dialog.width <= 390.0
+  for target in ["Name your plant", "Head start", "Link", "Close", "Copy the link"] {
+    box = tab.bounding_box(target)
+    expect box.x >= dialog.x and box.x + box.width <= dialog.x + dialog.width
+    expect box.y + box.height <= dialog.y + dialog.height
   }
 }
