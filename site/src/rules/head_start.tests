@@ -4,10 +4,10 @@ import ./species { Species }
 
 const fern = Species.fern.secret()
 
-expect head_start(fern, 1) == [fern[0]]
-expect head_start(fern, 2) == [fern[0], fern[1]]
-expect head_start(fern.reversed(), 2) == [fern[0], fern[2]]
-expect head_start(fern, each(0, 3, 99, -1)) is none
+expect head_start(fern, cells_of(fern), 1) == [fern[0]]
+expect head_start(fern, cells_of(fern), 2) == [fern[0], fern[1]]
+expect head_start(fern.reversed(), cells_of(fern), 2) == [fern[0], fern[2]]
+expect head_start(fern, cells_of(fern), each(0, 3, 99, -1)) is none
 
 expect possible_head_starts([]) == []
 expect possible_head_starts([fern[0]]) == []

@@ -55,19 +55,16 @@ pub fn Puzzle.of_challenge(received: Challenge, name: Str, given: Int) -> Puzzle
   // A friend always has something left to do.
   claim if judge(cells_of(result.secret), result.opening) returns start { not start.is_win() }
 
-  gift = head_start(received.secret, given)
+  target = cells_of(received.secret)
+  gift = head_start(received.secret, target, given)
   Puzzle {
     origin: :challenge(received, gift?.size else 0),
     title: if name.is_blank() { unnamed } else { name.first_bytes(most_name_bytes) },
     tip: "A friend grew this. Drag copies over it, and pull their handles until they cover it.",
     coloring: received.coloring,
     secret: received.secret,
-    opening: gift else plain_opening(received.secret),
+    opening: gift else (if judge(target, seedling).is_win() { [] } else { seedling }),
   }
-}
-
-fn plain_opening(secret: Arrangement) -> Arrangement {
-  if judge(cells_of(secret), seedling).is_win() { [] } else { seedling }
 }
 
 pub const greenhouse = Puzzle {
