@@ -3,7 +3,7 @@ import ./arrangement { Arrangement, seedling }
 import ./challenge { Challenge }
 import ./coloring { Coloring }
 import ./grid { cells_of }
-import ./head_start { head_start }
+import ./head_start { are_largest_of, can_give, head_start }
 import ./placement { Placement }
 import ./score { judge }
 import ./species { Species }
@@ -16,12 +16,21 @@ pub type Origin = species(Species) | challenge(Challenge, given: Int) | greenhou
 
 // The name that progress on a puzzle is saved under.
 pub fn Origin.key(self) -> Text {
+  // A plain link's progress is where it was before there were head starts.
+  claim if self is :challenge(received, 0) { result == received.code() }
+
   match self {
     :species(kind) => kind.name
     :challenge(received, 0) => received.code()
     :challenge(received, given) => "{received.code()}/{given}"
     :greenhouse => "greenhouse"
   }
+}
+
+// Playing with one head start never saves over the plain link's progress, or another head start's.
+pub proof fn head_starts_are_kept_apart(received: Challenge, first: Int, second: Int) {
+  require 0 <= first < second <= 7
+  claim Origin.challenge(received, first).key() != Origin.challenge(received, second).key()
 }
 
 pub fn Origin.next_species(self) -> Species? {
@@ -54,6 +63,18 @@ pub fn Puzzle.of_species(kind: Species) -> Puzzle {
 pub fn Puzzle.of_challenge(received: Challenge, name: Str, given: Int) -> Puzzle {
   // A friend always has something left to do.
   claim if judge(cells_of(result.secret), result.opening) returns start { not start.is_win() }
+
+  // No head start changes the plant that's to be matched.
+  claim result.secret == received.secret and result.coloring == received.coloring
+  claim if can_give(received.secret, cells_of(received.secret), given) {
+    result.origin == :challenge(received, given)
+      and result.opening.size == given
+      and are_largest_of(result.opening, received.secret)
+  } else {
+    result.origin == :challenge(received, 0)
+      and result.opening
+        == (if judge(cells_of(received.secret), seedling).is_win() { [] } else { seedling })
+  }
 
   target = cells_of(received.secret)
   gift = head_start(received.secret, target, given)
