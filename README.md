@@ -61,16 +61,16 @@ It's written in Stet, whose pages are experimental. It has been tried only in Ch
   one for its handle, and stays until the copy is exactly there. Any other change puts a hint away,
   unless it's still the one that would be given, and removing a copy always does. It says "Mirror
   off" for a copy that's mirrored and shouldn't be.
-- A challenge opens with two copies on the board, or with none if those two would win it.
+- A plain challenge opens with two copies on the board, or with none if those two would win it.
 - The sender may give a head start, from one copy to one fewer than the plant has. It's "None"
   whenever the dialog opens, and the choice is left out if there's no other. The link carries the
   number as `given`, and the friend's board opens with that many of the sender's copies instead,
   each exactly in its place. The largest come first, and of equal sizes, the one with the sender's
   lower number. They're ordinary copies, and Start over brings them back. The page says "2 given",
-  and the silhouette is the same.
+  and the silhouette is the same. In a wide window, a name too long to fit beside that ends in "…".
 - No challenge is won on arrival, so a head start that would match by 80% or more can't be given.
-  The dialog leaves out just those numbers. A link whose head start can't be given is the plain
-  link, with no warning.
+  The dialog leaves out just those numbers, so it may offer 1 and 3 but not 2. A link whose head
+  start can't be given is the plain link, with no warning.
 - Each head start keeps its own copies, best score and steps to undo, apart from the plain link's.
 - Any arrangement can be sent. The sender is warned if any of the scored plant lies past an edge of
   the board, and if it covers fewer than 100 cells.
@@ -90,7 +90,14 @@ It's written in Stet, whose pages are experimental. It has been tried only in Ch
 - The code of any arrangement that has a copy reads back as the same copies and colors.
 - Every challenge can be won: its target is never empty, and the sender's copies score 100% in any
   order. That doesn't say that a person can find the answer.
-- No challenge is won by the copies that it opens with.
+- No challenge is won by the copies that it opens with, whatever its head start.
+- A head start can be given just when it's from one copy to one fewer than the plant has, and
+  wouldn't win. Those are the numbers that are listed for the dialog, and any other opens as the
+  plain link does. The board opens with that many copies, each exactly one of the sender's and none
+  given twice. They go from large to small, and none that's kept back is larger. The target's copies
+  and colors are the sender's with any head start. The order of equal sizes is only tested.
+- A plain link's progress is saved under its code, as it always was, and each of its head starts
+  under a different name. That those names are no other puzzle's is only tested.
 - One move, resize, turn and mirror of the right amounts take a copy to any placement. That the keys
   and the nudge buttons can make those amounts is only tested, and a drag may be too coarse to.
 - Doing exactly as each hint says, from any board, ends at 100% within eight steps, and the match is
@@ -122,7 +129,7 @@ It's written in Stet, whose pages are experimental. It has been tried only in Ch
 The proofs stop at the functions in rules/, and say nothing of a plant's shape. Growth can't depend
 on the target, because `grow` is never given it. Nor can Settle depend on the answer or the clock,
 because `settle` is given only cells and copies. That the page passes them the right ones is only
-tested, and so is a code's trip through a link's address.
+tested, and so is the trip of a code and a head start through a link's address.
 
 ## What's checked as it runs
 
@@ -156,7 +163,10 @@ none gets past that check. That one is soon found is only tested.
   hand in Chromium, the fern took 0.4 seconds and the cauliflower, which is the slowest, took 0.8.
   The message that it couldn't load was also only tried by hand.
 - That a code that's cut short is refused, and that the page then says its link is damaged. A link
-  that's cut before the end of `?name` or `?challenge` just opens the first plant.
+  that's cut before the end of `?given`, `?name` or `?challenge` just opens the first plant.
+- That a head start's list gets the focus at a tap. Picking from it by finger isn't tested, since
+  the list is the browser's own. Nor is the time that the dialog takes to score each head start.
+  Timed by hand, it opened in 0.1 seconds for five usual copies, and 0.8 for the eight largest.
 - That "Surprise me" grows a plant that stays clear of the board's top and sides.
 - That Undo retraces each puzzle's steps through reloads, visits and two tabs, which is held to a
   model, and that the steps give way when Chromium's storage is really full.
@@ -174,4 +184,6 @@ The page uses Stet's look, icons, dialog, tooltips, shortcuts and extra/undo. It
 - extra/zoomable would only enlarge the garden's pixels, and the garden is meant to line up with
   the board. The greenhouse saves a large picture for a closer look.
 - widgets/tabs takes the arrow keys, which nudge a copy here, and each plant is a link anyway.
+- widgets/menus and widgets/combobox aren't needed for Head start, whose few plain choices suit the
+  browser's own select.
 - widgets/toasts isn't used, since the notices belong beside the things that they're about.
