@@ -85,51 +85,77 @@ It's written in Stet, whose pages are experimental. It has been tried only in Ch
 
 ## What's proved
 
-- Every copy's scale is less than the whole's. No challenge's code brings an empty puzzle, a ninth
-  copy or a size outside 10% to 90%, and reading one never panics.
-- The code of any arrangement that has a copy reads back as the same copies and colors.
-- Every challenge can be won: its target is never empty, and the sender's copies score 100% in any
-  order. That doesn't say that a person can find the answer.
-- No challenge is won by the copies that it opens with, whatever its head start.
-- A head start can be given just when it's from one copy to one fewer than the plant has, and
-  wouldn't win. Those are the numbers that are listed for the dialog, and any other opens as the
-  plain link does. The board opens with that many copies, each exactly one of the sender's and none
-  given twice. They go from large to small, and none that's kept back is larger. The target's copies
-  and colors are the sender's with any head start. The order of equal sizes is only tested.
-- A plain link's progress is saved under its code, as it always was, and each of its head starts
-  under a different name. That those names are no other puzzle's is only tested.
-- One move, resize, turn and mirror of the right amounts take a copy to any placement. That the keys
-  and the nudge buttons can make those amounts is only tested, and a drag may be too coarse to.
-- Doing exactly as each hint says, from any board, ends at 100% within eight steps, and the match is
-  called perfect just at 100%. A hint only moves or removes a copy that has no place of its own, and
-  the last of identical ones, and only marks a place that's empty. That choosing one never panics,
-  that it picks a nearby copy, and that its words and rings say the step, are only tested.
-- After the board changes, a hint that stays is either the one that would be given now, or a move
-  of a spare copy to the same empty place, with the other copies and their numbers unchanged.
-- Settle's search always finishes. It returns as many copies as it was given, each within its reach
-  of the one with the same number, and mirrored as that was. Either they're all unchanged, or the
-  shown match is higher. In any order, the same copies go to the same places, though identical ones
-  may swap. That it finds anything at all, and never panics, is only tested.
-- Settle's result is taken only while Settle is still working, on the very copies that it was
-  pressed on, and it's never working during a drag. Taking it keeps the selection, and if no copy
-  moves, Undo and Redo too. That the buttons, the keys, another tab and leaving each stop it, and
-  that its change is one step to undo, are only tested.
-- The warning that a plant is very small comes just when it covers fewer than 100 cells.
-- Growing and scoring always finish, and don't panic, given stack enough for 64 repeats. A plant
-  keeps to its allowance of buds.
+The proofs cover the game's rules, in site/src/rules. Three things are only tested throughout:
+
+- The page. That covers its buttons and keys, reading a link's address, giving the rules the right
+  copies and target, showing and saving their answers, and keeping tabs in step.
+- A plant's shape, and so which cells it covers.
+- That nothing crashes, except where a line below says so.
+
+Growing and scoring:
+
+- Every copy is smaller than the whole.
 - The same placements in any order grow the very same plant, and get the same score.
+- Growing and scoring always finish. They never crash, if the browser allows calls 64 repeats deep.
+  A plant never has more buds than the limit that it's grown with.
 - Given the cells that two plants cover, the matched, missed and spilled counts and the percentage
-  are exact. It's a win just when the match is at least 80%, and the stars come at their marks.
+  are exact. It's a win just when the match is at least 80%. The stars come at 80%, 90% and 95%.
 - A winner has missed at most a fifth of the target, and spilled at most a quarter of its area.
   With the same matched cells, more misses or spills never raise a score.
-- Noting progress never lowers a best score, or changes another puzzle's entry. That one tab doesn't
-  save over another's work is only tested.
-- The selected copy always exists.
 
-The proofs stop at the functions in rules/, and say nothing of a plant's shape. Growth can't depend
-on the target, because `grow` is never given it. Nor can Settle depend on the answer or the clock,
-because `settle` is given only cells and copies. That the page passes them the right ones is only
-tested, and so is the trip of a code and a head start through a link's address.
+Challenges:
+
+- The code in a link reads back as the copies and colors that it was made from. That codes mean what
+  they did in earlier versions, so that old links keep their plants and progress, is only tested.
+- No code brings an empty puzzle, a ninth copy or a size outside 10% to 90%, and reading one never
+  crashes.
+- Every challenge can be won: the sender's copies score 100%, in any order. That doesn't say that a
+  person can find them.
+- No challenge is won by the copies that it starts with, whatever its head start. That's checked
+  each time a link opens, and a start that would win is passed over.
+- A head start can be given just when it's from one copy to one fewer than the plant has, and
+  wouldn't win. The dialog's list has just those numbers, and any other opens as the plain link.
+- A head start has the number of copies that was asked for. Each is exactly one of the sender's, and
+  none is given twice. They're the largest, from large to small. The order of equal sizes is only
+  tested.
+- The target and its colors are the same with any head start.
+- A plain link and each of its head starts have different names to save progress under. That no
+  other puzzle has one of those names is only tested.
+- The warning that a plant is very small comes just when it covers fewer than 100 cells.
+
+Hints:
+
+- Doing exactly as each hint says, from any board, ends at 100% within eight steps. The match is
+  called perfect just at 100%.
+- A hint only marks a place in the answer that still needs a copy. It only moves or removes a copy
+  that's out of place or spare, and of identical ones, the last. That it picks a nearby copy, and
+  that its words and rings show the step, are only tested.
+- A hint that stays after a change is still right. Either it's the one that would be given now, or
+  it's for the same place, and only the copy that it names has changed. That a hint stays until its
+  copy is there is only tested.
+
+Settle:
+
+- It always finishes. It never adds, removes, mirrors or renumbers a copy, and changes each by at
+  most 20 units across, 20 up or down, 4 in size and 6° in turn.
+- Either the shown match rises, or no copy changes. That's checked at each press, and a result
+  that's no better is dropped. That Settle ever finds a better fit is only tested.
+- In any order, the same copies go to the same places, though identical ones may swap.
+- Its result lands only if it hasn't been stopped, and only on the copies that it was pressed on.
+  It never works during a drag. That Stop, the keys, another tab and leaving each stop it is only
+  tested.
+- It keeps the selection, and if no copy moves, Undo and Redo too. That its change is one step to
+  undo is only tested.
+
+Editing and progress:
+
+- A copy can be taken to any placement by moving, resizing, turning and mirroring it. That the keys
+  and the nudge buttons are fine enough for that is only tested, and a drag may be too coarse.
+- The selected copy always exists.
+- Recording a puzzle's progress never lowers its best score, or changes another's copies or score.
+
+Growth can't depend on the target, because `grow` is never given it. Nor can Settle depend on the
+answer or the clock, because `settle` is given only cells and copies.
 
 ## What's checked as it runs
 
