@@ -60,3 +60,81 @@ I drove the built site in Chromium, in real time, by mouse, keys and touch.
 - Eight extreme plants, such as eight copies of size 90. None took more than 2 seconds to open, or
   22 to settle.
 - Outside the page, Settle with every slip at its very limit. It won all 60 tries on each plant.
+
+## 2027-01-08, of 0ea8ed4, a second look
+
+I looked where the review above didn't, and found five more bugs. One loses saved progress, though
+Undo brings it back. I saw no wrong score or panic. The code hasn't changed, so the three bugs above
+are still open. Touch, high contrast and the graphics reset were all staged in Chromium.
+
+### Bugs, worst first
+
+1. **Playing one plant can wipe out what Settle has just won on another, in another tab.**
+   - Input: open the first plant in one tab, and the greenhouse in a second. In the first, drag
+     copy 4 to (140, 250) and copy 5 to (140, 360), for 93%. Press Settle, switch to the greenhouse
+     at once, and keep moving its Turn slider until Settle has finished. Then switch back.
+   - Right: "Settled from 93% to 99%.", and a third star. README.md says that recording a puzzle's
+     progress never changes another's copies or score.
+   - Seen: Settle lands, and then the board goes back to 93% with no message. The best score is 93
+     and the shelf has two stars, also after a reload. Undo brings back the 99%, but nothing says so.
+   - It happened in 30 tries of 30. With the kale's slider it was 14 of 20, with a key held on the
+     fern 3 of 42, and never with single key presses, a held nudge button or a drag on the board.
+     A slower Settle needs no haste: on a challenge of eight copies, where I began sliding 1.5
+     seconds after the press, a win of 98% went back to 79% in 10 tries of 10.
+2. **On a phone, Undo moves from under the finger, and the next tap changes the plant.**
+   - Input: open `?plant=fern` on a 390 by 800 touch screen, scroll to the bottom, and tap "Add a
+     copy" twice. Then tap twice at the middle of Undo, (288, 696), half a second apart.
+   - Right: both copies are taken back, and Redo can restore them.
+   - Seen: after the first tap, Undo is 43 pixels higher. The second lands on the Turn slider, turns
+     copy 3 from 0° to 96°, and empties Redo, so copy 4 is gone. Two taps on Start over instead land
+     on Start over and then Remove, which leaves one copy. Undo moves between three and four copies
+     at widths of 360 and 390, and between four and five at 412.
+3. **On a phone, scrolling from a slider also changes the selected copy.**
+   - Input: open `?given=2&challenge=FERN` on that screen, and scroll to the bottom. Put a finger on
+     the Size slider at (139, 715), and swipe straight down by 70 pixels to scroll back.
+   - Right: the page scrolls and the copies stay, as they do when a touch on the board is cancelled.
+   - Seen: the page scrolls, and given copy 2 goes from size 38 to 81. The match falls from 46% to
+     31%, and that's saved. From (297, 715), on Turn, the copy goes from -58° to 120°. Undo mends it.
+4. **After the browser resets its graphics, the silhouette and the copies are solid squares.**
+   - Input: open `?plant=fern` with accelerated canvases, restart Chromium's GPU process, and press
+     an arrow key. A driver's reset does the like. I used the flags `--enable-gpu`,
+     `--enable-gpu-rasterization`, `--ignore-gpu-blocklist`, `--use-angle=swiftshader` and
+     `--enable-unsafe-swiftshader`, and the DevTools call `Browser.crashGpuProcess`.
+   - Right: the browser restores every canvas, so the page paints them again. README.md says that
+     the silhouette on the board is the plant that's scored.
+   - Seen: the board, the garden and the shelf's pictures go blank. After the key, the garden is
+     back, but the board is a dark square under an orange and a blue one. It stays so through more
+     moves, until the window is resized. No progress is lost.
+5. **On the Starfish radish, a hint's dashed ring leads to the wrong size and turn.**
+   - Input: open `?plant=radish` and add a copy. For each copy, drag its foot to where the hint's
+     solid ring is, and then its handle to the dashed one. For the left arm those are (-35, 255) and
+     (-470, 440).
+   - Right: size 58 and turn -68°, which the hint's words give, and 100% in the end. Pulling each
+     handle to its ring gave exactly 100% on the six other plants that I tried.
+   - Seen: the arms get size 56 and turn ±67°, for 84% and one star. Hint still says "Foot in the
+     solid ring, handle in the dashed ring", though both are in the middle of their rings. So are
+     those of a copy at (-35, 255, 90, -76), which matches by 46%. The hint's numbers are right.
+
+### For the owner to decide
+
+- **Should the page work in a high contrast theme?** With dark forced colors, the board is black and
+  the silhouette is nearly invisible on it. The meter's bar is gone, and every plant on the shelf but
+  the open one shows three yellow stars, even if it has never been played.
+- **Should the letter keys work on a keyboard that isn't Latin?** With a Russian layout, the W key
+  doesn't enlarge a copy, though Ctrl+Z still undoes.
+
+### What else I tried, and found right
+
+- Upgrades. I played the twelve plants and eight challenges in builds of 380ebcf, 80a8e83 and
+  111a543, and restarted the browser on today's. Every copy, best score and count of cells was the
+  same, and Undo was still offered after 111a543.
+- The site in a subfolder whose name has a space. Settle loaded, and the challenge's link was right.
+- Settle on 48 challenges whose feet lie on the lines of the grid, many at right angles, in case its
+  worker and the page rounded differently. What it said always agreed with the shown match.
+- 2,000 random actions that mixed drags with keys, hints, Settle, Back, Forward and resizing the
+  window. None raised an error.
+- Keys with Caps Lock, on a slider, and after the focused button was disabled. Enter and Space held.
+- Eight more screens from 320 by 568 to 2560 by 1440, with a phone on its side. After a win by
+  Settle, none scrolled sideways.
+- Saving a picture of ten odd plants, from an empty one to eight very large copies. None took more
+  than 3 seconds. Dragging the heaviest took half a second a frame, without a GPU.
