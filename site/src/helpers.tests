@@ -5,8 +5,8 @@ import ./rules/arrangement { Arrangement }
 import ./rules/journal { Journal }
 
 // Opens the page with its plant fully grown, and waits until it has been painted.
-pub fn open_game(address: Str = "/", on_phone: Bool = false) -> BrowserTab {
-  tab = open_blank_tab()
+pub fn open_game(address: Str = "/", on_phone: Bool = false, browser: Str = "tab") -> BrowserTab {
+  tab = open_blank_tab(browser)
   tab.set_reduced_motion(true)
   if on_phone {
     tab.add_touch_screen()

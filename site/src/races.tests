@@ -1,0 +1,58 @@
+// Tabs that save at the same moment. A real tab hears of another's writes a little late, so each of
+// these has a browser of its own, and the test carries the writes across.
+import test_tabs { BrowserTab, css, wait }
+import ./helpers { open_game, percent, place, readings, stars_of }
+import ./rules/arrangement { Arrangement }
+import ./rules/placement { Placement }
+
+with test_tabs
+
+type Contents = Map<Text, Text>
+
+fn contents(tab: BrowserTab) -> Contents {
+  Map.of(tab.stored_keys(:local), name => (name, tab.stored(:local, name) else ""))
+}
+
+fn fill(tab: BrowserTab, wanted: Contents) {
+  for name, text in wanted {
+    if tab.stored(:local, name) != text { tab.store(:local, name, text) }
+  }
+}
+
+// Neither tab hears of the other until both have played. Then the `later` one's writes land last.
+fn at_once(earlier: BrowserTab, later: BrowserTab, play: fn()) {
+  before = contents(earlier)
+  fill(later, before)
+  play()
+  var merged = contents(earlier)
+  for name, text in contents(later) {
+    if before.get(name) != text { merged[name] = text }
+  }
+
+  for tab in [earlier, later] { fill(tab, merged) }
+}
+
+const near_miss: Arrangement = [
+  Placement { x: 0, y: 420, size: 48 },
+  Placement { x: -130, y: 370, size: 47, turn: -35 },
+  Placement { x: 130, y: 370, size: 47, turn: 35 },
+  Placement { x: -140, y: 250, size: 37, turn: -75 },
+  Placement { x: 140, y: 250, size: 37, turn: 75 },
+]
+
+test "Settle's win stays while a slider is moved in another tab's greenhouse" {
+  set_time_limit(120s)
+  (tab, other) = (open_game(), open_game("/?plant=greenhouse", browser: "other"))
+  place(tab, "cauliflower", near_miss)
+  at_once(tab, other, () => {
+    tab.click("Settle")
+    wait(50ms)
+    other.type("Turn", "12")
+  })
+
+  expect tab.texts(css("#settled")) == ["Settled from 94% to 100%."]
+  for it in [tab, other] { it.reload() }
+  expect percent(tab) == "100%" and stars_of(tab, "cauliflower") == "3 stars"
+  tab.click("Undo")
+  expect percent(tab) == "94%" and readings(other) == ["34%", "12°"]
+}
