@@ -15,6 +15,9 @@ import ./views/tools { Tools }
 
 const config = site.Config { base: "./", wasm: ["site/src/rules/settle"] }
 
+// So no other code can save over a puzzle's progress.
+claim never uses Storage.set except [game.store, game.choose_coloring]
+
 view Page() {
   <div class="page dark" on.keydown={press_key(event)}>
     <header class="masthead">

@@ -10,6 +10,7 @@ import ./rules/journal { Journal }
 import ./rules/puzzle { Origin, greenhouse }
 import ./rules/score { judge, stars_for }
 import ./rules/settle { settle }
+import ./rules/trail { Trail }
 import ./trails
 
 live saved = storage.slot("journal", Journal(), on.outside_change: follow_other_tab())
@@ -117,10 +118,18 @@ task stop_settling_when_left {
 }
 
 fn save() {
-  (key, latest, percent) = (@puzzle.origin.key(), @copies, @score.percent())
   @noted = @bench.trail()
-  trails.save(key, @noted, () => {
-    @saved.change(it => it.note(key, latest, percent))
+  store(@puzzle.origin.key(), @noted, @score.percent())
+}
+
+// A browser has no lock on its storage, so a text that two puzzles shared could lose either's save.
+fn store(key: Str, trail: Trail, percent: Int) {
+  claim before Storage.set(_, name, text) {
+    name == "progress/" + key or name == "trail/" + key or (name.starts_with("trail/") and text is none)
+  }
+
+  trails.save(key, trail, () => {
+    @saved.change(it => it.note(key, trail.copies, percent))
     not @saved.has_failed
   })
 }

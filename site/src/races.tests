@@ -1,7 +1,8 @@
 // Tabs that save at the same moment. A real tab hears of another's writes a little late, so each of
 // these has a browser of its own, and the test carries the writes across.
-import test_tabs { BrowserTab, css, wait }
-import ./helpers { open_game, percent, place, readings, stars_of }
+import random
+import test_tabs { BrowserTab, css, role, wait }
+import ./helpers { copy_count, open_game, percent, place, readings, selected, stars_of }
 import ./rules/arrangement { Arrangement }
 import ./rules/placement { Placement }
 
@@ -55,4 +56,49 @@ test "Settle's win stays while a slider is moved in another tab's greenhouse" {
   expect percent(tab) == "100%" and stars_of(tab, "cauliflower") == "3 stars"
   tab.click("Undo")
   expect percent(tab) == "94%" and readings(other) == ["34%", "12°"]
+}
+
+const fern = "864d15d2e-8244ae994-8a4fee9f6-green"
+
+const addresses: List<Text> = [
+  "/",
+  "/?plant=fern",
+  "/?plant=greenhouse",
+  "/?challenge={fern}",
+  "/?given=2&challenge={fern}",
+]
+
+// Between them, these make every kind of change.
+const keys: List<Text> = ["a", "delete", "left", "w", "e", "m", "f", "ctrl+z", "ctrl+shift+z"]
+
+fn board_of(tab: BrowserTab) -> Text {
+  steps = ["Undo", "Redo"].map(label => tab.is_enabled(role(:button, label)))
+  stars = tab.count(css("[aria-current] .lit"))
+  "{copy_count(tab)} {selected(tab)} {readings(tab)} {percent(tab)} {stars} {steps}"
+}
+
+test "two puzzles that are played at once each go just as they would alone" {
+  set_time_limit(120s)
+  first = each(0..addresses.size)
+  var rng = random.new(first)
+  pair = [addresses[first], addresses[(first + 1) % addresses.size]]
+  tabs = [0, 1].map(i => open_game(pair[i], browser: "racing {i}"))
+  alone = [0, 1].map(i => open_game(pair[i], browser: "alone {i}"))
+  for _ in 0..8 {
+    earlier = rng.below(2)
+    pressed = [0, 1].map(_ => keys[rng.below(keys.size)])
+    at_once(tabs[earlier], tabs[1 - earlier], () => {
+      for i, key in pressed {
+        tabs[i].press(key)
+        alone[i].press(key)
+      }
+
+      if pressed.has("f") { wait(50ms) }
+    })
+
+    expect tabs.map(board_of) == alone.map(board_of)
+  }
+
+  for tab in tabs + alone { tab.reload() }
+  expect tabs.map(board_of) == alone.map(board_of)
 }
