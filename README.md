@@ -81,14 +81,19 @@ It's written in Stet, whose pages are experimental. It has been tried only in Ch
 - If storage runs short, steps give way before any copies or stars do: first other puzzles' steps,
   and then the oldest of this one's.
 - Tabs on the same plant show the same copies and share those 30 steps, so Undo takes back a change
-  from any of them.
+  from any of them. If two of them change it within a few milliseconds, the later one wins.
+- Nothing that's done on one puzzle, in any tab and however quickly, changes another's copies or
+  best score. Progress that earlier versions saved still opens.
+- If a puzzle can't be saved at all, the page says so until that's dismissed or the puzzle is next
+  saved, and keeps its copies and stars until a reload.
 
 ## What's proved
 
-The proofs cover the game's rules, in site/src/rules. Three things are only tested throughout:
+The proofs cover the game's rules, in site/src/rules, and which names a save may write under. Three
+things are only tested throughout:
 
-- The page. That covers its buttons and keys, reading a link's address, giving the rules the right
-  copies and target, showing and saving their answers, and keeping tabs in step.
+- The rest of the page. That covers its buttons and keys, reading a link's address, giving the rules
+  the right copies and target, showing and saving their answers, and keeping tabs in step.
 - A plant's shape, and so which cells it covers.
 - That nothing crashes, except where a line below says so.
 
@@ -153,6 +158,11 @@ Editing and progress:
   and the nudge buttons are fine enough for that is only tested, and a drag may be too coarse.
 - The selected copy always exists.
 - Recording a puzzle's progress never lowers its best score, or changes another's copies or score.
+- Saving a puzzle writes only under that puzzle's own names, though it may remove others' steps.
+  Nothing else writes to storage but the greenhouse's choice of colors. That tabs which play
+  different puzzles at once each end as they would alone is only tested.
+- A puzzle that has no record of its own has the copies that an earlier version saved, and no best
+  score is lower than that version's. Reading them from storage is only tested.
 
 Growth can't depend on the target, because `grow` is never given it. Nor can Settle depend on the
 answer or the clock, because `settle` is given only cells and copies.
@@ -201,10 +211,12 @@ none gets past that check. That one is soon found is only tested.
 ## The code
 
 In site/src, rules/ has the plain functions and their claims, paint/ draws on canvases, and views/
-has the markup and its styles. game.stet holds the state, and trails.stet stores the steps to undo.
-Settle's search is rules/settle.stet, which runs as Wasm in a worker.
+has the markup and its styles. game.stet holds the state, records.stet stores each puzzle's copies
+and best score, and trails.stet its steps to undo. Settle's search is rules/settle.stet, which runs
+as Wasm in a worker.
 
-The page uses Stet's look, icons, dialog, tooltips, shortcuts and extra/undo. It leaves these parts:
+The page uses Stet's look, icons, dialog, tooltips, toasts, shortcuts and extra/undo. It leaves
+these parts:
 
 - extra/gestures pans and zooms a whole picture and can't turn one, but here a drag turns one copy.
 - extra/zoomable would only enlarge the garden's pixels, and the garden is meant to line up with
@@ -212,4 +224,4 @@ The page uses Stet's look, icons, dialog, tooltips, shortcuts and extra/undo. It
 - widgets/tabs takes the arrow keys, which nudge a copy here, and each plant is a link anyway.
 - widgets/menus and widgets/combobox aren't needed for Head start, whose few plain choices suit the
   browser's own select.
-- widgets/toasts isn't used, since the notices belong beside the things that they're about.
+- storage.records loads and saves a moment late, and a puzzle's copies have to agree with its steps.

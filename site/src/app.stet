@@ -1,5 +1,6 @@
 // A game in which a plant is covered with small copies of itself, and regrown from them.
 import site
+import widgets/toasts { ToastList }
 import widgets/tooltips { Tooltips }
 import ./commands { press_key }
 import ./game
@@ -38,5 +39,6 @@ view Page() {
       }
     </main>
     <Tooltips/>
+    <ToastList/>
   </div>
 }

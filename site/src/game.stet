@@ -1,21 +1,22 @@
 // The state of the game that's being played.
 import storage
 import worker
+import widgets/toasts
 import ./addresses { puzzle_at_address }
+import ./records
+import ./rules/arrangement { Arrangement }
 import ./rules/bench { Bench }
 import ./rules/coloring { Coloring }
 import ./rules/grid { cells_of }
 import ./rules/hint { Hint, next_hint }
-import ./rules/journal { Journal }
 import ./rules/puzzle { Origin, greenhouse }
 import ./rules/score { judge, stars_for }
 import ./rules/settle { settle }
 import ./rules/trail { Trail }
 import ./trails
 
-live saved = storage.slot("journal", Journal(), on.outside_change: follow_other_tab())
-live saved_trails = storage.watch(trails.prefix, on.outside_change: follow_other_tab())
-live chosen_coloring = storage.slot("coloring", greenhouse.coloring)
+live other_tabs = storage.watch("", on.outside_change: follow_other_tab())
+live chosen_coloring = storage.slot("coloring", greenhouse.coloring, shows_notice: false)
 
 // These two change together, so that one puzzle's copies are never judged against another.
 pub var puzzle = puzzle_at_address()
@@ -23,6 +24,9 @@ pub var bench = resumed_bench()
 
 // A tab saves only what it has changed, so that an idle one doesn't overwrite another's work.
 var noted = @bench.trail()
+
+// What storage last held for this puzzle. Another puzzle's save leaves it the same, and is ignored.
+var last_seen = saved_here()
 
 // This is for the noted copies, which `hint` carries over to those on the board.
 var noted_hint: Hint? = none
@@ -44,21 +48,30 @@ task follow_address {
   @puzzle = @addressed
   @bench = resumed_bench()
   @noted = @bench.trail()
+  @last_seen = saved_here()
   @noted_hint = none
 }
 
-fn resumed_bench() -> Bench {
+fn saved_here() -> (Arrangement?, Trail?) {
   key = @puzzle.origin.key()
-  resumed = @saved.value.copies(key) else @puzzle.opening
-  Bench(resumed, trails.load(key)?.steps_before(resumed) else [])
+  (records.progress.copies(key), trails.load(key))
+}
+
+fn resumed_bench() -> Bench {
+  (saved, trail) = saved_here()
+  resumed = saved else @puzzle.opening
+  Bench(resumed, trail?.steps_before(resumed) else [])
 }
 
 // Otherwise this tab's next change would be saved over the other's copies and steps. If the other
 // couldn't save its steps, this one keeps its own, and the change is one more.
 fn follow_other_tab() {
-  key = @puzzle.origin.key()
-  theirs = @saved.value.copies(key) else return
-  if trails.load(key) is some(trail) and trail.copies == theirs {
+  records.read_again()
+  seen = saved_here()
+  if seen == @last_seen { return }
+  @last_seen = seen
+  (some(theirs), their_trail) = seen else return
+  if their_trail is some(trail) and trail.copies == theirs {
     if trail == @noted { return }
     @bench = Bench(theirs, trail.steps)
   } else {
@@ -70,7 +83,7 @@ fn follow_other_tab() {
   @noted_hint = none
 }
 
-pub fn best_stars(origin: Origin) -> Int { stars_for(@saved.value.best(origin.key())) }
+pub fn best_stars(origin: Origin) -> Int { stars_for(records.progress.best(origin.key())) }
 
 pub fn change(make_change: fn(edit Bench)) {
   make_change(edit @bench)
@@ -105,7 +118,7 @@ task settle_copies {
   found = await worker.run(() => settle(cells, asked))
 
   // A tab that was frozen meanwhile may not have heard of another's change.
-  @saved.read_again()
+  follow_other_tab()
   change(it => it.finish_settling(asked, percent, found))
 }
 
@@ -120,18 +133,25 @@ task stop_settling_when_left {
 fn save() {
   @noted = @bench.trail()
   store(@puzzle.origin.key(), @noted, @score.percent())
+  @last_seen = saved_here()
 }
 
 // A browser has no lock on its storage, so a text that two puzzles shared could lose either's save.
 fn store(key: Str, trail: Trail, percent: Int) {
   claim before Storage.set(_, name, text) {
-    name == "progress/" + key or name == "trail/" + key or (name.starts_with("trail/") and text is none)
+    name == "progress/" + key
+      or name == "trail/" + key
+      or (name.starts_with("trail/") and text is none)
   }
 
-  trails.save(key, trail, () => {
-    @saved.change(it => it.note(key, trail.copies, percent))
-    not @saved.has_failed
-  })
+  trails.save(key, trail, () => records.save(key, trail.copies, percent))
+}
+
+task warn_while_unsaved {
+  run while not records.is_all_saved or @chosen_coloring.has_failed
+
+  warning = "Your changes couldn't be saved on this device."
+  _ = await toasts.show_with_button(warning, "OK", kind: :error, duration: 0s)
 }
 
 pub fn start_over() {

@@ -2,7 +2,7 @@
 import json
 import test_tabs { BrowserTab, TestColor, css, open_blank_tab, wait }
 import ./rules/arrangement { Arrangement }
-import ./rules/journal { Journal }
+import ./rules/progress { Record }
 
 // Opens the page with its plant fully grown, and waits until it has been painted.
 pub fn open_game(address: Str = "/", on_phone: Bool = false, browser: Str = "tab") -> BrowserTab {
@@ -20,9 +20,7 @@ pub fn open_game(address: Str = "/", on_phone: Bool = false, browser: Str = "tab
 
 // Reloads the puzzle that has this key, with these copies left on its board.
 pub fn place(tab: BrowserTab, key: Str, copies: Arrangement) {
-  var journal = Journal()
-  journal.note(key, copies, 0)
-  tab.store(:local, "journal", json.encode(journal))
+  tab.store(:local, "progress/{key}", json.encode(Record { copies, best: 0 }))
   tab.reload()
 }
 
@@ -35,7 +33,7 @@ pub fn open_with(plant: Str, copies: Arrangement) -> BrowserTab {
 
 // The copies that a reload would bring, for the puzzle that has this key.
 pub fn saved_copies(tab: BrowserTab, key: Str) -> Arrangement? {
-  json.try_decode<Journal>(try tab.stored(:local, "journal"))?.copies(key)
+  json.try_decode<Record>(try tab.stored(:local, "progress/{key}"))?.copies
 }
 
 pub fn pixels(tab: BrowserTab, canvas: Str, x: Int, y: Int) -> (F64, F64) {

@@ -6,8 +6,8 @@ import ./helpers {
 }
 import ./rules/arrangement { Arrangement }
 import ./rules/grid { cells_of }
-import ./rules/journal { Journal }
 import ./rules/placement { Placement, fresh_copy }
+import ./rules/progress { Record }
 import ./rules/samples { slipped_fern }
 import ./rules/score { judge, stars_for }
 import ./rules/settle { settle }
@@ -180,7 +180,7 @@ test "Settle doesn't follow the player to a plant that has the very same copies,
   choose(tab, "Zigzag kelp")
   if each(false, true) { tab.back() }
   wait(10s)
-  expect tab.stored(:local, "journal") is none and message(tab) == ""
+  expect tab.stored_keys(:local) == [] and message(tab) == ""
 }
 
 test "a press after a change settles the changed copies" {
@@ -222,9 +222,8 @@ test "Settle doesn't overwrite another tab's change that this one hasn't heard o
   set_time_limit(120s)
   tab = open_with("fern", slipped_fern)
   tab.click("Settle")
-  var journal = Journal()
-  journal.note("fern", nudged_fern, 0)
-  tab.store(:local, "journal", json.encode(journal), is_heard: false)
+  theirs = Record { copies: nudged_fern, best: 0 }
+  tab.store(:local, "progress/fern", json.encode(theirs), is_heard: false)
   wait(10s)
   expect saved_copies(tab, "fern") == nudged_fern and message(tab) == ""
 }

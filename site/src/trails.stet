@@ -1,9 +1,9 @@
-// Each puzzle's trail is stored under a key of its own, apart from the journal. So a save doesn't
-// rewrite them all, and one can be dropped or damaged without touching any copies or stars.
+// Each puzzle's trail is stored under a key of its own, apart from its record. So one can be
+// dropped or damaged without touching any copies or stars.
 import json
 import ./rules/trail { Trail }
 
-pub const prefix = "trail/"
+const prefix = "trail/"
 
 pub fn load(key: Str) -> Trail? {
   json.try_decode<Trail>(try Storage.get(:local, prefix + key))

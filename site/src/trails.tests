@@ -1,7 +1,7 @@
 // The steps to undo outlast a reload or a visit, unless storage runs short.
 import random
 import test_tabs { BrowserTab, css, role }
-import ./helpers { choose, copy_count, open_game, readings, saved_copies, solve_cauliflower }
+import ./helpers { choose, copy_count, open_game, pull, readings, saved_copies, solve_cauliflower }
 import ./rules/arrangement { Arrangement, seedling }
 import ./rules/puzzle { greenhouse }
 
@@ -127,6 +127,19 @@ test "when storage runs short, a plant's own steps give way to its copies, the o
   expect copy_count(tab) == 7
   tab.click(undo)
   expect copy_count(tab) == 6 and undo_all(tab) < 24
+}
+
+test "steps that gave way don't let a save of another puzzle end a drag" {
+  set_time_limit(120s)
+  tab = open_game("/?plant=fern")
+  take_steps(tab, 20)
+  leave_room(tab, 100)
+  for _ in 0..5 { tab.click("Add a copy") }
+  pull(tab, (0, 400), (0, 500))
+  tab.store(:local, "filler", none)
+  open_game("/?plant=kelp").press("a")
+  tab.pointer_up()
+  expect saved_copies(tab, "fern")?.get(2)?.y == 500
 }
 
 test "with no storage at all, the page says so, and Undo still works" {

@@ -1,0 +1,74 @@
+// Progress that earlier versions saved, and progress that can't be saved.
+import json
+import test_tabs { BrowserTab }
+import ./helpers { choose, copy_count, open_game, percent, readings, solve_cauliflower, stars_of }
+import ./rules/arrangement { seedling }
+import ./rules/species { Species }
+
+with test_tabs
+
+const not_saved = "Your changes couldn't be saved on this device."
+
+// Saves as an earlier version does, with the fern won and these copies on the kelp.
+fn save_journal(tab: BrowserTab, kelp: Arrangement) {
+  entries = [("fern", Species.fern.secret(), 100), ("kelp", kelp, 91)].map(
+    ((key, copies, best)) => {
+      "\"{key}\":\{\"copies\":{json.encode(copies)},\"best\":{best}}"
+    }
+  )
+
+  tab.store(:local, "journal", `{"entries":{` + entries.join(",") + `}}`)
+}
+
+test "an earlier version's copies and stars stay as each puzzle is played on" {
+  set_time_limit(120s)
+  tab = open_game("/?plant=kelp")
+  save_journal(tab, seedling[..1])
+  tab.reload()
+  tab.click("Add a copy")
+  tab.reload()
+  expect copy_count(tab) == 2 and stars_of(tab, "kelp") == "2 stars"
+  choose(tab, "Fern")
+  expect percent(tab) == "100%" and stars_of(tab, "fern") == "3 stars"
+}
+
+test "an older page that's still open changes only the puzzle that it plays" {
+  set_time_limit(120s)
+  tab = open_game("/?plant=fern")
+  save_journal(tab, seedling)
+  tab.click("Add a copy")
+  save_journal(tab, [])
+  expect copy_count(tab) == 4
+  tab.reload()
+  expect copy_count(tab) == 4
+  choose(tab, "Zigzag kelp")
+  expect copy_count(tab) == 0
+}
+
+test "a damaged record costs no other puzzle anything" {
+  set_time_limit(120s)
+  tab = open_game()
+  solve_cauliflower(tab)
+  tab.store(:local, "progress/fern", `{"copies":[{"x":0,"y":0,"size":100}],"best":100}`)
+  tab.reload()
+  expect percent(tab) == "100%" and stars_of(tab, "cauliflower") == "3 stars"
+  choose(tab, "Fern")
+  expect readings(tab) == ["55%", "20°"] and stars_of(tab, "fern") == "0 stars"
+}
+
+test "a win that couldn't be saved outlasts other puzzles' saves, and is warned of until it's saved" {
+  set_time_limit(120s)
+  tab = open_game()
+  tab.set_storage_full(true)
+  solve_cauliflower(tab)
+  tab.set_storage_full(false)
+  open_game("/?plant=kelp").press("a")
+  choose(tab, "Fern")
+  tab.press("a")
+  choose(tab, "Cauliflower")
+  expect percent(tab) == "100%" and tab.is_visible(not_saved)
+  tab.press("delete")
+  expect not tab.is_visible(not_saved)
+  tab.reload()
+  expect copy_count(tab) == 4 and stars_of(tab, "cauliflower") == "3 stars"
+}
