@@ -1,0 +1,62 @@
+// On a phone, a swipe that starts on a control scrolls the page, and any other touch works it.
+import test_tabs { BrowserTab, css, wait }
+import ../helpers { open_game, percent, readings }
+
+with test_tabs
+
+const head_start = "/?given=2&challenge=864d15d2e-8244ae994-8a4fee9f6-green"
+
+fn control(label: Str) -> Text { css("[aria-label='{label}']") }
+
+fn scroll_to_bottom(tab: BrowserTab) {
+  tab.scroll_by(css("#percent"), 0.0, 2000.0)
+  wait(500ms)
+}
+
+fn page_top(tab: BrowserTab) -> F64 { tab.bounding_box(css(".page")).y }
+
+// Puts a finger near the control's right end, and slides it down by 70 pixels.
+fn swipe_down(tab: BrowserTab, label: Str) {
+  box = tab.bounding_box(control(label))
+  (x, y) = (0.85 * box.width, box.height / 2.0)
+  tab.finger_down(control(label), x, y)
+  tab.finger_move(control(label), x, y + 70.0)
+  tab.finger_up()
+  wait(1s)
+}
+
+test "a swipe from a slider or a nudge button scrolls, and leaves a given copy as it was" {
+  set_time_limit(120s)
+  tab = open_game(head_start, on_phone: true)
+  scroll_to_bottom(tab)
+  before = page_top(tab)
+  swipe_down(tab, each("Size", "Turn", "Enlarge"))
+  expect page_top(tab) > before + 30.0
+  for _ in 0..2 {
+    expect readings(tab) == ["38%", "-58°"]
+      and [tab.value("Size"), tab.value("Turn")] == ["38", "-58"]
+    expect percent(tab) == "46%" and tab.is_disabled(control("Undo"))
+    tab.reload()
+  }
+}
+
+test "a tap, a hold and a sideways pull still act, and a swipe leaves Redo" {
+  set_time_limit(120s)
+  tab = open_game(head_start, on_phone: true)
+  scroll_to_bottom(tab)
+  tab.tap(control("Enlarge"))
+  expect tab.value("Size") == "39"
+  tab.finger_down(control("Enlarge"), 10.0, 10.0)
+  wait(1s)
+  expect (tab.value("Size").to_int() else 0) >= 46
+  tab.finger_up()
+
+  tab.finger_down(control("Size"), 60.0, 8.0)
+  tab.finger_move(control("Size"), tab.bounding_box(control("Size")).width, 8.0)
+  expect readings(tab) == ["90%", "-58°"]
+  tab.finger_up()
+  tab.tap(control("Undo"))
+  swipe_down(tab, "Turn")
+  tab.tap(control("Redo"))
+  expect readings(tab) == ["90%", "-58°"]
+}
