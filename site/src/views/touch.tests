@@ -1,4 +1,5 @@
 // On a phone, a swipe that starts on a control scrolls the page, and any other touch works it.
+import random
 import test_tabs { BrowserTab, css, wait }
 import ../helpers { open_game, percent, readings }
 
@@ -59,4 +60,39 @@ test "a tap, a hold and a sideways pull still act, and a swipe leaves Redo" {
   swipe_down(tab, "Turn")
   tab.tap(control("Redo"))
   expect readings(tab) == ["90%", "-58°"]
+}
+
+// All that the page shows or has saved.
+fn everything(tab: BrowserTab) -> List<Text> {
+  [tab.screen()] + tab.stored_keys(:local).map(name => tab.stored(:local, name) else "")
+}
+
+const controls = css("main button, main input")
+
+test "a swipe up or down from any control, however slow or slanted, only scrolls" {
+  set_time_limit(120s)
+  var rng = random.new(each(1, 2))
+  tab = open_game(head_start, on_phone: true)
+  tab.set_frame_rate(10)
+  for key in ["w", "e", "ctrl+z"] { tab.press(key) }
+  before = everything(tab)
+  for index in 0..tab.count(controls) {
+    scroll_to_bottom(tab)
+    for direction in [1.0, -1.0] {
+      (box, top) = (tab.bounding_boxes(controls)[index], page_top(tab))
+      if box.y < 0.0 { break }
+      (x, y) = (box.x + box.width * (0.1 + 0.8 * rng.float()), box.y + box.height / 2.0 - top)
+      (slant, pause) = (rng.float() - 0.5, Duration.from_ms(rng.below(4) * 100))
+      tab.finger_down(css(".page"), x, y)
+      for far in [5.0, 10.0, 35.0] {
+        wait(pause)
+        tab.finger_move(css(".page"), x + slant * far, y + direction * far)
+      }
+
+      tab.finger_up()
+      wait(500ms)
+      expect (page_top(tab) - top) * direction > 10.0
+      expect everything(tab) == before
+    }
+  }
 }
