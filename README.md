@@ -34,6 +34,9 @@ It's written in Stet, whose pages are experimental. It has been tried only in Ch
   placement. They act and undo as the keys do, and repeat while they're held. On a 390 by 800 screen
   they're in view with the board, the match, Settle and Mirror, and a 1280 by 800 window doesn't
   scroll. Regrow and the growth slider are clear of the garden's picture.
+- A swipe up or down that starts on a slider or a nudge button scrolls, and changes nothing. So a
+  finger acts there only once it lifts, or has gone 16 pixels mostly sideways. On a nudge button it
+  also acts after resting for 0.4 seconds. That's a hold, which can't become a scroll.
 - Settle, or F, shifts the copies a little so that the plant matches better. One press changes each
   by at most 20 units across, 20 up or down, 4 in size and 6° in turn. It never adds, removes,
   mirrors or renumbers a copy, and the selection stays. It isn't in the greenhouse, and it's

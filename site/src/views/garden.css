@@ -23,9 +23,9 @@ label {
   white-space: nowrap;
 }
 
-input { width: 7rem; margin: 0 }
+.track { width: 7rem; margin: 0 }
 
 @media (width < 40rem) {
   label { flex: 1; display: grid; gap: 0 }
-  input { width: 100% }
+  .track { width: 100% }
 }

@@ -1,7 +1,6 @@
 // The garden, where the player's placements grow into a plant.
 import browser
 import icons { Icon }
-import ../commands { keep_arrows }
 import ../game
 import ../paint/cells { paint_cells }
 import ../paint/foliage { paint_plant, sketch }
@@ -10,6 +9,7 @@ import ../rules/grid { cells_of }
 import ../rules/growth { Plant, grow }
 import ../rules/portrait { portrait_of }
 import ../timelapse
+import ./range { Range }
 import ./viewport
 
 pub var shows_cells = false
@@ -54,14 +54,13 @@ view GrowthControls() {
           {@count.with_noun("repeat", "repeats")}
         }
       </span>
-      <input
-        type="range"
+      <Range
+        class="track"
         aria-label="Repeats"
-        min="0"
-        max={timelapse.full_repeats}
-        value={@count}
-        on.input={timelapse.show(value)}
-        on.keydown={keep_arrows(event)}
+        low={0}
+        high={timelapse.full_repeats}
+        position={@count}
+        on.slide={timelapse.show(value)}
       />
     </label>
   </div>

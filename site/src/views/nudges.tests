@@ -101,8 +101,9 @@ test "a held button repeats after a pause, until it's let go, and is one step to
     tab.finger_down(button("Turn right"), 10.0, 10.0)
   }
 
+  // A finger may yet be scrolling.
   wait(300ms)
-  expect turn_of(tab) == 21
+  expect turn_of(tab) == if release == :slide_off { 21 } else { 20 }
   wait(700ms)
   expect 27 <= turn_of(tab) <= 32
   match release {

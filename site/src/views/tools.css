@@ -24,7 +24,7 @@
   color: var(--muted-foreground);
 }
 
-.slider input { grid-column: 1 / -1; width: 100%; margin: 0 }
+.track { grid-column: 1 / -1; width: 100%; margin: 0 }
 .amount { color: var(--cream); font-variant-numeric: tabular-nums }
 
 .fine { flex-wrap: nowrap; align-items: stretch }

@@ -1,10 +1,11 @@
 // The buttons and sliders under the board.
 import icons { Icon }
-import ../commands { keep_arrows, perform, tweak }
+import ../commands { perform, tweak }
 import ../game
 import ../paint/collage { copy_colors }
 import ../rules/placement { largest_size, smallest_size }
 import ./nudges { NudgeButton }
+import ./range { Range }
 
 live selection = game.bench.selection()
 
@@ -99,16 +100,15 @@ view Slider(label: Str, unit: Str, low: Int, high: Int, amount: Int?, on.slide: 
     <span class="amount">
       if amount is some(number) { "{number}{unit}" } else { "–" }
     </span>
-    <input
-      type="range"
+    <Range
+      class="track"
       aria-label={label}
-      min={low}
-      max={high}
+      low={low}
+      high={high}
       disabled={amount is none}
-      value={@position}
-      on.input={on.slide(value)}
-      on.pointerup={game.change(it => it.let_go())}
-      on.keydown={keep_arrows(event)}
+      position={@position}
+      on.slide={on.slide(value)}
+      on.let_go={game.change(it => it.let_go())}
     />
   </label>
 }

@@ -71,12 +71,13 @@ const controls = css("main button, main input")
 
 test "a swipe up or down from any control, however slow or slanted, only scrolls" {
   set_time_limit(120s)
-  var rng = random.new(each(1, 2))
+  first = each(0..4)
+  var rng = random.new(first)
   tab = open_game(head_start, on_phone: true)
   tab.set_frame_rate(10)
   for key in ["w", "e", "ctrl+z"] { tab.press(key) }
   before = everything(tab)
-  for index in 0..tab.count(controls) {
+  for index in first..tab.count(controls) by 4 {
     scroll_to_bottom(tab)
     for direction in [1.0, -1.0] {
       (box, top) = (tab.bounding_boxes(controls)[index], page_top(tab))
@@ -95,4 +96,48 @@ test "a swipe up or down from any control, however slow or slanted, only scrolls
       expect everything(tab) == before
     }
   }
+}
+
+test "a tap on a slider moves it there, and so does a hold once the finger lifts" {
+  set_time_limit(120s)
+  tab = open_game(head_start, on_phone: true)
+  scroll_to_bottom(tab)
+  tab.finger_down(control("Size"), tab.bounding_box(control("Size")).width / 2.0, 8.0)
+  wait(each(0ms, 1s))
+  tab.finger_up()
+  expect readings(tab) == ["50%", "-58°"]
+
+  // Each touch is a step of its own.
+  tab.tap(control("Enlarge"))
+  tab.tap(control("Undo"))
+  expect readings(tab) == ["50%", "-58°"]
+  tab.tap(control("Undo"))
+  expect readings(tab) == ["38%", "-58°"] and tab.is_disabled(control("Undo"))
+}
+
+test "a finger that rests on a slider can still scroll, and the keys work afterward" {
+  set_time_limit(120s)
+  tab = open_game(head_start, on_phone: true)
+  scroll_to_bottom(tab)
+  before = page_top(tab)
+  tab.finger_down(control("Size"), 120.0, 8.0)
+  wait(1s)
+  tab.finger_move(control("Size"), 120.0, 78.0)
+  tab.finger_up()
+  expect page_top(tab) > before + 30.0
+  tab.press_in(control("Size"), "right")
+  expect readings(tab) == ["39%", "-58°"]
+}
+
+test "a finger that's holding a button, or has pulled it sideways, repeats and doesn't scroll" {
+  set_time_limit(120s)
+  tab = open_game(head_start, on_phone: true)
+  scroll_to_bottom(tab)
+  before = page_top(tab)
+  (rest, x, y) = each((500ms, 10.0, 60.0), (0ms, -40.0, 10.0))
+  tab.finger_down(control("Enlarge"), 10.0, 10.0)
+  wait(rest)
+  tab.finger_move(control("Enlarge"), x, y)
+  wait(1s)
+  expect (tab.value("Size").to_int() else 0) >= 46 and page_top(tab) == before
 }
