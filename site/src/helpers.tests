@@ -88,4 +88,9 @@ pub fn solve_cauliflower(tab: BrowserTab) {
   drag(tab, (120, 90), (150, 260))
 }
 
+pub fn scroll_to_bottom(tab: BrowserTab) {
+  tab.scroll_by(css("#board"), 0.0, 2000.0)
+  wait(500ms)
+}
+
 pub fn choose(tab: BrowserTab, title: Str) { tab.click(css("nav .name", text: title)) }

@@ -1,5 +1,9 @@
-import test_tabs { css }
-import ../helpers { copy_count, drag, is_painted, open_game, percent, point_at, pull, readings }
+import test_tabs { BoundingBox, BrowserTab, css, wait }
+import ../helpers {
+  copy_count, drag, is_painted, open_game, percent, point_at, pull, readings, saved_copies,
+  scroll_to_bottom,
+}
+import ../rules/arrangement { seedling }
 
 with test_tabs
 
@@ -78,4 +82,34 @@ test "each arrow key nudges a copy four units its own way" {
   expect percent(tab) != "100%"
   for key in ["right", "right", "down", "down"] { tab.press(key) }
   expect percent(tab) == "100%"
+}
+
+// Taps wherever the button was at first, as a finger that stays in one place would.
+fn tap_at(tab: BrowserTab, spot: BoundingBox, times: Int) {
+  for _ in 0..times {
+    page = tab.bounding_box(css(".page"))
+    tab.finger_down(css(".page"), spot.x + spot.width / 2.0, spot.y + spot.height / 2.0 - page.y)
+    tab.finger_up()
+    wait(500ms)
+  }
+}
+
+const history = css(".history button")
+
+test "on a phone, taps that stay in one spot go on undoing, redoing or starting over" {
+  set_time_limit(120s)
+  (width, added) = each((390, 2), (360, 2), (412, 6))
+  tab = open_game("/?plant=fern", on_phone: true)
+  tab.set_frame_rate(10)
+  tab.resize(width, 800)
+  scroll_to_bottom(tab)
+  for _ in 0..added { tab.tap("Add a copy") }
+  grown = saved_copies(tab, "fern")
+  spots = tab.bounding_boxes(history)
+  tap_at(tab, spots[0], added)
+  expect saved_copies(tab, "fern") == seedling
+  tap_at(tab, spots[1], added)
+  expect saved_copies(tab, "fern") == grown and copy_count(tab) == 2 + added
+  tap_at(tab, spots[2], 2)
+  expect saved_copies(tab, "fern") == seedling
 }

@@ -1,18 +1,13 @@
 // On a phone, a swipe that starts on a control scrolls the page, and any other touch works it.
 import random
 import test_tabs { BrowserTab, css, wait }
-import ../helpers { open_game, percent, readings }
+import ../helpers { open_game, percent, readings, scroll_to_bottom }
 
 with test_tabs
 
 const head_start = "/?given=2&challenge=864d15d2e-8244ae994-8a4fee9f6-green"
 
 fn control(label: Str) -> Text { css("[aria-label='{label}']") }
-
-fn scroll_to_bottom(tab: BrowserTab) {
-  tab.scroll_by(css("#percent"), 0.0, 2000.0)
-  wait(500ms)
-}
 
 fn page_top(tab: BrowserTab) -> F64 { tab.bounding_box(css(".page")).y }
 
