@@ -1,9 +1,11 @@
 import test_tabs { BoundingBox, BrowserTab, css, wait }
 import ../helpers {
-  copy_count, drag, is_painted, open_game, percent, point_at, pull, readings, saved_copies,
+  copy_count, drag, is_painted, open_game, percent, place, point_at, pull, readings, saved_copies,
   scroll_to_bottom,
 }
 import ../rules/arrangement { seedling }
+import ../rules/placement { fresh_copy }
+import ../rules/species { Species }
 
 with test_tabs
 
@@ -112,4 +114,39 @@ test "on a phone, taps that stay in one spot go on undoing, redoing or starting 
   expect saved_copies(tab, "fern") == grown and copy_count(tab) == 2 + added
   tap_at(tab, spots[2], 2)
   expect saved_copies(tab, "fern") == seedling
+}
+
+// From eight copies to none, the fern is lost, won and lost again, so its score's words change too.
+test "on any screen, Undo, Redo and Start over keep their places from eight copies to none" {
+  set_time_limit(120s)
+  (width, height, is_touched) = each(
+    (340, 700, true),
+    (390, 800, true),
+    (412, 800, true),
+    (667, 375, true),
+    (844, 390, true),
+    (1024, 600, true),
+    (700, 600, false),
+    (1280, 800, false),
+  )
+
+  plant = each("fern", "greenhouse")
+  tab = open_game("/?plant={plant}", on_phone: is_touched)
+  tab.set_frame_rate(4)
+  tab.resize(width, height)
+  place(
+    tab,
+    plant,
+    Species.fern.secret() + List.filled_by(5, i => fresh_copy.moved(100 * i - 200, 0)),
+  )
+  scroll_to_bottom(tab)
+  spots = tab.bounding_boxes(history)
+  for _ in 0..8 {
+    tab.press("delete")
+    expect tab.bounding_boxes(history) == spots
+    scroll_to_bottom(tab)
+    expect tab.bounding_boxes(history) == spots
+  }
+
+  expect copy_count(tab) == 0
 }
