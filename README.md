@@ -37,6 +37,8 @@ It's written in Stet, whose pages are experimental. It has been tried only in Ch
 - A swipe up or down that starts on a slider or a nudge button scrolls, and changes nothing. So a
   finger acts there only once it lifts, or has gone 16 pixels mostly sideways. On a nudge button it
   also acts after resting for 0.4 seconds. That's a hold, which can't become a scroll.
+- Undo, Redo and Start over keep their places on the screen, from no copies to eight. Where there
+  isn't room for eight copies' buttons beside them, those have a row of their own.
 - Settle, or F, shifts the copies a little so that the plant matches better. One press changes each
   by at most 20 units across, 20 up or down, 4 in size and 6° in turn. It never adds, removes,
   mirrors or renumbers a copy, and the selection stays. It isn't in the greenhouse, and it's

@@ -50,6 +50,7 @@ main {
     "brief brief" "board garden" "tools growth" "tools score" 1fr / minmax(0, 1fr) minmax(0, 1fr);
   align-content: start;
   gap: 0.75rem 1.25rem;
+  container-type: inline-size;
 }
 
 @media (width < 62rem) {

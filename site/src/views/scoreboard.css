@@ -58,6 +58,28 @@ p { margin: 0 }
 #settled { color: var(--leaf) }
 .won #verdict { color: var(--cream); font-weight: 600 }
 
+/* The score has room for its longest words. If it shrank, a page that's scrolled to its end would
+   move, and Undo with it. */
+@container (width < 54rem) {
+  .scoreboard { min-height: 8.25rem }
+}
+
+@media (pointer: coarse) {
+  .verdict { min-height: 2.75rem }
+
+  @container (width < 60rem) {
+    .scoreboard { min-height: 10rem }
+  }
+}
+
+@media (40rem <= width < 62rem) {
+  .scoreboard { min-height: 11.5rem }
+}
+
+@media (40rem <= width < 62rem) and (pointer: coarse) {
+  .scoreboard { min-height: 15.75rem }
+}
+
 /* In a narrow column the meter needs its whole row. */
 @media (width < 62rem) {
   .scoreboard { grid-template: "match meter" "settle tally" "verdict verdict" / 6rem minmax(0, 1fr) }

@@ -1,6 +1,20 @@
-.tools { grid-area: tools; display: grid; gap: 0.6rem; align-content: start }
+.tools { grid-area: tools; display: grid; gap: 0.6rem; align-content: start; container-type: inline-size }
 .line { display: flex; flex-wrap: wrap; align-items: center; gap: 0.45rem }
-.history { display: flex; margin-inline-start: auto }
+
+/* There's always room for eight copies, so nothing moves from under a finger as they come and go. */
+.top {
+  display: grid;
+  grid-template: "add picker history" / auto minmax(0, 1fr) auto;
+  align-items: center;
+  gap: 0.3rem 0.45rem;
+}
+
+.picker { grid-area: picker; display: grid; grid-template: 1.75rem / repeat(8, minmax(0, 2.2rem)) }
+.history { grid-area: history; display: flex }
+
+@container (width < 29.5rem) {
+  .top { grid-template-areas: "add . history" "picker picker picker" }
+}
 
 .copy {
   display: grid;

@@ -11,11 +11,11 @@ live selection = game.bench.selection()
 
 pub view Tools() {
   <section class="tools" aria-label="Tools">
-    <div class="line">
+    <div class="top">
       <button class="small" disabled={not game.bench.has_room()} on.click={perform(:add)}>
         <Icon name={icons.plus}/>"Add a copy"
       </button>
-      <CopyPicker/>
+      <div class="picker"><CopyPicker/></div>
       <History/>
     </div>
     <div class="line">
