@@ -48,3 +48,33 @@ test "the first plant, a won fern, eight copies, a head start, a warning and a w
     expect_no_scrolling(tab)
   }
 }
+
+// The longest that a link can carry, in wide, tall and unbroken letters.
+const names: List<Text> = [
+  "W".repeat(120),
+  "Grandma's purple sprouting broccoli ".repeat(4),
+  "花🥦".repeat(20),
+]
+
+test "it fits with every message at once, under any name, with from no copies to eight" {
+  set_time_limit(120s)
+  (address, key, secret) = each(
+    (damaged, "cauliflower", Species.cauliflower.secret()),
+    ("/?name={names[0]}&challenge={fern}", fern, Species.fern.secret()),
+    ("/?name={names[1]}&challenge={fern}", fern, Species.fern.secret()),
+    ("/?given=2&name={names[2]}&challenge={fern}", "{fern}/2", Species.fern.secret()),
+  )
+
+  tab = open_window(address, is_touched: each(false, true))
+  place(tab, key, secret.map(it => it.moved(8, -6).with_size(it.size - 2).with_turn(it.turn + 3)))
+  tab.set_storage_full(true)
+  tab.press("f")
+  wait(50ms)
+  expect tab.has_text(css("#settled"), "Settled") and tab.has_text(css("body"), "couldn't be saved")
+  tab.click("Hint")
+  expect_no_scrolling(tab)
+  for pressed in ["a", "delete"] {
+    for _ in 0..8 { tab.press(pressed) }
+    expect_no_scrolling(tab)
+  }
+}
