@@ -32,8 +32,10 @@ It's written in Stet, whose pages are experimental. It has been tried only in Ch
   and a third star. Hints cost nothing, and every plant is open from the start.
 - The nudge buttons change the selected copy by one unit, one degree or 1%, so taps alone reach any
   placement. They act and undo as the keys do, and repeat while they're held. On a 390 by 800 screen
-  they're in view with the board, the match, Settle and Mirror, and a 1280 by 800 window doesn't
-  scroll. Regrow and the growth slider are clear of the garden's picture.
+  they're in view with the board, the match, Settle and Mirror. Regrow and the growth slider are
+  clear of the garden's picture.
+- A 1280 by 800 window doesn't scroll, with any name, message or number of copies. On a touch screen
+  its board is a little smaller. In a wide window, a name that's too long for its line ends in "…".
 - A swipe up or down that starts on a slider or a nudge button scrolls, and changes nothing. So a
   finger acts there only once it lifts, or has gone 16 pixels mostly sideways. On a nudge button it
   also acts after resting for 0.4 seconds. That's a hold, which can't become a scroll.
@@ -72,7 +74,7 @@ It's written in Stet, whose pages are experimental. It has been tried only in Ch
   number as `given`, and the friend's board opens with that many of the sender's copies instead,
   each exactly in its place. The largest come first, and of equal sizes, the one with the sender's
   lower number. They're ordinary copies, and Start over brings them back. The page says "2 given",
-  and the silhouette is the same. In a wide window, a name too long to fit beside that ends in "…".
+  and the silhouette is the same.
 - No challenge is won on arrival, so a head start that would match by 80% or more can't be given.
   The dialog leaves out just those numbers, so it may offer 1 and 3 but not 2. A link whose head
   start can't be given is the plain link, with no warning.

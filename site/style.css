@@ -53,6 +53,12 @@ main {
   container-type: inline-size;
 }
 
+/* A touch screen's controls are taller. */
+@media (width >= 62rem) and (pointer: coarse) {
+  .page { --square: max(25rem, 100dvh - 20rem) }
+  .page, main { row-gap: 0.5rem }
+}
+
 @media (width < 62rem) {
   .page { grid-template: "masthead" "shelf" "main" / minmax(0, 1fr) }
 }

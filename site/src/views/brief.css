@@ -20,8 +20,19 @@ p { grid-column: 1 / -1; margin: 0 }
   #tip { min-height: 2lh; font-size: 0.9rem; line-height: 1.25rem }
 }
 
-/* A head start mustn't push the widest names onto a second line, or the window would scroll. */
+/* Neither a name nor a warning may add a line, or the window would scroll. */
 @media (width >= 62rem) {
-  .title:has(#given) { flex-wrap: nowrap; white-space: nowrap }
-  .title:has(#given) h2 { white-space: nowrap; overflow: hidden; text-overflow: ellipsis }
+  .title { flex-wrap: nowrap; white-space: nowrap }
+  h2 { white-space: nowrap; overflow: hidden; text-overflow: ellipsis }
+
+  header:has(.alert) { grid-template-columns: auto minmax(0, 1fr) auto }
+
+  .alert {
+    grid-area: 1 / 2;
+    align-self: stretch;
+    align-items: center;
+    padding-block: 0;
+    font-size: 0.85rem;
+    line-height: 1;
+  }
 }
