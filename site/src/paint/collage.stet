@@ -3,7 +3,7 @@ import browser
 import math { tau }
 import ../rules/bench { Bench }
 import ../rules/frame { Frame, Point }
-import ../rules/grip { handle_of }
+import ../rules/grip { dashed_ring, handle_of }
 import ../rules/placement { Placement, board_size }
 import ../rules/stalks { stalks_of }
 import ./foliage { outline_of }
@@ -82,7 +82,7 @@ fn stripes(width: F64, spacing: F64) -> Path2D {
 // A solid ring shows where a copy's foot belongs, and a dashed one its handle.
 fn paint_rings(pen: Pen, wanted: Placement) {
   paint_ring(pen, wanted.foot(), 1, 1.0)
-  paint_ring(pen, handle_of(wanted), 8, 0.6)
+  if dashed_ring(wanted) is some(middle) { paint_ring(pen, middle, 8, 0.6) }
 }
 
 // The ring is in this many dashes, which together cover the `share` of it.

@@ -25,6 +25,9 @@ pub fn handle_of(placement: Placement) -> Point {
   on_board(foot - Point { x: (2.0 * shortest_lever).copysign(foot.x) })
 }
 
+// Where a hint's dashed ring goes, if it has one.
+pub fn dashed_ring(wanted: Placement) -> Point? { handle_of(wanted) }
+
 // `reach` is how far the pointer may be from a handle or a foot. Those come before any copy's body,
 // so that a copy that's buried can still be picked up.
 pub fn grip_at(bench: Bench, shape: Silhouette, point: Point, reach: F64) -> Grip? {

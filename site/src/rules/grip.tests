@@ -1,3 +1,6 @@
+import ./placement { CopySize, Turn }
+import ./species { Species }
+
 // This grows a bare pole, which is 800 high.
 const pole: List<Placement> = [Placement { x: 0, y: 400, size: 50 }]
 
@@ -35,4 +38,32 @@ test "a handle is always on the board, and clear of its foot" (placement: Placem
   handle = handle_of(placement)
   expect -470.0 <= handle.x <= 470.0 and -30.0 <= handle.y <= 910.0
   expect (handle - placement.foot()).length() >= 80.0
+}
+
+// What a copy becomes when its handle is pulled, by its middle, to this point.
+fn pulled(start: Placement, to: Point) -> Placement {
+  var bench = Bench([start])
+  grip = grip_at(bench, Silhouette(pole), handle_of(start), 25.0) else panic("it has a handle")
+  for tweak in grip.pull(start, to) { bench.tweak(tweak) }
+  bench.copies[0]
+}
+
+test "any hint's dashed ring leads to its size and turn, wherever the handle began" (
+  wanted: Placement,
+  size: CopySize,
+  turn: Turn,
+) {
+  ring = dashed_ring(wanted) else return
+  expect pulled(Placement { ..wanted, size, turn }, ring) == wanted
+}
+
+test "each copy of the twelve plants has a dashed ring, which leads there from all round" {
+  for wanted in each(Species.all).secret() {
+    ring = dashed_ring(wanted) else panic("there's no dashed ring")
+    for size in 10..=90 by 4 {
+      for turn in -180..180 by 4 {
+        expect pulled(wanted.with_size(size).with_turn(turn), ring) == wanted
+      }
+    }
+  }
 }

@@ -1,6 +1,10 @@
 // Following a hint by its rings alone.
 import test_tabs { BrowserTab, TestColor, css, wait }
-import ../helpers { drag, open_game, open_with, percent, pixels, place, readings }
+import ../helpers {
+  drag, open_game, open_with, percent, pixels, place, readings, saved_copies, selected,
+}
+import ../rules/frame { Point }
+import ../rules/grip { dashed_ring, handle_of }
 import ../rules/placement { Placement }
 import ../rules/species { Species }
 
@@ -49,4 +53,39 @@ test "a copy that reaches past the edge has no dashed ring, and its hint mention
   tab.click("Hint")
   expect tab.texts(css(".hint")) == ["Move copy 2: size 70%, turn 80°. Foot in the solid ring."]
   expect not has_dashed_ring(tab, 470, 403)
+}
+
+fn drag_between(tab: BrowserTab, from: Point, to: Point) {
+  [start, end] = [from, to].map(
+    it => (it.x.round().to_int_clamped(), it.y.round().to_int_clamped())
+  ) else panic("there are two")
+  drag(tab, start, end)
+}
+
+test "on each of the twelve plants, rings and Mirror alone end at 100%" {
+  set_time_limit(120s)
+  kind = each(Species.all)
+  tab = open_with(kind.name, kind.opening())
+  tab.set_frame_rate(10)
+  for _ in kind.secret() {
+    if percent(tab) == "100%" { break }
+    expect tab.count(css(".hint")) == 0
+    tab.click("Hint")
+
+    // The size and the turn only tell the test which rings are showing.
+    words = tab.texts(css(".hint")).join("")
+    wanted = kind.secret().first_where(it => words.contains("size {it.size}%, turn {it.turn}°"))
+      else panic("a hint marks one of the answer's copies")
+    expect words.ends_with("Foot in the solid ring, handle in the dashed ring.")
+    if words.starts_with("Add") { tab.click("Add a copy") }
+    if words.contains("mirrored") { tab.click("Mirror") }
+    held = saved_copies(tab, kind.name)?.get((selected(tab).to_int() else 0) - 1)
+      else panic("a copy is selected")
+    drag_between(tab, held.foot(), wanted.foot())
+    handle = handle_of(Placement { ..held, x: wanted.x, y: wanted.y })
+    drag_between(tab, handle, dashed_ring(wanted) else panic("there's no dashed ring"))
+  }
+
+  expect percent(tab) == "100%"
+  expect saved_copies(tab, kind.name)?.all(it => kind.secret().has(it)) == true
 }
