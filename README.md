@@ -68,6 +68,10 @@ It's written in Stet, whose pages are experimental. It has been tried only in Ch
   one for its handle, and stays until the copy is exactly there. Any other change puts a hint away,
   unless it's still the one that would be given, and removing a copy always does. It says "Mirror
   off" for a copy that's mirrored and shouldn't be.
+- With the foot in the solid ring, pulling the handle to the middle of the dashed one gives the
+  hint's size and turn, wherever the handle began. That middle is 8.5 units from the foot for each
+  1% of size, in the direction of the turn. If it would be off the board, the hint has no dashed
+  ring, and mentions none. That happens only in challenges, never on the twelve plants.
 - A plain challenge opens with two copies on the board, or with none if those two would win it.
 - The sender may give a head start, from one copy to one fewer than the plant has. It's "None"
   whenever the dialog opens, and the choice is left out if there's no other. The link carries the

@@ -3,7 +3,7 @@ import browser
 import math { tau }
 import ../rules/bench { Bench }
 import ../rules/frame { Frame, Point }
-import ../rules/grip { dashed_ring, handle_of }
+import ../rules/grip { aimed_handle_of, dashed_ring, handle_of }
 import ../rules/placement { Placement, board_size }
 import ../rules/stalks { stalks_of }
 import ./foliage { outline_of }
@@ -17,22 +17,28 @@ const trunk_color = "#a9b592"
 // In CSS pixels, from side to side.
 const stripe_spacing = 9.0
 
+// In CSS pixels.
+pub const ring_radius = 18.0
+
 pub const copy_colors: List<Literal> = [
   "#f2a93b", "#4fb3e8", "#8cc152", "#b58cf0", "#f2705a", "#36c4ab", "#f08cc0", "#d6c52e",
 ]
 
 pub data Stamps { silhouette: Stamp, copies: Stamp }
 
-pub fn paint_collage(pen: Pen, stamps: Stamps, bench: Bench, hint: Placement?) {
+pub fn paint_collage(pen: Pen, stamps: Stamps, bench: Bench, hint: Placement?, is_aiming: Bool) {
   pen.image_smoothing_quality = :medium
   stamps.silhouette.press(pen, Frame {}, ink)
   paint_copies(pen, stamps.copies, bench)
   if hint is some(wanted) {
     paint_stripes(pen, stamps.copies, wanted)
-    paint_rings(pen, wanted)
+    paint_ring(pen, wanted.foot(), 1, 1.0)
   }
 
-  paint_handles(pen, bench)
+  paint_handles(pen, bench, is_aiming)
+
+  // This goes on top, or a handle that's held back at the edge would hide it.
+  if hint is some(wanted) and dashed_ring(wanted) is some(middle) { paint_ring(pen, middle, 8, 0.6) }
 }
 
 // The selected copy goes on top.
@@ -79,26 +85,25 @@ fn stripes(width: F64, spacing: F64) -> Path2D {
   path
 }
 
-// A solid ring shows where a copy's foot belongs, and a dashed one its handle.
-fn paint_rings(pen: Pen, wanted: Placement) {
-  paint_ring(pen, wanted.foot(), 1, 1.0)
-  if dashed_ring(wanted) is some(middle) { paint_ring(pen, middle, 8, 0.6) }
-}
-
-// The ring is in this many dashes, which together cover the `share` of it.
+// A solid ring shows where a copy's foot belongs, and a dashed one its handle. The ring is in this
+// many dashes, which together cover the `share` of it.
 fn paint_ring(pen: Pen, center: Point, dashes: Int, share: F64) {
   draw_mark(pen, center, () => {
     for dash in 0..dashes {
       pen.begin_path()
-      pen.arc(0, 0, 18, tau * F64(dash) / F64(dashes), tau * (F64(dash) + share) / F64(dashes))
+      pen.arc(0, 0, ring_radius, tau * F64(dash) / F64(dashes), tau * (F64(dash) + share) / F64(dashes))
       stroke_with(pen, ink, 7.0)
       stroke_with(pen, hint_color, 4.0)
     }
   })
 }
 
-fn paint_handles(pen: Pen, bench: Bench) {
-  if bench.selection() is some(placed) { paint_lever(pen, placed) }
+fn paint_handles(pen: Pen, bench: Bench, is_aiming: Bool) {
+  if bench.selection() is some(placed) {
+    handle = if is_aiming { aimed_handle_of(placed) } else { handle_of(placed) }
+    paint_lever(pen, placed.foot(), handle)
+  }
+
   for index, placed in bench.copies { paint_foot(pen, placed.foot(), index) }
 }
 
@@ -112,8 +117,7 @@ fn paint_foot(pen: Pen, foot: Point, index: Int) {
   })
 }
 
-fn paint_lever(pen: Pen, placed: Placement) {
-  (foot, handle) = (placed.foot(), handle_of(placed))
+fn paint_lever(pen: Pen, foot: Point, handle: Point) {
   pen.begin_path()
   pen.move_to(foot.x, foot.y)
   pen.line_to(handle.x, handle.y)

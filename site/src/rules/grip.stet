@@ -15,18 +15,26 @@ const loyalty = 8.0
 pub type Part = body | handle
 
 // The copy at `index` was placed as `start` when the pointer took hold of it at `from`.
-pub data Grip { index: Int, part: Part, start: Placement, from: Point }
+// `aim` is the place that a hint marks, if this is a handle that may be pulled to its dashed ring.
+pub data Grip { index: Int, part: Part, start: Placement, from: Point, aim: Placement? = none }
 
 // The handle that turns and resizes a copy. It stays on the board even if the copy hangs off it.
 pub fn handle_of(placement: Placement) -> Point {
   foot = placement.foot()
-  tip = on_board(placement.frame().place(Point { y: handle_height }))
+  tip = on_board(tip_of(placement))
   if (tip - foot).length() >= shortest_lever { return tip }
   on_board(foot - Point { x: (2.0 * shortest_lever).copysign(foot.x) })
 }
 
-// Where a hint's dashed ring goes, if it has one.
-pub fn dashed_ring(wanted: Placement) -> Point? { handle_of(wanted) }
+// A handle that's on its way to a dashed ring goes right to the edge, since the ring may be there.
+pub fn aimed_handle_of(placement: Placement) -> Point { on_board(tip_of(placement), margin: 0.0) }
+
+// Where a hint's dashed ring goes. One that was held back on the board would stand for many sizes
+// and turns, so there's none.
+pub fn dashed_ring(wanted: Placement) -> Point? {
+  tip = tip_of(wanted)
+  if on_board(tip, margin: 0.0) == tip { tip } else { none }
+}
 
 // `reach` is how far the pointer may be from a handle or a foot. Those come before any copy's body,
 // so that a copy that's buried can still be picked up.
@@ -41,6 +49,17 @@ pub fn grip_at(bench: Bench, shape: Silhouette, point: Point, reach: F64) -> Gri
   Grip { index, part: :body, start: bench.copies[index], from: point }
 }
 
+// Takes account of a hint, whose rings have this radius.
+pub fn Grip.aimed(self, hint: Placement?, radius: F64) -> Grip {
+  wanted = hint else return self
+  is_in_ring = (@start.foot() - wanted.foot()).length() <= radius
+  if @part == :handle and is_in_ring and dashed_ring(wanted) is not none {
+    Grip { ..self, aim: wanted }
+  } else {
+    self
+  }
+}
+
 // The tweaks that take the held copy from where it is `now` to where the pointer has pulled it.
 pub fn Grip.pull(self, now: Placement, to: Point) -> List<Tweak> {
   match @part {
@@ -48,12 +67,26 @@ pub fn Grip.pull(self, now: Placement, to: Point) -> List<Tweak> {
       step = @start.foot() + (to - @from) - now.foot()
       [:move(rounded(step.x), rounded(step.y))]
     }
+    :handle if @aim is some(wanted) => {
+      lever = @aimed_lever(wanted, to)
+      [:resize(rounded(100.0 * lever.length() / handle_height)), :turn(rounded(lever.bearing()))]
+    }
     :handle => {
       (before, after) = (@from - @start.foot(), to - @start.foot())
       size = F64(@start.size) * after.length() / max(before.length(), 1.0)
       [:resize(rounded(size)), :turn(@start.turn + rounded(after.bearing() - before.bearing()))]
     }
   }
+}
+
+// The step from the copy's foot to its tip, which is the step from the solid ring to the pointer.
+// They differ at first if the handle was held back, and that's made up by halfway to the dashed
+// ring, so that the copy doesn't jump.
+fn Grip.aimed_lever(self, wanted: Placement, to: Point) -> Point {
+  (travel, halfway) = ((to - @from).length(), (tip_of(wanted) - @from).length() / 2.0)
+  if travel >= halfway { return to - wanted.foot() }
+  slack = (tip_of(@start) - @start.foot()) - (@from - wanted.foot())
+  to - wanted.foot() + slack * (1.0 - travel / halfway)
 }
 
 // Of copies that are equally near, the last wins, since it's drawn on top.
@@ -67,10 +100,13 @@ fn nearest(bench: Bench, reach: F64, distance_to: fn(Placement) -> F64) -> Int? 
   found
 }
 
-fn on_board(point: Point) -> Point {
+// Where a copy's handle would be if the board had no edges.
+fn tip_of(placement: Placement) -> Point { placement.frame().place(Point { y: handle_height }) }
+
+fn on_board(point: Point, margin: F64 = handle_margin) -> Point {
   Point {
-    x: point.x.clamp(F64(board_left) + handle_margin, F64(board_right) - handle_margin),
-    y: point.y.clamp(F64(board_bottom) + handle_margin, F64(board_top) - handle_margin),
+    x: point.x.clamp(F64(board_left) + margin, F64(board_right) - margin),
+    y: point.y.clamp(F64(board_bottom) + margin, F64(board_top) - margin),
   }
 }
 

@@ -40,11 +40,12 @@ test "a handle is always on the board, and clear of its foot" (placement: Placem
   expect (handle - placement.foot()).length() >= 80.0
 }
 
-// What a copy becomes when its handle is pulled, by its middle, to this point.
-fn pulled(start: Placement, to: Point) -> Placement {
+// What a copy becomes when its handle is pulled by its middle to this point, with this hint
+// showing.
+fn pulled(start: Placement, to: Point, hint: Placement?) -> Placement {
   var bench = Bench([start])
   grip = grip_at(bench, Silhouette(pole), handle_of(start), 25.0) else panic("it has a handle")
-  for tweak in grip.pull(start, to) { bench.tweak(tweak) }
+  for tweak in grip.aimed(hint, 35.0).pull(start, to) { bench.tweak(tweak) }
   bench.copies[0]
 }
 
@@ -54,7 +55,7 @@ test "any hint's dashed ring leads to its size and turn, wherever the handle beg
   turn: Turn,
 ) {
   ring = dashed_ring(wanted) else return
-  expect pulled(Placement { ..wanted, size, turn }, ring) == wanted
+  expect pulled(Placement { ..wanted, size, turn }, ring, wanted) == wanted
 }
 
 test "each copy of the twelve plants has a dashed ring, which leads there from all round" {
@@ -62,8 +63,32 @@ test "each copy of the twelve plants has a dashed ring, which leads there from a
     ring = dashed_ring(wanted) else panic("there's no dashed ring")
     for size in 10..=90 by 4 {
       for turn in -180..180 by 4 {
-        expect pulled(wanted.with_size(size).with_turn(turn), ring) == wanted
+        expect pulled(wanted.with_size(size).with_turn(turn), ring, wanted) == wanted
       }
     }
   }
 }
+
+const arm = Placement { x: -35, y: 255, size: 58, turn: -68 }
+const overhanging = Placement { ..arm, size: 90, turn: -76 }
+
+test "the foot needn't be in the very middle of the solid ring" {
+  ring = dashed_ring(arm) else panic("there's no dashed ring")
+  expect pulled(overhanging.moved(20, -25), ring, arm) == arm.moved(20, -25)
+}
+
+test "a handle that's taken hold of doesn't jump" (wanted: Placement, size: CopySize, turn: Turn) {
+  start = Placement { ..wanted, size, turn }
+  if dashed_ring(wanted) is some(ring) and ring == handle_of(start) { return }
+  expect pulled(start, handle_of(start), wanted) == start
+}
+
+// With no hint for this spot, a handle that's held back resizes its copy in proportion.
+expect pulled(overhanging, Point { x: -252.5, y: 347.5 }, each(none, some(arm.moved(40, 0))))
+  == overhanging.with_size(45)
+
+// A copy of size 60 has its handle 510 from its foot.
+expect dashed_ring(Placement { x: 0, y: 429, size: 60 }) == some(Point { y: 939.0 })
+expect dashed_ring(Placement { x: 0, y: 431, size: 60 }) is none
+expect dashed_ring(Placement { x: -11, y: 0, size: 60, turn: 90 }) is not none
+expect dashed_ring(Placement { x: -9, y: 0, size: 60, turn: 90 }) is none

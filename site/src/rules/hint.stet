@@ -3,6 +3,7 @@
 import ./arrangement { Arrangement }
 import ./frame { Point }
 import ./grid { cells_of }
+import ./grip { dashed_ring }
 import ./placement { Placement }
 import ./score { judge }
 
@@ -102,7 +103,8 @@ fn directions(wanted: Placement, is_mirrored_now: Bool) -> Text {
     ""
   }
 
-  "size {wanted.size}%, turn {wanted.turn}°{mirror}. Foot in the solid ring, handle in the dashed ring."
+  handle = if dashed_ring(wanted) is none { "" } else { ", handle in the dashed ring" }
+  "size {wanted.size}%, turn {wanted.turn}°{mirror}. Foot in the solid ring{handle}."
 }
 
 // A step may only disturb a spare copy, and only fill a vacant place.

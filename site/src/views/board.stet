@@ -1,7 +1,7 @@
 // The board, where copies are dragged over the target's silhouette.
 import browser
 import ../game
-import ../paint/collage { Stamps, paint_collage }
+import ../paint/collage { Stamps, paint_collage, ring_radius }
 import ../paint/foliage { sketch }
 import ../paint/pen { fresh_pen, screen_pixels }
 import ../paint/stamp { Stamp }
@@ -28,6 +28,7 @@ var shape = Silhouette([])
 
 // The bench can end a drag by itself, as it does for Undo.
 live hold = if game.bench.is_dragging() { @latest_hold } else { none }
+live is_aiming = @hold?.grip.aim is not none
 
 // With no target, the copies are of the player's own plant, and change as it does.
 live whole = if game.puzzle.has_target() { game.puzzle.secret } else { game.copies }
@@ -43,7 +44,7 @@ pub view Board() {
   }
 
   task keep_painted {
-    restart on game.copies, game.bench.selected, game.hint
+    restart on game.copies, game.bench.selected, game.hint, @is_aiming
 
     await next_draw()
     paint()
@@ -90,7 +91,7 @@ fn board_pixels() -> Int { screen_pixels(document.element("canvas#board")) }
 
 fn paint() {
   pen = fresh_pen(document.element("canvas#board"))
-  paint_collage(pen, @stamps else return, game.bench, game.hint?.wanted())
+  paint_collage(pen, @stamps else return, game.bench, game.hint?.wanted(), @is_aiming)
 }
 
 fn is_holding(event: PointerEvent) -> Bool { @hold?.pointer == event.id }
@@ -123,7 +124,9 @@ fn move(event: PointerEvent) {
 
 fn grip_under(event: PointerEvent) -> Grip? {
   reach = if event.touch { finger_reach } else { mouse_reach }
-  grip_at(game.bench, @shape, point_under(event), reach * F64(board_size) / event.width)
+  pixel = F64(board_size) / event.width
+  held = try grip_at(game.bench, @shape, point_under(event), reach * pixel)
+  held.aimed(game.hint?.wanted(), ring_radius * pixel)
 }
 
 fn point_under(event: PointerEvent) -> Point {

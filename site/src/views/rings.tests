@@ -1,7 +1,8 @@
 // Following a hint by its rings alone.
 import test_tabs { BrowserTab, TestColor, css, wait }
 import ../helpers {
-  drag, open_game, open_with, percent, pixels, place, readings, saved_copies, selected,
+  color_at, drag, open_game, open_with, percent, pixels, place, pull, readings, saved_copies,
+  selected,
 }
 import ../rules/frame { Point }
 import ../rules/grip { dashed_ring, handle_of }
@@ -40,8 +41,12 @@ test "so it does from a handle that's held back at the board's edge" {
   set_time_limit(120s)
   tab = open_with("radish", [radish[0].with_size(90).with_turn(-76)] + radish[1..])
   tab.click("Hint")
-  expect percent(tab) == "46%"
-  drag(tab, (-470, 440), (-492, 440))
+  expect percent(tab) == "46%" and has_dashed_ring(tab, -492, 440)
+  pull(tab, (-470, 440), (-492, 440))
+
+  // The white handle goes all the way to the ring.
+  expect color_at(tab, "#board", -498, 458) == TestColor { r: 255, g: 255, b: 255, a: 255 }
+  tab.pointer_up()
   expect readings(tab) == ["58%", "-68°"] and percent(tab) == "100%"
 }
 
