@@ -27,13 +27,14 @@ It's written in Stet, whose pages are experimental. It has been tried only in Ch
 - The silhouette on the board is the plant that's scored, and the garden's finer plant stays within
   a cell of its own scored one. That's once the player pauses. Until then, and in a replay, the page
   shows a quicker sketch, which is smaller if several copies are large. It matches the scored plant
-  by 90% for the fern, and by 80% for eight of the largest copies.
+  by 90% for the fern, and by 80% for eight of the largest copies. None of this holds after a
+  graphics reset (see Known limits).
 - Any arrangement that reaches 80% wins, in whatever order it was placed. 90% and 95% earn a second
   and a third star. Hints cost nothing, and every plant is open from the start.
 - The nudge buttons change the selected copy by one unit, one degree or 1%, so taps alone reach any
   placement. They act and undo as the keys do, and repeat while they're held. On a 390 by 800 screen
-  they're in view with the board, the match, Settle and Mirror. Regrow and the growth slider are
-  clear of the garden's picture.
+  they're in view with the board, the match, Settle and Mirror, unless a challenge's name is long.
+  Regrow and the growth slider are clear of the garden's picture.
 - A 1280 by 800 window doesn't scroll, with any name, message or number of copies. On a touch screen
   its board is a little smaller. In a wide window, a name that's too long for its line ends in "…".
 - A swipe up or down that starts on a slider or a nudge button scrolls, and changes nothing. So a
@@ -46,8 +47,9 @@ It's written in Stet, whose pages are experimental. It has been tried only in Ch
   mirrors or renumbers a copy, and the selection stays. It isn't in the greenhouse, and it's
   disabled with no copies, at 100% and during a drag.
 - Settle goes only by the target's cells and the player's copies, so it may move a copy that was
-  exactly right. It needn't find the best fit, and another press may find more. The same copies on
-  the same target always settle to the same placements, in any order and on a device of any speed.
+  exactly right, even a given one. It needn't find the best fit, and another press may find more.
+  The same copies on the same target always settle to the same placements, in any order and on a
+  device of any speed.
 - With every foot within 10 units, every size within 2 and every turn within 3°, one press wins each
   of the twelve plants at least 19 times in 20, within five seconds on a laptop. None of them is won
   by one press on its opening, though a challenge that's close to its opening may be.
@@ -97,6 +99,15 @@ It's written in Stet, whose pages are experimental. It has been tried only in Ch
   best score. Progress that earlier versions saved still opens.
 - If a puzzle can't be saved at all, the page says so until that's dismissed or the puzzle is next
   saved, and keeps its copies and stars until a reload.
+
+## Known limits
+
+- On a phone, the meter's stars lie on the bottom edge of Settle, and a tap on them does nothing.
+- On a phone, a challenge's long name can push the nudge buttons and Mirror below the first screen.
+- After the browser resets its graphics, the pictures go blank, and then the silhouette and the
+  copies are solid squares until the window is resized. No progress is lost.
+- High contrast themes aren't supported, and can make the silhouette nearly invisible.
+- The letter keys need a Latin keyboard layout.
 
 ## What's proved
 
@@ -215,6 +226,11 @@ none gets past that check. That one is soon found is only tested.
   the list is the browser's own. Nor is the time that the dialog takes to score each head start.
   Timed by hand, it opened in 0.1 seconds for five usual copies, and 0.8 for the eight largest.
 - That "Surprise me" grows a plant that stays clear of the board's top and sides.
+- That a dashed ring leads to its hint's size and turn. That's tried for generated hints and starts,
+  and each of the twelve plants is played to 100% by its rings, with Mirror as the words say.
+- That a swipe only scrolls, from each control that's in view at the foot of a phone's page. That
+  Undo stays in place is tried on eight screens, and that the window doesn't scroll with every
+  message at once. Touch screens are Chromium's emulation, and the fonts are the test machine's.
 - That Undo retraces each puzzle's steps through reloads, visits and two tabs, which is held to a
   model, and that the steps give way when Chromium's storage is really full.
 - All else that the page does and draws: dragging, touch, keys, saving and its layout.
