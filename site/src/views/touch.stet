@@ -40,6 +40,9 @@ pub helper touch_guard(hold_after: Duration? = none, on.act: Gesture) {
       @stage = :idle
     })
 
+    // A pen may slip off the control, which then never hears it lift.
+    control.on_pointerleave(_ => if @stage is :waiting(_) { @stage = :idle })
+
     // A slider goes on hearing a finger after the browser has taken it to scroll.
     control.on_pointercancel(_ => if @is_in_doubt { @stage = :swiping })
     control.on_touchend(_ => @stage = :idle)

@@ -136,3 +136,12 @@ test "a finger that's holding a button, or has pulled it sideways, repeats and d
   wait(1s)
   expect (tab.value("Size").to_int() else 0) >= 46 and page_top(tab) == before
 }
+
+test "a pointer that has slipped off a button isn't holding it" {
+  set_time_limit(120s)
+  tab = open_game(head_start, on_phone: true)
+  tab.finger_down(control("Enlarge"), 10.0, 10.0)
+  tab.fire_event(control("Enlarge"), "pointerleave")
+  wait(1s)
+  expect readings(tab) == ["38%", "-58°"]
+}
