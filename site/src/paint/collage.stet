@@ -38,7 +38,9 @@ pub fn paint_collage(pen: Pen, stamps: Stamps, bench: Bench, hint: Placement?, i
   paint_handles(pen, bench, is_aiming)
 
   // This goes on top, or a handle that's held back at the edge would hide it.
-  if hint is some(wanted) and dashed_ring(wanted) is some(middle) { paint_ring(pen, middle, 8, 0.6) }
+  if hint is some(wanted) and dashed_ring(wanted) is some(middle) {
+    paint_ring(pen, middle, 8, 0.6)
+  }
 }
 
 // The selected copy goes on top.
@@ -91,7 +93,13 @@ fn paint_ring(pen: Pen, center: Point, dashes: Int, share: F64) {
   draw_mark(pen, center, () => {
     for dash in 0..dashes {
       pen.begin_path()
-      pen.arc(0, 0, ring_radius, tau * F64(dash) / F64(dashes), tau * (F64(dash) + share) / F64(dashes))
+      pen.arc(
+        0,
+        0,
+        ring_radius,
+        tau * F64(dash) / F64(dashes),
+        tau * (F64(dash) + share) / F64(dashes),
+      )
       stroke_with(pen, ink, 7.0)
       stroke_with(pen, hint_color, 4.0)
     }

@@ -1,4 +1,11 @@
-.tools { grid-area: tools; display: grid; gap: 0.6rem; align-content: start; container-type: inline-size }
+.tools {
+  grid-area: tools;
+  display: grid;
+  gap: 0.6rem;
+  align-content: start;
+  container-type: inline-size;
+}
+
 .line { display: flex; flex-wrap: wrap; align-items: center; gap: 0.45rem }
 
 /* There's always room for eight copies, so nothing moves from under a finger as they come and go. */
