@@ -1,8 +1,11 @@
 // Progress that earlier versions saved, and progress that can't be saved.
 import json
 import test_tabs { BrowserTab }
-import ./helpers { choose, copy_count, open_game, percent, readings, solve_cauliflower, stars_of }
+import ./helpers {
+  choose, copy_count, open_game, percent, readings, saved_copies, solve_cauliflower, stars_of,
+}
 import ./rules/arrangement { seedling }
+import ./rules/placement { Placement }
 import ./rules/species { Species }
 
 with test_tabs
@@ -71,4 +74,19 @@ test "a win that couldn't be saved outlasts other puzzles' saves, and is warned 
   expect not tab.is_visible(not_saved)
   tab.reload()
   expect copy_count(tab) == 4 and stars_of(tab, "cauliflower") == "3 stars"
+}
+
+test "a damaged record falls back on an earlier version's copies and stars, which can be played on" {
+  set_time_limit(120s)
+  tab = open_game("/?plant=fern")
+  placed = `{"x":0,"y":100,"size":70,"turn":5,"is_mirrored":false}`
+  tab.store(:local, "journal", `{"entries":{"fern":{"copies":[` + placed + `],"best":91}}}`)
+  tab.store(:local, "progress/fern", `{`)
+  tab.reload()
+  expect copy_count(tab) == 1 and readings(tab) == ["70%", "5°"]
+  expect stars_of(tab, "fern") == "2 stars"
+  tab.click("Enlarge")
+  tab.reload()
+  expect readings(tab) == ["71%", "5°"] and stars_of(tab, "fern") == "2 stars"
+  expect saved_copies(tab, "fern") == [Placement { x: 0, y: 100, size: 71, turn: 5 }]
 }

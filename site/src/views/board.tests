@@ -1,5 +1,7 @@
 import test_tabs { BrowserTab, TestColor, css, wait }
-import ../helpers { color_at, drag, is_painted, open_game, pixels, readings }
+import ../helpers {
+  color_at, drag, is_painted, open_game, open_with, pixels, readings, saved_copies,
+}
 import ../rules/challenge { Challenge }
 import ../rules/placement { Placement }
 
@@ -62,4 +64,12 @@ test "a copy of a plant with large copies can be picked up wherever it's drawn" 
   expect readings(tab) == ["–", "–"]
   drag(tab, (370, 800), (370, 800))
   expect readings(tab) == ["55%", "90°"]
+}
+
+test "a copy that points off the board's edge has its handle toward the middle" {
+  start = Placement { x: 480, y: 400, size: 40, turn: 90 }
+  tab = open_with("fern", [start])
+  expect color_at(tab, "#board", 320, 400) == TestColor { r: 255, g: 255, b: 255, a: 255 }
+  drag(tab, (320, 400), (400, 400))
+  expect saved_copies(tab, "fern") == [Placement { x: 480, y: 400, size: 20, turn: 90 }]
 }

@@ -1,4 +1,4 @@
-import test_tabs { becomes_true, css }
+import test_tabs { BrowserTab, becomes_true, css }
 import ../helpers { choose, color_at, copy_count, is_painted, open_game, readings }
 
 with test_tabs
@@ -49,4 +49,22 @@ test "the scoring grid doesn't follow the player into the greenhouse" {
   expect is_painted(tab, "#plant", -450, 890)
   choose(tab, "Greenhouse")
   expect not is_painted(tab, "#plant", -450, 890)
+}
+
+fn chosen_color(tab: BrowserTab) -> Text { tab.name_of(css(".swatch[aria-pressed=true]")) }
+
+test "tabs share the chosen color, and one that can't be saved is warned of and lasts until a reload" {
+  set_time_limit(120s)
+  not_saved = "Your changes couldn't be saved on this device."
+  (tab, other) = (open_game("/?plant=greenhouse"), open_game("/?plant=greenhouse"))
+  tab.click("Violet")
+  expect [tab, other].map(chosen_color) == ["Violet", "Violet"]
+
+  tab.set_storage_full(true)
+  tab.click("Gold")
+  expect chosen_color(tab) == "Gold" and tab.is_visible(not_saved)
+  tab.click("OK")
+  expect chosen_color(tab) == "Gold" and not tab.is_visible(not_saved)
+  tab.reload()
+  expect chosen_color(tab) == "Violet" and not tab.is_visible(not_saved)
 }

@@ -181,3 +181,16 @@ test "a 1280 by 800 window needs no scrolling, even with eight copies and a hint
   if tab.is_visible("Hint") { tab.click("Hint") }
   expect is_in_view(tab, css(".page"), 1280.0)
 }
+
+// A page test can't press the middle button, so test/beyond_page_tests.py does.
+test "only a mouse's left button nudges, as it goes down, and a short press is one step" {
+  tab = open_game("/?plant=fern")
+  tab.right_click(button("Enlarge"))
+  expect tab.value("Size") == "55"
+  tab.pointer_down()
+  expect tab.value("Size") == "56"
+  wait(200ms)
+  tab.pointer_up()
+  wait(1s)
+  expect tab.value("Size") == "56"
+}

@@ -94,3 +94,17 @@ test "on each of the twelve plants, rings and Mirror alone end at 100%" {
   expect percent(tab) == "100%"
   expect saved_copies(tab, kind.name)?.all(it => kind.secret().has(it)) == true
 }
+
+test "Escape takes back a pull to the dashed ring, and the same hint is showing again" {
+  set_time_limit(120s)
+  tab = open_with("radish", [Placement { x: -35, y: 255, size: 90, turn: -76 }] + radish[1..])
+  tab.click("Hint")
+  hint = tab.texts(css(".hint"))
+  expect hint.size == 1
+  pull(tab, (-470, 440), (-492, 440))
+  expect percent(tab) == "100%"
+  tab.press("escape")
+  tab.pointer_up()
+  expect readings(tab) == ["90%", "-76°"] and percent(tab) == "46%"
+  expect tab.texts(css(".hint")) == hint and tab.is_disabled("Undo")
+}

@@ -1,6 +1,10 @@
 import test_tabs { TestColor, css }
-import ../helpers { color_at, drag, open_game, percent, solve_cauliflower }
+import ../helpers {
+  color_at, drag, open_game, open_with, percent, place, solve_cauliflower, stars_of,
+}
+import ../rules/arrangement { Arrangement }
 import ../rules/grid { cells_of }
+import ../rules/placement { Placement }
 import ../rules/species { Species }
 
 with test_tabs
@@ -41,4 +45,38 @@ test "the percentage and its meter follow from the counts that are shown" {
   expect missed > 0 and spilled > 0 and percent(tab) == "{expected}%"
   filled = tab.bounding_box(css(".fill")).width / tab.bounding_box(css(".meter")).width
   expect filled.is_near(F64(expected) / 100.0, 0.002)
+}
+
+test "a win on the last plant, or on a challenge, leads to the greenhouse" {
+  set_time_limit(120s)
+  code = "864d15d2e-8244ae994-8a4fee9f6-green"
+  (address, key, copies) = each<(Text, Text, Arrangement)>(
+    ("/?plant=kale", "kale", Species.kale.secret()),
+    ("/?challenge={code}", code, Species.fern.secret()),
+  )
+
+  tab = open_game(address)
+  expect tab.count(css(".scoreboard a")) == 0
+  place(tab, key, copies)
+  expect tab.texts(css(".scoreboard a")) == ["Grow your own"]
+  tab.click(css(".scoreboard a"))
+  expect tab.address() == "/?plant=greenhouse" and tab.texts(css("h2")) == ["Greenhouse"]
+}
+
+test "a match of 88% earns one star, which stays when every copy is removed" {
+  set_time_limit(120s)
+  tab = open_with(
+    "fern",
+    Species.fern.secret() + [Placement { x: -15, y: 130, size: 39, turn: -58 }],
+  )
+  tab.click("Shrink")
+  expect percent(tab) == "88%" and stars_of(tab, "fern") == "1 star"
+  expect tab.texts(css("#verdict")) == ["It took root! 90% earns a second star."]
+  expect tab.count(css(".bare")) == 0
+
+  tab.click("Copy 1")
+  tab.click("Remove")
+  for _ in 0..3 { tab.press("backspace") }
+  expect percent(tab) == "0%" and stars_of(tab, "fern") == "1 star"
+  expect tab.texts(css(".bare")) == ["Nothing grows here yet. Add a copy."]
 }

@@ -233,3 +233,13 @@ test "on a phone, a head start is chosen by touch, and the whole dialog is in vi
     expect box.y + box.height <= dialog.y + dialog.height
   }
 }
+
+test "a name of only spaces is left out of the link, which opens as a mystery vegetable" {
+  tab = open_game("/?plant=fern")
+  tab.click("Challenge a friend")
+  tab.type("Name your plant", "   ")
+  address = address_in(tab.value("Link"))
+  expect address == "/?challenge=63692e366-a93a902c0-green"
+  tab.visit(address)
+  expect tab.texts(css("h2")) == ["Mystery vegetable"]
+}
