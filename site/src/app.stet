@@ -4,6 +4,7 @@ import widgets/toasts { ToastList }
 import widgets/tooltips { Tooltips }
 import ./commands { press_key }
 import ./game
+import ./saving/saves
 import ./views/board { Board }
 import ./views/brief { Brief }
 import ./views/garden { Garden }
@@ -17,7 +18,7 @@ import ./views/tools { Tools }
 const config = site.Config { base: "./", wasm: ["site/src/rules/settle"] }
 
 // So no other code can save over a puzzle's progress.
-claim never uses Storage.set except [game.store, game.choose_coloring]
+claim never uses Storage.set except [saves.store, saves.choose_coloring]
 
 view Page() {
   <div class="page dark" on.keydown={press_key(event)}>

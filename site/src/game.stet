@@ -1,22 +1,18 @@
 // The state of the game that's being played.
 import storage
 import worker
-import widgets/toasts
 import ./addresses { puzzle_at_address }
-import ./records
 import ./rules/arrangement { Arrangement }
 import ./rules/bench { Bench }
-import ./rules/coloring { Coloring }
 import ./rules/grid { cells_of }
 import ./rules/hint { Hint, next_hint }
-import ./rules/puzzle { Origin, greenhouse }
+import ./rules/puzzle { Origin }
 import ./rules/score { judge, stars_for }
 import ./rules/settle { settle }
 import ./rules/trail { Trail }
-import ./trails
+import ./saving/saves
 
 live other_tabs = storage.watch("", on.outside_change: follow_other_tab())
-live chosen_coloring = storage.slot("coloring", greenhouse.coloring, shows_notice: false)
 
 // These two change together, so that one puzzle's copies are never judged against another.
 pub var puzzle = puzzle_at_address()
@@ -32,7 +28,7 @@ var last_seen = saved_here()
 var noted_hint: Hint? = none
 
 pub live copies = @bench.copies
-pub live coloring = if @puzzle.has_target() { @puzzle.coloring } else { @chosen_coloring.value }
+pub live coloring = if @puzzle.has_target() { @puzzle.coloring } else { saves.greenhouse_coloring }
 pub live target = cells_of(@puzzle.secret)
 pub live score = judge(@target, @copies)
 pub live hint = @noted_hint?.carried_over(@puzzle.secret, @noted.copies, @copies, @score.percent())
@@ -52,10 +48,7 @@ task follow_address {
   @noted_hint = none
 }
 
-fn saved_here() -> (Arrangement?, Trail?) {
-  key = @puzzle.origin.key()
-  (records.progress.copies(key), trails.load(key))
-}
+fn saved_here() -> (Arrangement?, Trail?) { saves.load(@puzzle.origin.key()) }
 
 fn resumed_bench() -> Bench {
   (saved, trail) = saved_here()
@@ -66,7 +59,7 @@ fn resumed_bench() -> Bench {
 // Otherwise this tab's next change would be saved over the other's copies and steps. If the other
 // couldn't save its steps, this one keeps its own, and the change is one more.
 fn follow_other_tab() {
-  records.read_again()
+  saves.read_again()
   seen = saved_here()
   if seen == @last_seen { return }
   @last_seen = seen
@@ -83,7 +76,7 @@ fn follow_other_tab() {
   @noted_hint = none
 }
 
-pub fn best_stars(origin: Origin) -> Int { stars_for(records.progress.best(origin.key())) }
+pub fn best_stars(origin: Origin) -> Int { stars_for(saves.best_score(origin)) }
 
 pub fn change(make_change: fn(edit Bench)) {
   make_change(edit @bench)
@@ -91,8 +84,6 @@ pub fn change(make_change: fn(edit Bench)) {
   @noted_hint = @hint
   save()
 }
-
-pub fn choose_coloring(choice: Coloring) { @chosen_coloring.set(choice) }
 
 pub fn toggle_hint() {
   if @hint is not none {
@@ -132,26 +123,8 @@ task stop_settling_when_left {
 
 fn save() {
   @noted = @bench.trail()
-  store(@puzzle.origin.key(), @noted, @score.percent())
+  saves.store(@puzzle.origin.key(), @noted, @score.percent())
   @last_seen = saved_here()
-}
-
-// A browser has no lock on its storage, so a text that two puzzles shared could lose either's save.
-fn store(key: Str, trail: Trail, percent: Int) {
-  claim before Storage.set(_, name, text) {
-    name == "progress/" + key
-      or name == "trail/" + key
-      or (name.starts_with("trail/") and text is none)
-  }
-
-  trails.save(key, trail, () => records.save(key, trail.copies, percent))
-}
-
-task warn_while_unsaved {
-  run while not records.is_all_saved or @chosen_coloring.has_failed
-
-  warning = "Your changes couldn't be saved on this device."
-  _ = await toasts.show_with_button(warning, "OK", kind: :error, duration: 0s)
 }
 
 pub fn start_over() {

@@ -4,6 +4,7 @@ import ./helpers {
   choose, copy_count, open_game, percent, point_at, pull, readings, saved_copies, solve_cauliflower,
   stars_of,
 }
+import ./rules/puzzle { greenhouse }
 
 with test_tabs
 

@@ -8,6 +8,7 @@ import ./journal { Journal }
 pub data Record { copies: Arrangement, best: Int, supersedes: Arrangement? = none }
 pub Record is Json { is_saved = true }
 
+// Every puzzle's progress. The `records` are by their puzzles' keys.
 pub data Progress { journal: Journal = Journal(), records: Map<Text, Record> = Map() }
 
 pub fn Progress.copies(self, key: Str) -> Arrangement? {
@@ -25,8 +26,8 @@ pub fn Progress.best(self, key: Str) -> Int {
   max(@journal.best(key), @records.get(key)?.best else 0)
 }
 
-// Returns the puzzle's new record.
-pub fn Progress.note(edit self, key: Str, copies: Arrangement, percent: Int) -> Record {
+// Gives the puzzle a record of these copies, which match by `percent`, and returns it.
+pub fn Progress.update_record(edit self, key: Str, copies: Arrangement, percent: Int) -> Record {
   claim @records.get(key) == result
   claim @copies(key) == some(copies)
   claim @best(key) == max(old @best(key), percent)

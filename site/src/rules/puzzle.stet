@@ -14,7 +14,7 @@ const most_name_bytes = 120
 // `given` is the number of copies in a challenge's head start, which is 0 for the plain link.
 pub type Origin = species(Species) | challenge(Challenge, given: Int) | greenhouse
 
-// The name that progress on a puzzle is saved under.
+// What stands for a puzzle in all that's saved.
 pub fn Origin.key(self) -> Text {
   // A plain link's progress is where it was before there were head starts.
   claim if self is :challenge(received, 0) { result == received.code() }

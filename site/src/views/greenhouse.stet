@@ -9,6 +9,7 @@ import ../rules/growth { Detail }
 import ../rules/mutant { mutant }
 import ../rules/placement { board_bottom, board_left, board_size }
 import ../rules/portrait { portrait_of }
+import ../saving/saves
 
 const picture_pixels = 2000
 const picture_detail = Detail { finest: 0.007, most_buds: 120_000 }
@@ -23,7 +24,7 @@ pub view GreenhouseControls() {
           data-tip={choice.label}
           aria-pressed={game.coloring == choice}
           style.background-color="rgb({choice.middle >> 16} {(choice.middle >> 8) & 255} {choice.middle & 255})"
-          on.click={game.choose_coloring(choice)}
+          on.click={saves.choose_coloring(choice)}
         ></button>
       }
     </div>

@@ -1,12 +1,12 @@
 // Progress that earlier versions saved, and progress that can't be saved.
 import json
 import test_tabs { BrowserTab }
-import ./helpers {
+import ../helpers {
   choose, copy_count, open_game, percent, readings, saved_copies, solve_cauliflower, stars_of,
 }
-import ./rules/arrangement { seedling }
-import ./rules/placement { Placement }
-import ./rules/species { Species }
+import ../rules/arrangement { seedling }
+import ../rules/placement { Placement }
+import ../rules/species { Species }
 
 with test_tabs
 

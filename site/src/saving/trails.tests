@@ -1,9 +1,9 @@
 // The steps to undo outlast a reload or a visit, unless storage runs short.
 import random
 import test_tabs { BrowserTab, css, role }
-import ./helpers { choose, copy_count, open_game, pull, readings, saved_copies, solve_cauliflower }
-import ./rules/arrangement { Arrangement, seedling }
-import ./rules/puzzle { greenhouse }
+import ../helpers { choose, copy_count, open_game, pull, readings, saved_copies, solve_cauliflower }
+import ../rules/arrangement { Arrangement, seedling }
+import ../rules/puzzle { greenhouse }
 
 with test_tabs
 
