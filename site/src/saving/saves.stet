@@ -1,10 +1,10 @@
-// Loads and saves the game, and warns if it can't. In this folder, a `key` always stands for a
-// puzzle, and a `name` is what the browser stores a text under.
+// Loads and saves the game, hears of other tabs' saves, and warns if there's no room. In this
+// folder, a `key` always stands for a puzzle, and a `name` is what the browser stores a text under.
 import storage
 import widgets/toasts
-import ../rules/arrangement { Arrangement }
 import ../rules/coloring { Coloring }
 import ../rules/puzzle { Origin, greenhouse }
+import ../rules/session { Saved }
 import ../rules/trail { Trail }
 import ./records
 import ./trails
@@ -17,13 +17,30 @@ pub fn choose_coloring(choice: Coloring) { @coloring_slot.set(choice) }
 
 pub fn best_score(origin: Origin) -> Int { records.best(origin.key()) }
 
-pub fn load(key: Str) -> (Arrangement?, Trail?) { (records.copies(key), trails.load(key)) }
+pub fn load(origin: Origin) -> Saved {
+  key = origin.key()
+  Saved { copies: records.copies(key), trail: trails.load(key) }
+}
 
-pub fn read_again() { records.read_again() }
+// The same, once it has taken in what other tabs have saved of every puzzle.
+pub fn load_afresh(origin: Origin) -> Saved {
+  records.read_again()
+  load(origin)
+}
+
+pub helper other_tabs(on.save) {
+  live watch = storage.watch("", on.outside_change: on.save())
+}
+
+// The trail's copies match by `percent`. Returns what's now saved, which may have fewer steps.
+pub fn save(origin: Origin, trail: Trail, percent: Int) -> Saved {
+  store(origin.key(), trail, percent)
+  load(origin)
+}
 
 // Stores a puzzle's trail, and then its record. Until both fit, other puzzles' trails give way, and
 // then this one's oldest steps.
-pub fn store(key: Str, take trail: Trail, percent: Int) {
+fn store(key: Str, take trail: Trail, percent: Int) {
   // A browser has no lock on its storage, so a text that two puzzles shared could lose either's
   // save.
   claim before Storage.set(_, name, text) {
