@@ -1,8 +1,8 @@
 import random
-import test_tabs { BrowserTab, css }
+import test_tabs { css }
 import ./helpers {
-  choose, copy_count, open_game, percent, point_at, pull, readings, saved_copies, solve_cauliflower,
-  stars_of,
+  button, choose, copy_count, open_game, percent, point_at, pull, readings, saved_copies,
+  solve_cauliflower, stars_of,
 }
 import ./rules/puzzle { greenhouse }
 
@@ -16,7 +16,7 @@ test "a win earns stars that outlast starting over, and leads to the next plant"
   expect tab.texts(css("h2")) == ["Broccoli"]
   choose(tab, "Cauliflower")
   expect percent(tab) == "100%"
-  tab.click("Start over")
+  tab.click(button("Start over"))
   tab.reload()
   expect not tab.is_visible("Next plant")
   expect stars_of(tab, "cauliflower") == "3 stars" and stars_of(tab, "broccoli") == "0 stars"
@@ -33,7 +33,7 @@ test "a reload keeps finished changes, but not a drag that's under way" {
 
 test "tabs that are open together keep each other's work" {
   (first, second, idle) = (open_game(), open_game("/?plant=fern"), open_game())
-  first.click("Remove")
+  first.click(button("Remove"))
   second.click("Add a copy")
   idle.click("Copy 1")
   idle.reload()
@@ -55,10 +55,10 @@ test "a nudge in a tab that was left open doesn't erase the plant that was grown
 test "another tab's change can be undone and redone, and its other plants don't end a drag" {
   set_time_limit(120s)
   (first, second) = (open_game(), open_game())
-  second.click("Remove")
-  first.click("Undo")
+  second.click(button("Remove"))
+  first.click(button("Undo"))
   expect [first, second].map(copy_count) == [5, 5]
-  first.click("Redo")
+  first.click(button("Redo"))
   expect [first, second].map(copy_count) == [4, 4]
 
   choose(second, "Fern")
@@ -128,11 +128,11 @@ test "Undo brings back a plant that was replaced before a visit and a reload" {
   choose(tab, "Fern")
   choose(tab, "Greenhouse")
   tab.reload()
-  expect tab.is_enabled("Undo")
-  for _ in 0..3 { tab.click("Undo") }
+  expect tab.is_enabled(button("Undo"))
+  for _ in 0..3 { tab.click(button("Undo")) }
   expect copy_count(tab) == 4 and saved_copies(tab, "greenhouse") == grown
-  tab.click("Undo")
-  expect saved_copies(tab, "greenhouse") == greenhouse.opening and tab.is_disabled("Undo")
+  tab.click(button("Undo"))
+  expect saved_copies(tab, "greenhouse") == greenhouse.opening and tab.is_disabled(button("Undo"))
   choose(tab, "Fern")
-  expect tab.is_disabled("Undo")
+  expect tab.is_disabled(button("Undo"))
 }

@@ -1,19 +1,19 @@
 // What a friend finds when a challenge's link has a head start.
 import json
 import test_tabs { BrowserTab, css, role }
-import ./helpers { copy_count, drag, open_game, percent, readings, saved_copies }
+import ./helpers {
+  button, copy_count, cut_link, drag, fern_with_two_given, open_game, percent, readings,
+  saved_copies,
+}
 import ./rules/arrangement { Arrangement, seedling }
 import ./rules/placement { Placement }
+import ./rules/samples { fern_code, reversed_fern_code, twins_code }
 
 with test_tabs
 
-const fern = "864d15d2e-8244ae994-8a4fee9f6-green"
 const stem = Placement { x: 0, y: 150, size: 84, turn: 3 }
 const left_frond = Placement { x: -15, y: 130, size: 38, turn: -58 }
 const right_frond = Placement { x: 15, y: 90, size: 38, turn: 55 }
-
-// Its tooltip says "Undo" too.
-const undo = role(:button, "Undo")
 
 // It's empty if the page says nothing of a head start.
 fn given_text(tab: BrowserTab) -> Text { tab.texts(css("#given")).join("") }
@@ -22,28 +22,28 @@ fn given_text(tab: BrowserTab) -> Text { tab.texts(css("#given")).join("") }
 // undoes it.
 fn copies_on(tab: BrowserTab, key: Str) -> Arrangement? {
   tab.click("Add a copy")
-  tab.click(undo)
+  tab.click(button("Undo"))
   saved_copies(tab, key)
 }
 
 test "a head start opens with the largest copies in place, and of equal ones the sender's first" {
   set_time_limit(120s)
   cases: List<(Text, Arrangement, Text)> = [
-    (fern, [stem, left_frond], "46%"),
-    (fern, [stem], "9%"),
-    ("8a4fee9f6-8244ae994-864d15d2e-green", [stem, right_frond], "44%"),
+    (fern_code, [stem, left_frond], "46%"),
+    (fern_code, [stem], "9%"),
+    (reversed_fern_code, [stem, right_frond], "44%"),
   ]
 
   (code, copies, shown) = cases[each(0..3)]
   tab = open_game("/?given={copies.size}&challenge={code}")
   expect percent(tab) == shown and given_text(tab) == "{copies.size} given"
   expect tab.texts(css("#par")) == ["made of 3 copies of itself"]
-  expect tab.is_disabled(undo) and tab.count(role(:alert)) == 0
+  expect tab.is_disabled(button("Undo")) and tab.count(role(:alert)) == 0
   expect copies_on(tab, "{code}/{copies.size}") == copies
 }
 
 test "a hint asks for the copy that wasn't given, and doing as it says reaches 100%" {
-  tab = open_game("/?given=2&challenge={fern}")
+  tab = open_game(fern_with_two_given)
   tab.click("Hint")
   expect tab.has_text(css(".hint"), "Add a copy: size 38%, turn 55°.")
   tab.click("Add a copy")
@@ -64,40 +64,42 @@ test "a given copy can be removed, and Start over brings it back" {
   tab = open_game("/?given=3&challenge={code}")
   expect percent(tab) == "51%"
   tab.click("Copy 1")
-  tab.click("Remove")
+  tab.click(button("Remove"))
   tab.reload()
   expect copy_count(tab) == 2 and given_text(tab) == "3 given"
-  tab.click("Start over")
+  tab.click(button("Start over"))
   expect percent(tab) == "51%" and saved_copies(tab, "{code}/3") == given
-  tab.click(undo)
+  tab.click(button("Undo"))
   expect copy_count(tab) == 2 and saved_copies(tab, "{code}/3") == given[1..]
 }
 
 test "each head start keeps its own copies and steps, apart from the plain link's" {
   set_time_limit(120s)
-  tab = open_game("/?challenge={fern}")
+  tab = open_game("/?challenge={fern_code}")
   tab.click("Add a copy")
-  tab.visit("/?given=2&challenge={fern}")
-  expect copy_count(tab) == 2 and percent(tab) == "46%" and tab.is_disabled(undo)
+  tab.visit(fern_with_two_given)
+  expect copy_count(tab) == 2 and percent(tab) == "46%" and tab.is_disabled(button("Undo"))
   tab.press("left")
-  tab.visit("/?given=1&challenge={fern}")
-  expect copy_count(tab) == 1 and percent(tab) == "9%" and tab.is_disabled(undo)
+  tab.visit("/?given=1&challenge={fern_code}")
+  expect copy_count(tab) == 1 and percent(tab) == "9%" and tab.is_disabled(button("Undo"))
 
-  tab.visit("/?challenge={fern}")
+  tab.visit("/?challenge={fern_code}")
   expect copy_count(tab) == 3 and given_text(tab) == ""
-  tab.click(undo)
-  expect saved_copies(tab, fern) == seedling and percent(tab) == "19%" and tab.is_disabled(undo)
+  tab.click(button("Undo"))
+  expect saved_copies(tab, fern_code) == seedling
+    and percent(tab) == "19%"
+    and tab.is_disabled(button("Undo"))
 
-  tab.visit("/?given=2&challenge={fern}")
-  expect saved_copies(tab, "{fern}/2") == [stem, left_frond.moved(-4, 0)]
-  tab.click(undo)
-  expect percent(tab) == "46%" and tab.is_disabled(undo)
+  tab.visit(fern_with_two_given)
+  expect saved_copies(tab, "{fern_code}/2") == [stem, left_frond.moved(-4, 0)]
+  tab.click(button("Undo"))
+  expect percent(tab) == "46%" and tab.is_disabled(button("Undo"))
 }
 
 test "tabs that are open together share a board only if they have the same head start" {
   set_time_limit(120s)
   tabs = ["", "given=1&", "given=2&", "given=2&name=Fred&"].map(start => {
-    open_game("/?{start}challenge={fern}")
+    open_game("/?{start}challenge={fern_code}")
   })
 
   for at, tab in tabs {
@@ -109,18 +111,22 @@ test "tabs that are open together share a board only if they have the same head 
 }
 
 test "a link from before head starts opens with the copies and steps that were left" {
-  tab = open_game("/?name=Fred&challenge={fern}")
+  tab = open_game("/?name=Fred&challenge={fern_code}")
   copies = json.encode([stem, left_frond, right_frond])
-  tab.store(:local, "journal", `{"entries":{"` + fern + `":{"best":100,"copies":` + copies + `}}}`)
   tab.store(
     :local,
-    "trail/{fern}",
+    "journal",
+    `{"entries":{"` + fern_code + `":{"best":100,"copies":` + copies + `}}}`,
+  )
+  tab.store(
+    :local,
+    "trail/{fern_code}",
     `{"steps":[` + json.encode([stem]) + `],"copies":` + copies + `}`,
   )
   tab.reload()
   expect percent(tab) == "100%" and given_text(tab) == ""
-  tab.click(undo)
-  expect readings(tab) == ["84%", "3°"] and tab.is_disabled(undo)
+  tab.click(button("Undo"))
+  expect readings(tab) == ["84%", "3°"] and tab.is_disabled(button("Undo"))
 }
 
 // A screen's first line is its address.
@@ -128,29 +134,27 @@ fn page_text(tab: BrowserTab) -> Text { tab.screen().lines()[1..].join("\n") }
 
 test "a link whose head start can't be given is the plain link" {
   set_time_limit(120s)
-  tab = open_game("/?challenge={fern}")
+  tab = open_game("/?challenge={fern_code}")
   tab.click("Add a copy")
   tab.reload()
   plain = page_text(tab)
   for given in ["=0", "=3", "=99", "=-1", "=two", "=", "", "=1.5", "=" + "9".repeat(30)] {
-    tab.visit("/?given{given}&challenge={fern}")
-    expect page_text(tab) == plain and copy_count(tab) == 3 and tab.is_enabled(undo)
+    tab.visit("/?given{given}&challenge={fern_code}")
+    expect page_text(tab) == plain and copy_count(tab) == 3 and tab.is_enabled(button("Undo"))
     expect given_text(tab) == "" and tab.count(role(:alert)) == 0
   }
 }
 
 test "so is one whose head start would win" {
-  // Two of these three copies match by 97%.
-  twins = "865341be8-6b73bc9fc-6b73bc9fc-teal"
-  tab = open_game("/?given=2&challenge={twins}")
+  tab = open_game("/?given=2&challenge={twins_code}")
   expect given_text(tab) == "" and tab.count(role(:alert)) == 0
-  expect tab.is_visible("Reach 80% to win.") and copies_on(tab, twins) == seedling
-  tab.visit("/?given=1&challenge={twins}")
+  expect tab.is_visible("Reach 80% to win.") and copies_on(tab, twins_code) == seedling
+  tab.visit("/?given=1&challenge={twins_code}")
   expect given_text(tab) == "1 given"
 }
 
 test "a link with a head start that's cut short says that it's damaged" {
-  tab = open_game(each("/?given=2&challenge=864d15d2e-82", "/?given=2&chal", "/?given=2"))
+  tab = open_game(each(cut_link, "/?given=2&chal", "/?given=2"))
   expect tab.has_text(role(:alert), "damaged") and tab.texts(css("h2")) == ["Cauliflower"]
   expect given_text(tab) == ""
 }

@@ -1,8 +1,19 @@
 // Steps that page tests share. Positions are in the board's units, with y pointing up.
 import json
-import test_tabs { BrowserTab, TestColor, css, open_blank_tab, wait }
+import test_tabs { BrowserTab, TestColor, css, open_blank_tab, role, wait }
 import ./rules/arrangement { Arrangement }
 import ./rules/progress { Record }
+import ./rules/samples { fern_code }
+
+pub const fern_with_two_given = "/?given=2&challenge={fern_code}"
+
+// That link, cut short in its second copy.
+pub const cut_link = "/?given=2&challenge=864d15d2e-82"
+
+pub const not_saved = "Your changes couldn't be saved on this device."
+
+// A button that has a tooltip is found this way, since its label alone would match them both.
+pub fn button(label: Str) -> Text { role(:button, label) }
 
 // Opens the page with its plant fully grown, and waits until it has been painted.
 pub fn open_game(address: Str = "/", on_phone: Bool = false, browser: Str = "tab") -> BrowserTab {

@@ -1,10 +1,13 @@
 // Tabs that save at the same moment. A real tab hears of another's writes a little late, so each of
 // these has a browser of its own, and the test carries the writes across.
 import random
-import test_tabs { BrowserTab, css, role, wait }
-import ./helpers { copy_count, open_game, percent, place, readings, selected, stars_of }
+import test_tabs { BrowserTab, css, wait }
+import ./helpers {
+  button, copy_count, fern_with_two_given, open_game, percent, place, readings, selected, stars_of,
+}
 import ./rules/arrangement { Arrangement }
 import ./rules/placement { Placement }
+import ./rules/samples { fern_code }
 
 with test_tabs
 
@@ -54,25 +57,23 @@ test "Settle's win stays while a slider is moved in another tab's greenhouse" {
   expect tab.texts(css("#settled")) == ["Settled from 94% to 100%."]
   for it in [tab, other] { it.reload() }
   expect percent(tab) == "100%" and stars_of(tab, "cauliflower") == "3 stars"
-  tab.click("Undo")
+  tab.click(button("Undo"))
   expect percent(tab) == "94%" and readings(other) == ["34%", "12°"]
 }
-
-const fern = "864d15d2e-8244ae994-8a4fee9f6-green"
 
 const addresses: List<Text> = [
   "/",
   "/?plant=fern",
   "/?plant=greenhouse",
-  "/?challenge={fern}",
-  "/?given=2&challenge={fern}",
+  "/?challenge={fern_code}",
+  fern_with_two_given,
 ]
 
 // Between them, these make every kind of change.
 const keys: List<Text> = ["a", "delete", "left", "w", "e", "m", "f", "ctrl+z", "ctrl+shift+z"]
 
 fn board_of(tab: BrowserTab) -> Text {
-  steps = ["Undo", "Redo"].map(label => tab.is_enabled(role(:button, label)))
+  steps = ["Undo", "Redo"].map(label => tab.is_enabled(button(label)))
   stars = tab.count(css("[aria-current] .lit"))
   "{copy_count(tab)} {selected(tab)} {readings(tab)} {percent(tab)} {stars} {steps}"
 }

@@ -2,20 +2,20 @@
 import json
 import test_tabs { BrowserTab, css, role, wait }
 import ./helpers {
-  choose, drag, open_game, open_with, percent, place, pull, saved_copies, selected, stars_of,
+  button, choose, drag, open_game, open_with, percent, place, pull, saved_copies, selected,
+  stars_of,
 }
 import ./rules/arrangement { Arrangement }
 import ./rules/grid { cells_of }
 import ./rules/placement { Placement, fresh_copy }
 import ./rules/progress { Record }
-import ./rules/samples { slipped_fern }
+import ./rules/samples { fern_copies, reversed_fern_code, slipped, slipped_fern }
 import ./rules/score { judge, stars_for }
 import ./rules/settle { settle }
 import ./rules/species { Species }
 
 with test_tabs
 
-const fern = Species.fern.secret()
 const speck = Placement { x: 0, y: 0, size: 10 }
 
 fn message(tab: BrowserTab) -> Text { tab.texts(css("#settled")).join("") }
@@ -33,41 +33,40 @@ test "Settle wins the slipped fern, as one step that outlasts a reload, and its 
   expect tab.is_visible("Stop") and percent(tab) == "55%" and message(tab) == ""
   wait(50ms)
   ends = saved_copies(tab, "fern") else panic("the fern has saved copies")
-  now = judge(cells_of(fern), ends).percent()
+  now = judge(cells_of(fern_copies), ends).percent()
   stars = stars_for(now).with_noun("star", "stars")
   expect now >= 80 and percent(tab) == "{now}%" and message(tab) == "Settled from 55% to {now}%."
   expect stars_of(tab, "fern") == stars and selected(tab) == "2" and tab.is_enabled("Settle")
 
   tab.reload()
-  tab.click("Undo")
-  expect saved_copies(tab, "fern") == slipped_fern and tab.is_disabled("Undo")
+  tab.click(button("Undo"))
+  expect saved_copies(tab, "fern") == slipped_fern and tab.is_disabled(button("Undo"))
   expect stars_of(tab, "fern") == stars
 }
 
 test "the slipped fern ends alike in reverse, and on a challenge that has the fern's silhouette" {
   set_time_limit(120s)
-  ends = settle(cells_of(fern), slipped_fern)
+  ends = settle(cells_of(fern_copies), slipped_fern)
   reversed = open_with("fern", slipped_fern.reversed())
   reversed.press("f")
   wait(50ms)
   expect saved_copies(reversed, "fern") == ends.reversed()
 
-  code = "8a4fee9f6-8244ae994-864d15d2e-green"
-  tab = open_game("/?challenge={code}")
-  place(tab, code, slipped_fern)
+  tab = open_game("/?challenge={reversed_fern_code}")
+  place(tab, reversed_fern_code, slipped_fern)
   press_and_wait(tab)
-  expect saved_copies(tab, code) == ends
+  expect saved_copies(tab, reversed_fern_code) == ends
 }
 
 test "if nothing fits better, Settle says so, and the copies, Undo and Redo stay" {
   set_time_limit(120s)
   tab = open_with("cauliflower", [speck])
   tab.click("Add a copy")
-  tab.click("Undo")
+  tab.click(button("Undo"))
   press_and_wait(tab)
   expect percent(tab) == "0%" and message(tab) == "Nothing nearby fits better."
-  expect saved_copies(tab, "cauliflower") == [speck] and tab.is_disabled("Undo")
-  tab.click("Redo")
+  expect saved_copies(tab, "cauliflower") == [speck] and tab.is_disabled(button("Undo"))
+  tab.click(button("Redo"))
   expect saved_copies(tab, "cauliflower") == [speck, fresh_copy] and message(tab) == ""
 }
 
@@ -90,7 +89,7 @@ test "there's no settling at 100%, with no copies, during a drag or in the green
   set_time_limit(120s)
   occasion = each(Occasion.all)
   (plant, copies): (Str, Arrangement) = match occasion {
-    :perfect => ("fern", fern)
+    :perfect => ("fern", fern_copies)
     :bare => ("fern", [])
     :dragging => ("fern", slipped_fern)
     :greenhouse => ("greenhouse", slipped_fern)
@@ -121,8 +120,7 @@ test "a hint goes when Settle moves the copies, and stays when it moves none" {
 }
 
 // This settles to two stars, whose verdict is the longest.
-const slipped_romanesco: Arrangement = Species.romanesco.secret()
-  .map(it => it.moved(8, -6).with_size(it.size - 2).with_turn(it.turn + 3))
+const slipped_romanesco = slipped(Species.romanesco.secret())
 
 test "a message and a win don't move or cover the board, or make a laptop's window scroll" {
   set_time_limit(120s)
@@ -155,10 +153,10 @@ test "whatever ends Settle, it never lands later, and the player's own change is
     :key => tab.press("f")
     :escape => tab.press("escape")
     :drag => drag(tab, (23, 84), (23, 84))
-    :nudge | :other_tab => other.click(role(:button, "Move left"))
+    :nudge | :other_tab => other.click(button("Move left"))
     :nudge_and_undo => {
       tab.press("shift+left")
-      tab.click("Undo")
+      tab.click(button("Undo"))
     }
     :visit => choose(tab, "Zigzag kelp")
     :leave => tab.fire_event(css("body"), "pagehide")
@@ -168,7 +166,7 @@ test "whatever ends Settle, it never lands later, and the player's own change is
   wait(10s)
   is_changed = interruption is :nudge | :other_tab
   expect saved_copies(tab, "fern") == if is_changed { nudged_fern } else { slipped_fern }
-  expect message(tab) == "" and tab.is_enabled("Undo") == is_changed
+  expect message(tab) == "" and tab.is_enabled(button("Undo")) == is_changed
   expect saved_copies(tab, "kelp") is none
   expect stars_of(tab, "fern") == "0 stars" and stars_of(tab, "kelp") == "0 stars"
 }
@@ -188,8 +186,8 @@ test "a press after a change settles the changed copies" {
   tab = open_with("fern", slipped_fern)
   for key in ["f", "shift+left", "f"] { tab.press(key) }
   wait(10s)
-  expect saved_copies(tab, "fern") == settle(cells_of(fern), nudged_fern)
-  tab.click("Undo")
+  expect saved_copies(tab, "fern") == settle(cells_of(fern_copies), nudged_fern)
+  tab.click(button("Undo"))
   expect saved_copies(tab, "fern") == nudged_fern
 }
 
@@ -212,10 +210,10 @@ test "if two tabs settle one plant at once, it's shifted once" {
   tabs = [open_with("fern", slipped_fern), open_game("/?plant=fern")]
   for tab in tabs { tab.click("Settle") }
   wait(10s)
-  expect saved_copies(tabs[0], "fern") == settle(cells_of(fern), slipped_fern)
+  expect saved_copies(tabs[0], "fern") == settle(cells_of(fern_copies), slipped_fern)
   expect percent(tabs[0]) == percent(tabs[1])
-  tabs[1].click("Undo")
-  expect tabs.map(percent) == ["55%", "55%"] and tabs[0].is_disabled("Undo")
+  tabs[1].click(button("Undo"))
+  expect tabs.map(percent) == ["55%", "55%"] and tabs[0].is_disabled(button("Undo"))
 }
 
 test "Settle doesn't overwrite another tab's change that this one hasn't heard of" {
@@ -234,8 +232,8 @@ test "Settle still lands when nothing can be saved" {
   tab.set_storage_full(true)
   tab.press("shift+left")
   press_and_wait(tab)
-  ends = settle(cells_of(fern), nudged_fern)
-  expect percent(tab) == "{judge(cells_of(fern), ends).percent()}%"
+  ends = settle(cells_of(fern_copies), nudged_fern)
+  expect percent(tab) == "{judge(cells_of(fern_copies), ends).percent()}%"
   expect message(tab).starts_with("Settled")
 }
 
@@ -243,7 +241,7 @@ test "Start over ends Settle, even on a board that hasn't been touched" {
   set_time_limit(120s)
   tab = open_game()
   tab.click("Settle")
-  tab.click("Start over")
+  tab.click(button("Start over"))
   wait(10s)
   expect percent(tab) == "69%" and message(tab) == ""
 }
@@ -251,7 +249,7 @@ test "Start over ends Settle, even on a board that hasn't been touched" {
 test "Escape ends Settle while a tooltip is showing" {
   set_time_limit(120s)
   tab = open_with("fern", slipped_fern)
-  tab.hover(role(:button, "Move left"))
+  tab.hover(button("Move left"))
   wait(1s)
   expect tab.is_visible(role(:tooltip))
   for key in ["f", "escape"] { tab.press(key) }

@@ -1,5 +1,5 @@
 import test_tabs { BrowserTab, css, wait }
-import ./helpers { is_painted, open_game, percent, solve_cauliflower }
+import ./helpers { button, is_painted, open_game, percent, solve_cauliflower }
 
 with test_tabs
 
@@ -35,8 +35,8 @@ test "a new star regrows the plant, but one that has been earned already doesn't
   solve_cauliflower(tab)
   wait(1500ms)
   expect repeats_shown(tab) == "1 repeat"
-  tab.click("Undo")
-  tab.click("Redo")
+  tab.click(button("Undo"))
+  tab.click(button("Redo"))
   wait(1500ms)
   expect repeats_shown(tab) == "Fully grown"
 }

@@ -1,12 +1,10 @@
 // A 1280 by 800 window shows the whole page.
 import test_tabs { BrowserTab, css, role, wait }
-import ./helpers { open_game, place }
+import ./helpers { cut_link, fern_with_two_given, not_saved, open_game, place }
+import ./rules/samples { fern_code, fern_copies, slipped }
 import ./rules/species { Species }
 
 with test_tabs
-
-const fern = "864d15d2e-8244ae994-8a4fee9f6-green"
-const damaged = "/?given=2&challenge=864d15d2e-82"
 
 fn open_window(address: Str, is_touched: Bool) -> BrowserTab {
   tab = open_game(address, on_phone: is_touched)
@@ -28,9 +26,9 @@ test "the first plant, a won fern, eight copies, a head start, a warning and a w
   tab = open_window("/", is_touched: each(false, true))
   for address in [
     "/",
-    "/?given=2&challenge={fern}",
-    "/?name={"W".repeat(40)}&challenge={fern}",
-    damaged,
+    fern_with_two_given,
+    "/?name={"W".repeat(40)}&challenge={fern_code}",
+    cut_link,
   ] {
     tab.visit(address)
     expect_no_scrolling(tab)
@@ -38,7 +36,7 @@ test "the first plant, a won fern, eight copies, a head start, a warning and a w
 
   expect tab.has_text(role(:alert), "damaged")
   tab.visit("/?plant=fern")
-  place(tab, "fern", Species.fern.secret())
+  place(tab, "fern", fern_copies)
   expect tab.is_visible("Next plant")
   expect_no_scrolling(tab)
   for plant in ["fern", "greenhouse"] {
@@ -59,18 +57,18 @@ const names: List<Text> = [
 test "it fits with every message at once, under any name, with from no copies to eight" {
   set_time_limit(120s)
   (address, key, secret) = each(
-    (damaged, "cauliflower", Species.cauliflower.secret()),
-    ("/?name={names[0]}&challenge={fern}", fern, Species.fern.secret()),
-    ("/?name={names[1]}&challenge={fern}", fern, Species.fern.secret()),
-    ("/?given=2&name={names[2]}&challenge={fern}", "{fern}/2", Species.fern.secret()),
+    (cut_link, "cauliflower", Species.cauliflower.secret()),
+    ("/?name={names[0]}&challenge={fern_code}", fern_code, fern_copies),
+    ("/?name={names[1]}&challenge={fern_code}", fern_code, fern_copies),
+    ("/?given=2&name={names[2]}&challenge={fern_code}", "{fern_code}/2", fern_copies),
   )
 
   tab = open_window(address, is_touched: each(false, true))
-  place(tab, key, secret.map(it => it.moved(8, -6).with_size(it.size - 2).with_turn(it.turn + 3)))
+  place(tab, key, slipped(secret))
   tab.set_storage_full(true)
   tab.press("f")
   wait(50ms)
-  expect tab.has_text(css("#settled"), "Settled") and tab.has_text(css("body"), "couldn't be saved")
+  expect tab.has_text(css("#settled"), "Settled") and tab.is_visible(not_saved)
   tab.click("Hint")
   expect_no_scrolling(tab)
   for pressed in ["a", "delete"] {

@@ -1,12 +1,12 @@
 // What a player sees has to be what's scored. These read the canvases back, cell by cell.
 import test_tabs { BrowserTab, TestColor, becomes_true, css, wait }
-import ../helpers { color_at, copy_count, drag, is_painted, open_game, open_with }
+import ../helpers { button, color_at, copy_count, drag, is_painted, open_game, open_with }
 import ../rules/arrangement { Arrangement }
 import ../rules/challenge { Challenge }
 import ../rules/grid { Cells, cells_of }
-import ../rules/samples { Oddity, scattered }
-import ../rules/species { Species }
 import ../rules/placement { Placement }
+import ../rules/samples { Oddity, fern_copies, scattered }
+import ../rules/species { Species }
 import ./png { Picture }
 
 with test_tabs
@@ -83,7 +83,7 @@ fn around(column: Int, row: Int) -> List<Int> {
 // Opens a challenge, and takes away the copies that hide its silhouette.
 fn open_bare(secret: Arrangement) -> BrowserTab {
   tab = open_game("/?challenge={Challenge { secret, coloring: :teal }.code()}")
-  for _ in 0..copy_count(tab) { tab.click("Remove") }
+  for _ in 0..copy_count(tab) { tab.click(button("Remove")) }
   tab
 }
 
@@ -111,7 +111,7 @@ test "the silhouette of each species is the one that's scored" {
   set_time_limit(120s)
   kind = each(Species.all)
   tab = open_game("/?plant={kind.name}")
-  for _ in kind.opening() { tab.click("Remove") }
+  for _ in kind.opening() { tab.click(button("Remove")) }
   expect Canvas(tab, "#board").flaws(cells_of(kind.secret())) == []
 }
 
@@ -155,7 +155,7 @@ test "the garden and a challenge's preview show the plant that the player's copi
 
 test "the grid marks just the missed and spilled cells that are counted, on any screen" {
   set_time_limit(120s)
-  (wanted, grown) = (cells_of(Species.fern.secret()), cells_of(scattered(3)))
+  (wanted, grown) = (cells_of(fern_copies), cells_of(scattered(3)))
   tab = open_with("fern", scattered(3))
   (width, pixel_ratio) = each((1280, 1.0), (390, 3.0))
   tab.resize(width, 800, pixel_ratio)
@@ -191,12 +191,11 @@ fn painted_cells(picture: Picture) -> Cells {
 
 test "a saved picture shows the player's plant, and not the one that the greenhouse opens with" {
   set_time_limit(120s)
-  fern = Species.fern.secret()
-  tab = open_with("greenhouse", fern)
+  tab = open_with("greenhouse", fern_copies)
   tab.click("Save a picture")
   expect becomes_true(5s, () => tab.downloads().size == 1)
 
-  (painted, scored) = (painted_cells(Picture.read(tab.downloads()[0].body)), cells_of(fern))
+  (painted, scored) = (painted_cells(Picture.read(tab.downloads()[0].body)), cells_of(fern_copies))
   for cell in 0..2500 {
     near = around(cell % 50, cell / 50)
     if painted[cell] { expect near.any(other => scored[other]) }

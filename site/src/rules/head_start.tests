@@ -1,17 +1,18 @@
 import ./placement { Placement }
-import ./samples { Oddity, scattered }
+import ./samples { Oddity, fern_copies, scattered }
 import ./species { Species }
 
-const fern = Species.fern.secret()
+expect head_start(fern_copies, cells_of(fern_copies), 1) == [fern_copies[0]]
+expect head_start(fern_copies, cells_of(fern_copies), 2) == [fern_copies[0], fern_copies[1]]
 
-expect head_start(fern, cells_of(fern), 1) == [fern[0]]
-expect head_start(fern, cells_of(fern), 2) == [fern[0], fern[1]]
-expect head_start(fern.reversed(), cells_of(fern), 2) == [fern[0], fern[2]]
-expect head_start(fern, cells_of(fern), each(0, 3, 99, -1)) is none
+expect head_start(fern_copies.reversed(), cells_of(fern_copies), 2)
+  == [fern_copies[0], fern_copies[2]]
+
+expect head_start(fern_copies, cells_of(fern_copies), each(0, 3, 99, -1)) is none
 
 expect possible_head_starts([]) == []
-expect possible_head_starts([fern[0]]) == []
-expect possible_head_starts(fern) == [1, 2]
+expect possible_head_starts([fern_copies[0]]) == []
+expect possible_head_starts(fern_copies) == [1, 2]
 
 test "no head start of the twelve plants is held back" {
   secret = each(Species.all).secret()

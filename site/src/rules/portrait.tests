@@ -1,5 +1,5 @@
 import ./grid { cells_of }
-import ./samples { Oddity, scattered }
+import ./samples { fern_copies, scattered }
 import ./species { Species }
 
 fn are_neighbors(cell: Int, other: Int) -> Bool {
@@ -28,6 +28,6 @@ test "every species keeps its fine detail" {
 }
 
 test "a portrait that would leave out some of the scored plant isn't used" {
-  fern = Species.fern.secret()
-  expect portrait_of(fern, Detail { finest: 0.02, most_buds: 400 }) == scored_plant(fern)
+  expect portrait_of(fern_copies, Detail { finest: 0.02, most_buds: 400 })
+    == scored_plant(fern_copies)
 }

@@ -1,3 +1,5 @@
+import ./samples { fern_copies }
+
 expect Origin.species(:fern).next_species() == :yarrow
 expect Origin.species(:kale).next_species() is none
 
@@ -6,7 +8,7 @@ fn opening_for(secret: Arrangement) -> Arrangement {
 }
 
 expect opening_for(seedling) == []
-expect opening_for(Species.fern.secret()) == seedling
+expect opening_for(fern_copies) == seedling
 
 test "no two puzzles share their saved progress" {
   var keys = Set.of([Origin.greenhouse.key()])

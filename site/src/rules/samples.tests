@@ -1,7 +1,17 @@
-// Arrangements that a link can bring, and that are nothing like the twelve species.
+// Arrangements, and challenges' codes, that tests share.
 import random
 import ./arrangement { Arrangement }
 import ./placement { Placement }
+import ./species { Species }
+
+pub const fern_copies = Species.fern.secret()
+
+// Links that have been sent have to go on working, so these codes are spelled out.
+pub const fern_code = "864d15d2e-8244ae994-8a4fee9f6-green"
+pub const reversed_fern_code = "8a4fee9f6-8244ae994-864d15d2e-green"
+
+// It has one large copy and two identical ones. Leaving out one of those still matches by 97%.
+pub const twins_code = "865341be8-6b73bc9fc-6b73bc9fc-teal"
 
 // Generated placements lean toward the ends of their ranges, and these are spread evenly.
 pub fn scattered(seed: Int) -> Arrangement {
@@ -15,6 +25,7 @@ pub fn scattered(seed: Int) -> Arrangement {
   })
 }
 
+// Arrangements that a link can bring, and that are nothing like the twelve species.
 pub type Oddity =
   | two_giants
   | five_giants
@@ -64,6 +75,11 @@ pub fn Oddity.copies(self) -> Arrangement {
 
 fn giants(count: Int) -> Arrangement {
   List.filled_by(count, i => Placement { x: 30 * i - 40, y: 80, size: 90, turn: 9 * i - 12 })
+}
+
+// A near miss: each copy is 8 units right, 6 down, 2 smaller and 3 degrees on.
+pub fn slipped(copies: Arrangement) -> Arrangement {
+  copies.map(it => it.moved(8, -6).with_size(it.size - 2).with_turn(it.turn + 3))
 }
 
 // This matches the fern by 55%.

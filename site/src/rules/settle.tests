@@ -1,14 +1,14 @@
 import random
 import ./challenge { Challenge }
 import ./grid { cells_of }
-import ./samples { slipped_fern }
+import ./samples { fern_copies, slipped, slipped_fern }
 import ./species { Species }
 
 fn percent_of(secret: Arrangement, copies: Arrangement) -> Int {
   judge(cells_of(secret), copies).percent()
 }
 
-fn slipped(placed: Placement, right: Int, up: Int, size: Int, turn: Int) -> Placement {
+fn shifted(placed: Placement, right: Int, up: Int, size: Int, turn: Int) -> Placement {
   placed.moved(right, up).with_size(placed.size + size).with_turn(placed.turn + turn)
 }
 
@@ -27,16 +27,15 @@ fn settled(secret: Arrangement, copies: Arrangement) -> Arrangement {
 }
 
 test "the slipped fern is won, and ends alike in any order" {
-  fern = Species.fern.secret()
-  ends = settled(fern, slipped_fern)
-  expect percent_of(fern, slipped_fern) == 55 and percent_of(fern, ends) >= 80
+  ends = settled(fern_copies, slipped_fern)
+  expect percent_of(fern_copies, slipped_fern) == 55 and percent_of(fern_copies, ends) >= 80
   order = each([2, 1, 0], [1, 2, 0])
-  expect settled(fern, order.map(i => slipped_fern[i])) == order.map(i => ends[i])
+  expect settled(fern_copies, order.map(i => slipped_fern[i])) == order.map(i => ends[i])
 }
 
 test "one press wins each plant with every copy 8 right, 6 down, 2 smaller and 3 degrees on" {
   secret = each(Species.all).secret()
-  copies: Arrangement = secret.map(placed => slipped(placed, 8, -6, -2, 3))
+  copies = slipped(secret)
   expect 46 <= percent_of(secret, copies) <= 76
   expect percent_of(secret, settled(secret, copies)) >= 80
 }
@@ -50,7 +49,7 @@ test "from an unsteady hand, one press wins each plant at least 19 times in 20" 
     var copies: Arrangement = copy secret
     for i in 0..copies.size {
       (right, up) = (rng.between(-10, 10), rng.between(-10, 10))
-      copies[i] = slipped(copies[i], right, up, rng.between(-2, 2), rng.between(-3, 3))
+      copies[i] = shifted(copies[i], right, up, rng.between(-2, 2), rng.between(-3, 3))
     }
 
     if percent_of(secret, settled(secret, copies)) >= 80 { wins += 1 }

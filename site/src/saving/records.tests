@@ -1,24 +1,20 @@
 // Progress that earlier versions saved, and progress that can't be saved.
-import json
 import test_tabs { BrowserTab }
 import ../helpers {
-  choose, copy_count, open_game, percent, readings, saved_copies, solve_cauliflower, stars_of,
+  button, choose, copy_count, not_saved, open_game, percent, readings, saved_copies,
+  solve_cauliflower, stars_of,
 }
 import ../rules/arrangement { seedling }
 import ../rules/placement { Placement }
-import ../rules/species { Species }
+import ../rules/samples { fern_copies }
 
 with test_tabs
 
-const not_saved = "Your changes couldn't be saved on this device."
-
 // Saves as an earlier version does, with the fern won and these copies on the kelp.
 fn save_journal(tab: BrowserTab, kelp: Arrangement) {
-  entries = [("fern", Species.fern.secret(), 100), ("kelp", kelp, 91)].map(
-    ((key, copies, best)) => {
-      "\"{key}\":\{\"copies\":{json.encode(copies)},\"best\":{best}}"
-    }
-  )
+  entries = [("fern", fern_copies, 100), ("kelp", kelp, 91)].map(((key, copies, best)) => {
+    "\"{key}\":\{\"copies\":{json.encode(copies)},\"best\":{best}}"
+  })
 
   tab.store(:local, "journal", `{"entries":{` + entries.join(",") + `}}`)
 }
@@ -85,7 +81,7 @@ test "a damaged record falls back on an earlier version's copies and stars, whic
   tab.reload()
   expect copy_count(tab) == 1 and readings(tab) == ["70%", "5°"]
   expect stars_of(tab, "fern") == "2 stars"
-  tab.click("Enlarge")
+  tab.click(button("Enlarge"))
   tab.reload()
   expect readings(tab) == ["71%", "5°"] and stars_of(tab, "fern") == "2 stars"
   expect saved_copies(tab, "fern") == [Placement { x: 0, y: 100, size: 71, turn: 5 }]

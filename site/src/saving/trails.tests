@@ -1,17 +1,14 @@
 // The steps to undo outlast a reload or a visit, unless storage runs short.
 import random
-import test_tabs { BrowserTab, css, role }
-import ../helpers { choose, copy_count, open_game, pull, readings, saved_copies, solve_cauliflower }
+import test_tabs { BrowserTab, css }
+import ../helpers {
+  button, choose, copy_count, not_saved, open_game, pull, readings, saved_copies, solve_cauliflower,
+}
 import ../rules/arrangement { Arrangement, seedling }
 import ../rules/puzzle { greenhouse }
+import ../rules/samples { twins_code }
 
 with test_tabs
-
-const twins = "865341be8-6b73bc9fc-6b73bc9fc-teal"
-
-// Its tooltip says "Undo" too.
-const undo = role(:button, "Undo")
-const not_saved = "Your changes couldn't be saved on this device."
 
 type Deed = add | remove | nudge | replace | undo | reload | visit
 
@@ -20,7 +17,7 @@ type Plot { key: Text, address: Text, copies: Arrangement, past: List<Arrangemen
 
 fn Plot.undo_in(edit self, tab: BrowserTab) {
   @copies = @past.pop() else return
-  tab.click(undo)
+  tab.click(button("Undo"))
   expect saved_copies(tab, @key) == @copies and copy_count(tab) == @copies.size
 }
 
@@ -30,7 +27,7 @@ test "whatever two tabs do, each puzzle's Undo retraces its own steps, one at a 
   var plots = [
     Plot { key: "greenhouse", address: "/?plant=greenhouse", copies: greenhouse.opening },
     Plot { key: "fern", address: "/?plant=fern", copies: seedling },
-    Plot { key: twins, address: "/?challenge={twins}", copies: seedling },
+    Plot { key: twins_code, address: "/?challenge={twins_code}", copies: seedling },
   ]
 
   tabs = List.filled_by(2, _ => open_game("/?plant=greenhouse"))
@@ -44,7 +41,7 @@ test "whatever two tabs do, each puzzle's Undo retraces its own steps, one at a 
 
       // This is one step, though the other tab hears of three changes.
       :nudge => for key in ["left", "left", "up", "n"] { tab.press(key) }
-      :replace => tab.click(if at == 0 { "Surprise me" } else { "Start over" })
+      :replace => tab.click(button(if at == 0 { "Surprise me" } else { "Start over" }))
       :undo => plots[at].undo_in(tab)
       :reload => tab.reload()
       :visit => {
@@ -58,13 +55,14 @@ test "whatever two tabs do, each puzzle's Undo retraces its own steps, one at a 
       plot.past.push(replace(edit plot.copies, copies))
     }
 
-    expect tabs.map(it => it.is_enabled(undo)) == shown.map(i => not plots[i].past.is_empty())
+    expect tabs.map(it => it.is_enabled(button("Undo")))
+      == shown.map(i => not plots[i].past.is_empty())
   }
 
   for edit plot in plots {
     tabs[0].visit(plot.address)
     while not plot.past.is_empty() { plot.undo_in(tabs[0]) }
-    expect tabs[0].is_disabled(undo)
+    expect tabs[0].is_disabled(button("Undo"))
   }
 }
 
@@ -78,8 +76,8 @@ fn take_steps(tab: BrowserTab, count: Int) {
 
 fn undo_all(tab: BrowserTab) -> Int {
   var count = 0
-  while tab.is_enabled(undo) {
-    tab.click(undo)
+  while tab.is_enabled(button("Undo")) {
+    tab.click(button("Undo"))
     count += 1
   }
 
@@ -113,7 +111,7 @@ test "when storage runs short, other plants' steps give way to copies, stars and
   tab.reload()
   expect tab.name_of(css("[aria-current] .stars")) == "3 stars" and undo_all(tab) == 2
   choose(tab, "Fern")
-  expect readings(tab) == ["75%", "20°"] and tab.is_disabled(undo)
+  expect readings(tab) == ["75%", "20°"] and tab.is_disabled(button("Undo"))
 }
 
 test "when storage runs short, a plant's own steps give way to its copies, the oldest first" {
@@ -125,7 +123,7 @@ test "when storage runs short, a plant's own steps give way to its copies, the o
   expect not tab.is_visible(not_saved)
   tab.reload()
   expect copy_count(tab) == 7
-  tab.click(undo)
+  tab.click(button("Undo"))
   expect copy_count(tab) == 6 and undo_all(tab) < 24
 }
 
@@ -154,10 +152,10 @@ test "progress that was saved without any steps still opens" {
   placed = `{"x":0,"y":100,"size":70,"turn":5,"is_mirrored":false}`
   tab.store(:local, "journal", `{"entries":{"fern":{"copies":[` + placed + `],"best":91}}}`)
   tab.reload()
-  expect readings(tab) == ["70%", "5°"] and tab.is_disabled(undo)
-  tab.click("Start over")
+  expect readings(tab) == ["70%", "5°"] and tab.is_disabled(button("Undo"))
+  tab.click(button("Start over"))
   tab.reload()
-  tab.click(undo)
+  tab.click(button("Undo"))
   expect readings(tab) == ["70%", "5°"] and tab.name_of(css("[aria-current] .stars")) == "2 stars"
 }
 
@@ -170,7 +168,7 @@ test "a tab takes up another's steps even if they led back to the same copies" {
   tab.store(:local, "trail/greenhouse", json.encode(theirs))
   tab.click("Add a copy")
   tab.reload()
-  for _ in 0..2 { tab.click(undo) }
+  for _ in 0..2 { tab.click(button("Undo")) }
   expect saved_copies(tab, "greenhouse") == seedling
 }
 
@@ -179,7 +177,7 @@ test "a damaged trail costs only its steps" {
   solve_cauliflower(tab)
   tab.store(:local, "trail/cauliflower", `{"steps":[[{"x":0,"y":0,"size":100}]],"copies":[]}`)
   tab.reload()
-  expect tab.is_visible("Best in show!") and tab.is_disabled(undo)
+  expect tab.is_visible("Best in show!") and tab.is_disabled(button("Undo"))
 }
 
 test "copies that an older page saved since come after the steps that were kept" {
@@ -187,6 +185,6 @@ test "copies that an older page saved since come after the steps that were kept"
   tab.click("Add a copy")
   tab.store(:local, "journal", `{"entries":{"fern":{"copies":[],"best":0}}}`)
   tab.reload()
-  tab.click(undo)
+  tab.click(button("Undo"))
   expect copy_count(tab) == 3 and undo_all(tab) == 1
 }

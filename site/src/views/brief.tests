@@ -1,15 +1,14 @@
 import test_tabs { BrowserTab, TestColor, css, wait }
 import ../helpers {
-  choose, color_at, drag, open_game, open_with, percent, pixels, place, point_at, pull,
+  button, choose, color_at, drag, open_game, open_with, percent, pixels, place, point_at, pull,
   saved_copies, selected,
 }
 import ../rules/placement { Placement, fresh_copy }
-import ../rules/samples { scattered }
+import ../rules/samples { fern_copies, scattered, twins_code }
 import ../rules/species { Species }
 
 with test_tabs
 
-const fern = Species.fern.secret()
 const stray = Placement { x: 200, y: 400, size: 45 }
 const pink = TestColor { r: 0xff, g: 0x2d, b: 0x95, a: 255 }
 
@@ -56,26 +55,25 @@ test "a hint can be put away, and doesn't follow the player to another plant" {
 }
 
 fn marks(tab: BrowserTab) -> Int {
-  (fern + [stray]).sum(placed => pink_round(tab, placed.x, placed.y))
+  (fern_copies + [stray]).sum(placed => pink_round(tab, placed.x, placed.y))
 }
 
 test "a hint says to remove a spare copy, and then that the match is perfect" {
   set_time_limit(120s)
-  (spare, match_with_it) = each((stray, "74%"), (fern[1], "88%"))
-  tab = open_with("fern", fern + [spare])
+  (spare, match_with_it) = each((stray, "74%"), (fern_copies[1], "88%"))
+  tab = open_with("fern", fern_copies + [spare])
   tab.click("Hint")
   expect percent(tab) == match_with_it and hint_text(tab) == "Remove copy 4."
   expect marks(tab) == 0
-  tab.click("Remove")
+  tab.click(button("Remove"))
   tab.click("Hint")
   expect percent(tab) == "100%" and hint_text(tab) == "This is a perfect match." and marks(tab) == 0
 }
 
 test "a hint asks for the second of two identical copies" {
-  code = "865341be8-6b73bc9fc-6b73bc9fc-teal"
-  tab = open_game("/?challenge={code}")
+  tab = open_game("/?challenge={twins_code}")
   twin = Placement { x: -100, y: 150, size: 45, turn: -62 }
-  place(tab, code, [Placement { x: 0, y: 240, size: 72 }, twin])
+  place(tab, twins_code, [Placement { x: 0, y: 240, size: 72 }, twin])
   tab.click("Hint")
   expect percent(tab) == "97%" and hint_text(tab).starts_with("Add a copy: size 45%, turn -62°.")
 
@@ -139,18 +137,18 @@ test "doing what each hint says ends at 100%, and never moves a copy that's in i
 }
 
 test "a hint that's showing goes when the copies are renumbered, and Undo doesn't bring it back" {
-  tab = open_with("fern", [fern[0], stray, stray.mirrored(), fern[1], fern[2]])
+  tab = open_with("fern", [fern_copies[0], stray, stray.mirrored(), fern_copies[1], fern_copies[2]])
   tab.click("Hint")
   expect hint_text(tab).starts_with("Remove copy")
   tab.click("Copy 1")
-  tab.click("Remove")
+  tab.click(button("Remove"))
   expect hint_text(tab) == ""
   tab.press("ctrl+z")
   expect hint_text(tab) == ""
 }
 
 test "a hint to add a copy names it once it's there, and stays until it's exactly in place" {
-  tab = open_with("fern", [fern[0], fern[1].moved(40, 0)])
+  tab = open_with("fern", [fern_copies[0], fern_copies[1].moved(40, 0)])
   tab.click("Hint")
   expect hint_text(tab).starts_with("Add a copy: size 38%, turn 55°.")
   tab.click("Add a copy")
@@ -163,7 +161,7 @@ test "a hint to add a copy names it once it's there, and stays until it's exactl
 }
 
 test "a perfect match stops being called one as soon as a drag spoils it" {
-  tab = open_with("fern", fern)
+  tab = open_with("fern", fern_copies)
   tab.click("Hint")
   expect hint_text(tab) == "This is a perfect match."
   pull(tab, (15, 90), (200, 400))
@@ -191,19 +189,19 @@ const nearly_right = Placement { x: 2, y: 149, size: 83, turn: 4 }
 
 test "asking for a hint selects the copy that it names, with no step to undo" {
   (copies, words, number) = each(
-    ([nearly_right] + fern[1..], "Move copy 1", "1"),
-    ([fern[0], stray] + fern[1..], "Remove copy 2", "2"),
+    ([nearly_right] + fern_copies[1..], "Move copy 1", "1"),
+    ([fern_copies[0], stray] + fern_copies[1..], "Remove copy 2", "2"),
   )
 
   tab = open_with("fern", copies)
   tab.click("Copy 3")
   tab.click("Hint")
   expect hint_text(tab).starts_with(words) and selected(tab) == number
-  expect tab.is_disabled("Undo")
+  expect tab.is_disabled(button("Undo"))
 }
 
 test "a hint that names no copy leaves the selection, and so does putting a hint away" {
-  tab = open_with("fern", each(fern, fern[..2], [nearly_right] + fern[1..]))
+  tab = open_with("fern", each(fern_copies, fern_copies[..2], [nearly_right] + fern_copies[1..]))
   if percent(tab) == "76%" { tab.click("Hint") }
   tab.click("Copy 2")
   tab.click("Hint")
@@ -211,7 +209,7 @@ test "a hint that names no copy leaves the selection, and so does putting a hint
 }
 
 test "a hint that selects another copy ends a drag, so the pointer doesn't take that one" {
-  tab = open_with("fern", [stray] + fern[1..])
+  tab = open_with("fern", [stray] + fern_copies[1..])
   pull(tab, (15, 90), (17, 90))
   tab.press_in("Hint", "enter")
   held = saved_copies(tab, "fern")

@@ -1,5 +1,7 @@
 import test_tabs { BrowserTab, becomes_true, css }
-import ../helpers { choose, color_at, copy_count, is_painted, open_game, readings }
+import ../helpers {
+  button, choose, color_at, copy_count, is_painted, not_saved, open_game, readings,
+}
 
 with test_tabs
 
@@ -9,7 +11,7 @@ test "the greenhouse has no score or hint, and its silhouette is the player's ow
   choose(tab, "Greenhouse")
   expect tab.count(css("#percent")) == 0 and not tab.is_visible("Hint")
   expect is_painted(tab, "#board", 0, 20)
-  for _ in 0..copy_count(tab) { tab.click("Remove") }
+  for _ in 0..copy_count(tab) { tab.click(button("Remove")) }
   expect not is_painted(tab, "#board", 0, 20)
 }
 
@@ -18,13 +20,13 @@ test "a surprise can be undone" {
   before = readings(tab)
   tab.click("Surprise me")
   expect readings(tab) != before
-  tab.click("Undo")
+  tab.click(button("Undo"))
   expect readings(tab) == before
 }
 
 test "a chosen color is painted, remembered and sent, but only in the greenhouse" {
   tab = open_game("/?plant=greenhouse")
-  tab.click("Violet")
+  tab.click(button("Violet"))
   tab.reload()
   violet_trunk = color_at(tab, "#plant", 0, 20)
   expect violet_trunk.b > violet_trunk.g
@@ -55,13 +57,12 @@ fn chosen_color(tab: BrowserTab) -> Text { tab.name_of(css(".swatch[aria-pressed
 
 test "tabs share the chosen color, and one that can't be saved is warned of and lasts until a reload" {
   set_time_limit(120s)
-  not_saved = "Your changes couldn't be saved on this device."
   (tab, other) = (open_game("/?plant=greenhouse"), open_game("/?plant=greenhouse"))
-  tab.click("Violet")
+  tab.click(button("Violet"))
   expect [tab, other].map(chosen_color) == ["Violet", "Violet"]
 
   tab.set_storage_full(true)
-  tab.click("Gold")
+  tab.click(button("Gold"))
   expect chosen_color(tab) == "Gold" and tab.is_visible(not_saved)
   tab.click("OK")
   expect chosen_color(tab) == "Gold" and not tab.is_visible(not_saved)

@@ -1,18 +1,18 @@
 import random
-import test_tabs { BrowserTab, css, role, wait }
-import ../helpers { drag, open_game, percent, pixels, place, saved_copies }
+import test_tabs { BrowserTab, css, wait }
+import ../helpers {
+  button, drag, fern_with_two_given, open_game, percent, pixels, place, saved_copies,
+}
 import ../rules/arrangement { seedling }
 import ../rules/placement { Placement }
+import ../rules/samples { fern_copies }
 import ../rules/species { Species }
 
 with test_tabs
 
-// A button's tooltip has the same text.
-fn button(label: Str) -> Text { role(:button, label) }
-
 test "taps alone finish a fern whose large copy is a little off" {
   tab = open_game("/?plant=fern", on_phone: true)
-  place(tab, "fern", [Placement { x: 2, y: 149, size: 83, turn: 4 }] + Species.fern.secret()[1..])
+  place(tab, "fern", [Placement { x: 2, y: 149, size: 83, turn: 4 }] + fern_copies[1..])
   tab.tap("Hint")
   expect percent(tab) == "76%" and tab.has_text(css(".hint"), "Move copy 1: size 84%, turn 3°.")
 
@@ -156,17 +156,15 @@ test "a phone shows the board, the match, Settle, the buttons and Mirror without
   }
 }
 
-const head_start = "/?given=2&challenge=864d15d2e-8244ae994-8a4fee9f6-green"
-
 test "a phone shows a head start beside the count of copies, and still shows the buttons" {
-  tab = open_game("{head_start}&name={each("", "Fred")}", on_phone: true)
+  tab = open_game("{fern_with_two_given}&name={each("", "Fred")}", on_phone: true)
   targets = [css("main h2"), css("#par"), css("#given"), button("Hint"), button("Mirror")]
   expect targets.filter(target => not is_in_view(tab, target, 390.0)) == []
   expect tab.bounding_box(css("#given")).y == tab.bounding_box(css("#par")).y
 }
 
 test "with a head start and the widest name, nothing is off a phone's side and a laptop fits" {
-  tab = open_game("{head_start}&name={"W".repeat(40)}")
+  tab = open_game("{fern_with_two_given}&name={"W".repeat(40)}")
   tab.resize(390, 800)
   expect is_in_view(tab, css("#given"), 390.0) and not tab.overflows_horizontally(css("main h2"))
   expect not tab.overflows_horizontally(css("html"))
@@ -175,7 +173,7 @@ test "with a head start and the widest name, nothing is off a phone's side and a
 }
 
 test "a 1280 by 800 window needs no scrolling, even with eight copies and a hint" {
-  tab = open_game(each("/", "/?plant=greenhouse", head_start))
+  tab = open_game(each("/", "/?plant=greenhouse", fern_with_two_given))
   tab.resize(1280, 800)
   for _ in 0..6 { tab.press("a") }
   if tab.is_visible("Hint") { tab.click("Hint") }

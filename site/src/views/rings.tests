@@ -1,8 +1,8 @@
 // Following a hint by its rings alone.
 import test_tabs { BrowserTab, TestColor, css, wait }
 import ../helpers {
-  color_at, drag, open_game, open_with, percent, pixels, place, pull, readings, saved_copies,
-  selected,
+  button, color_at, drag, open_game, open_with, percent, pixels, place, pull, readings,
+  saved_copies, selected,
 }
 import ../rules/frame { Point }
 import ../rules/grip { dashed_ring, handle_of }
@@ -106,5 +106,5 @@ test "Escape takes back a pull to the dashed ring, and the same hint is showing 
   tab.press("escape")
   tab.pointer_up()
   expect readings(tab) == ["90%", "-76°"] and percent(tab) == "46%"
-  expect tab.texts(css(".hint")) == hint and tab.is_disabled("Undo")
+  expect tab.texts(css(".hint")) == hint and tab.is_disabled(button("Undo"))
 }

@@ -1,10 +1,11 @@
 import test_tabs { TestColor, css }
 import ../helpers {
-  color_at, drag, open_game, open_with, percent, place, solve_cauliflower, stars_of,
+  button, color_at, drag, open_game, open_with, percent, place, solve_cauliflower, stars_of,
 }
 import ../rules/arrangement { Arrangement }
 import ../rules/grid { cells_of }
 import ../rules/placement { Placement }
+import ../rules/samples { fern_code, fern_copies }
 import ../rules/species { Species }
 
 with test_tabs
@@ -20,7 +21,7 @@ test "dragging the two stray florets home wins" {
 
 test "with no copies, every cell of the target is missed" {
   tab = open_game()
-  for _ in 0..5 { tab.click("Remove") }
+  for _ in 0..5 { tab.click(button("Remove")) }
   wanted = cells_of(Species.cauliflower.secret()).count(cell => cell)
   expect percent(tab) == "0%"
   expect tab.texts(css(".count")) == ["{wanted} missed", "0 spilled"]
@@ -49,10 +50,9 @@ test "the percentage and its meter follow from the counts that are shown" {
 
 test "a win on the last plant, or on a challenge, leads to the greenhouse" {
   set_time_limit(120s)
-  code = "864d15d2e-8244ae994-8a4fee9f6-green"
   (address, key, copies) = each<(Text, Text, Arrangement)>(
     ("/?plant=kale", "kale", Species.kale.secret()),
-    ("/?challenge={code}", code, Species.fern.secret()),
+    ("/?challenge={fern_code}", fern_code, fern_copies),
   )
 
   tab = open_game(address)
@@ -65,17 +65,14 @@ test "a win on the last plant, or on a challenge, leads to the greenhouse" {
 
 test "a match of 88% earns one star, which stays when every copy is removed" {
   set_time_limit(120s)
-  tab = open_with(
-    "fern",
-    Species.fern.secret() + [Placement { x: -15, y: 130, size: 39, turn: -58 }],
-  )
-  tab.click("Shrink")
+  tab = open_with("fern", fern_copies + [Placement { x: -15, y: 130, size: 39, turn: -58 }])
+  tab.click(button("Shrink"))
   expect percent(tab) == "88%" and stars_of(tab, "fern") == "1 star"
   expect tab.texts(css("#verdict")) == ["It took root! 90% earns a second star."]
   expect tab.count(css(".bare")) == 0
 
   tab.click("Copy 1")
-  tab.click("Remove")
+  tab.click(button("Remove"))
   for _ in 0..3 { tab.press("backspace") }
   expect percent(tab) == "0%" and stars_of(tab, "fern") == "1 star"
   expect tab.texts(css(".bare")) == ["Nothing grows here yet. Add a copy."]

@@ -1,7 +1,9 @@
 import test_tabs { BrowserTab, css, role }
-import ../helpers { copy_count, drag, is_painted, open_game, open_with, percent, place, readings }
+import ../helpers {
+  button, copy_count, drag, is_painted, open_game, open_with, percent, place, readings,
+}
 import ../rules/placement { Placement }
-import ../rules/samples { scattered }
+import ../rules/samples { fern_code, fern_copies, scattered }
 import ../rules/species { Species }
 
 with test_tabs
@@ -55,7 +57,7 @@ test "an open challenge stays as its preview shows it, even if another tab empti
   (tab, other) = (open_game("/?plant=fern"), open_game("/?plant=fern"))
   tab.click("Challenge a friend")
   link = tab.value("Link")
-  for _ in 0..2 { other.click("Remove") }
+  for _ in 0..2 { other.click(button("Remove")) }
   expect copy_count(tab) == 0 and tab.value("Link") == link
 }
 
@@ -65,12 +67,12 @@ test "typing a name doesn't set off the shortcuts" {
   tab.type("Name your plant", "a new melon")
   tab.press("escape")
   expect tab.count(role(:dialog)) == 0
-  expect copy_count(tab) == 5 and tab.is_disabled("Undo")
+  expect copy_count(tab) == 5 and tab.is_disabled(button("Undo"))
 }
 
 test "an empty board can't be sent" {
   tab = open_game("/?plant=fern")
-  for _ in 0..2 { tab.click("Remove") }
+  for _ in 0..2 { tab.click(button("Remove")) }
   expect tab.is_disabled("Challenge a friend")
 }
 
@@ -87,7 +89,7 @@ test "a link that's cut short in the plant's name says so too" {
 test "wherever a link is cut past the first word of its query, the page says that it's damaged" {
   set_time_limit(120s)
   tab = open_game("/?plant=fern")
-  tab.click("Remove")
+  tab.click(button("Remove"))
   tab.click("Challenge a friend")
   tab.type("Name your plant", each("", "é"))
   address = address_in(tab.value("Link"))
@@ -124,12 +126,11 @@ test "the sender of an unfair challenge is warned, and can still send it" {
   expect percent(tab) == "100%" and tab.count(role(:alert)) == 0
 }
 
-const fern_code = "864d15d2e-8244ae994-8a4fee9f6-green"
 const copied = "Copied. Now send it to someone."
 
 fn open_fern_dialog() -> BrowserTab {
-  tab = open_with("greenhouse", Species.fern.secret())
-  tab.click("Green")
+  tab = open_with("greenhouse", fern_copies)
+  tab.click(button("Green"))
   tab.click("Challenge a friend")
   tab
 }
@@ -172,7 +173,7 @@ test "a head start goes in the link at once, and is None again the next time" {
 
 test "a head start that would win isn't offered, and with none to offer there's no choice" {
   set_time_limit(120s)
-  stem = Species.fern.secret()[0]
+  stem = fern_copies[0]
   cases: List<(List<Placement>, List<Text>)> = [
     ([stem], []),
     ([stem, Placement { x: 0, y: 0, size: 10 }], []),
@@ -190,7 +191,7 @@ test "the keys choose a head start, and don't set off the shortcuts" {
   for key in ["down", "down", "a", "m", "backspace"] { tab.press_in("Head start", key) }
   expect address_in(tab.value("Link")) == "/?given=2&challenge={fern_code}"
   tab.click("Close")
-  expect copy_count(tab) == 3 and tab.is_disabled("Undo")
+  expect copy_count(tab) == 3 and tab.is_disabled(button("Undo"))
 }
 
 test "a name can't give a head start" {

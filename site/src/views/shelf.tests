@@ -1,5 +1,5 @@
 import test_tabs { css }
-import ../helpers { choose, copy_count, is_painted, open_game }
+import ../helpers { button, choose, copy_count, is_painted, open_game }
 
 with test_tabs
 
@@ -12,7 +12,7 @@ test "choosing a plant changes the silhouette and the copies, and Back returns" 
   expect tab.texts(css("#par")) == ["made of 3 copies of itself"]
   expect tab.texts(css("[aria-current] .name")) == ["Fern"]
   expect not is_painted(tab, "#board", -400, 550)
-  expect copy_count(tab) == 2 and tab.is_disabled("Undo")
+  expect copy_count(tab) == 2 and tab.is_disabled(button("Undo"))
   tab.back()
   expect tab.texts(css("h2")) == ["Cauliflower"] and copy_count(tab) == 5
 }

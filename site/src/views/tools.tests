@@ -1,11 +1,11 @@
 import test_tabs { BoundingBox, BrowserTab, css, wait }
 import ../helpers {
-  copy_count, drag, is_painted, open_game, percent, place, point_at, pull, readings, saved_copies,
-  scroll_to_bottom,
+  button, copy_count, drag, is_painted, open_game, percent, place, point_at, pull, readings,
+  saved_copies, scroll_to_bottom,
 }
 import ../rules/arrangement { seedling }
 import ../rules/placement { fresh_copy }
-import ../rules/species { Species }
+import ../rules/samples { fern_copies }
 
 with test_tabs
 
@@ -34,14 +34,14 @@ test "copies can be added up to eight, removed down to none, and brought back" {
   for _ in 0..3 { tab.click("Add a copy") }
   tab.press("a")
   expect copy_count(tab) == 8 and tab.is_disabled("Add a copy")
-  for _ in 0..8 { tab.click("Remove") }
-  expect tab.is_disabled("Remove") and tab.is_disabled("Size")
+  for _ in 0..8 { tab.click(button("Remove")) }
+  expect tab.is_disabled(button("Remove")) and tab.is_disabled("Size")
   expect not is_painted(tab, "#plant", 0, 20)
-  tab.click("Start over")
+  tab.click(button("Start over"))
   expect copy_count(tab) == 5
-  tab.click("Undo")
+  tab.click(button("Undo"))
   expect copy_count(tab) == 0
-  tab.click("Redo")
+  tab.click(button("Redo"))
   expect copy_count(tab) == 5 and is_painted(tab, "#plant", 0, 20)
 }
 
@@ -67,7 +67,7 @@ test "Escape or Undo in the middle of a drag puts the copy back, and lets go of 
   tab.press(each("escape", "ctrl+z"))
   point_at(tab, -255, 420)
   tab.pointer_up()
-  expect readings(tab) == ["48%", "0°"] and tab.is_disabled("Undo")
+  expect readings(tab) == ["48%", "0°"] and tab.is_disabled(button("Undo"))
 }
 
 test "a press on bare paper selects nothing" {
@@ -134,11 +134,7 @@ test "on any screen, Undo, Redo and Start over keep their places from eight copi
   tab = open_game("/?plant={plant}", on_phone: is_touched)
   tab.set_frame_rate(4)
   tab.resize(width, height)
-  place(
-    tab,
-    plant,
-    Species.fern.secret() + List.filled_by(5, i => fresh_copy.moved(100 * i - 200, 0)),
-  )
+  place(tab, plant, fern_copies + List.filled_by(5, i => fresh_copy.moved(100 * i - 200, 0)))
   scroll_to_bottom(tab)
   spots = tab.bounding_boxes(history)
   for _ in 0..8 {
