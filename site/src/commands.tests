@@ -1,6 +1,5 @@
 import test_tabs { BrowserTab }
-import ./helpers { open_game, percent, saved_copies }
-import ./rules/challenge { Challenge }
+import ./helpers { open_challenge, open_game, percent, recorded_copies }
 import ./rules/placement { Placement }
 
 with test_tabs
@@ -8,7 +7,7 @@ with test_tabs
 test "the keys alone win a challenge whose thin plant needs an exact foot" {
   set_time_limit(120s)
   secret = Placement { x: 91, y: 86, size: 89, turn: -12 }
-  tab = open_game("/?challenge={Challenge { secret: [secret], coloring: :teal }.code()}")
+  tab = open_challenge([secret])
 
   // The second copy starts at (130, 240), with a size of 55 and a turn of 20.
   presses = [
@@ -23,8 +22,8 @@ test "the keys alone win a challenge whose thin plant needs an exact foot" {
   expect percent(tab) == "100%"
 }
 
-fn saved_copy(tab: BrowserTab) -> Placement {
-  saved_copies(tab, "fern")?.last() else panic("the fern has a saved copy")
+fn last_copy(tab: BrowserTab) -> Placement {
+  recorded_copies(tab, "fern")?.last() else panic("the fern has a saved copy")
 }
 
 fn leads_toward(choice: Action, now: Placement, wanted: Placement) -> Bool {
@@ -44,15 +43,15 @@ test "the keys that the help lists take a copy exactly to any placement nearby" 
   tab = open_game("/?plant=fern")
   tab.press("a")
   for gap in -5..=5 {
-    start = saved_copy(tab)
+    start = last_copy(tab)
     wanted =
       start.moved(gap, -gap).with_size(start.size + gap).with_turn(start.turn - gap).mirrored()
     for _ in 0..30 {
-      now = saved_copy(tab)
+      now = last_copy(tab)
       helpful = commands.first_where(command => leads_toward(command.id, now, wanted)) else break
       tab.press(helpful.keys)
     }
 
-    expect saved_copy(tab) == wanted
+    expect last_copy(tab) == wanted
   }
 }

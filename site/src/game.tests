@@ -1,9 +1,10 @@
 import random
 import test_tabs { css }
 import ./helpers {
-  button, choose, copy_count, open_game, percent, point_at, pull, readings, saved_copies,
-  solve_cauliflower, stars_of,
+  button, choose, copy_count, journal_of, open_game, percent, point_at, pull, readings,
+  recorded_copies, solve_cauliflower, stars_of,
 }
+import ./rules/placement { Placement }
 import ./rules/puzzle { greenhouse }
 
 with test_tabs
@@ -104,17 +105,13 @@ test "however tabs take turns, each plant has one arrangement that they all show
   }
 }
 
-fn journal_with_size(size: Int) -> Text {
-  placed = `{"x":0,"y":100,"turn":0,"is_mirrored":false,"size":` + "{size}" + `}`
-  `{"entries":{"fern":{"best":0,"copies":[` + placed + `]}}}`
-}
-
 test "a saved copy that's as large as the whole is refused" {
   tab = open_game("/?plant=fern")
-  tab.store(:local, "journal", journal_with_size(90))
+  journal = journal_of([("fern", [Placement { x: 0, y: 100, size: 90 }], 0)])
+  tab.store(:local, "journal", journal)
   tab.reload()
   expect readings(tab) == ["90%", "0°"]
-  tab.store(:local, "journal", journal_with_size(100))
+  tab.store(:local, "journal", journal.replace(`"size":90`, `"size":100`))
   tab.reload()
   expect readings(tab) == ["55%", "20°"]
 }
@@ -123,16 +120,17 @@ test "Undo brings back a plant that was replaced before a visit and a reload" {
   set_time_limit(120s)
   tab = open_game("/?plant=greenhouse")
   tab.click("Add a copy")
-  grown = saved_copies(tab, "greenhouse")
+  grown = recorded_copies(tab, "greenhouse")
   for _ in 0..3 { tab.click("Surprise me") }
   choose(tab, "Fern")
   choose(tab, "Greenhouse")
   tab.reload()
   expect tab.is_enabled(button("Undo"))
   for _ in 0..3 { tab.click(button("Undo")) }
-  expect copy_count(tab) == 4 and saved_copies(tab, "greenhouse") == grown
+  expect copy_count(tab) == 4 and recorded_copies(tab, "greenhouse") == grown
   tab.click(button("Undo"))
-  expect saved_copies(tab, "greenhouse") == greenhouse.opening and tab.is_disabled(button("Undo"))
+  expect recorded_copies(tab, "greenhouse") == greenhouse.opening
+    and tab.is_disabled(button("Undo"))
   choose(tab, "Fern")
   expect tab.is_disabled(button("Undo"))
 }

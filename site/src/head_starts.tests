@@ -1,9 +1,8 @@
 // What a friend finds when a challenge's link has a head start.
-import json
 import test_tabs { BrowserTab, css, role }
 import ./helpers {
-  button, copy_count, cut_link, drag, fern_with_two_given, open_game, percent, readings,
-  saved_copies,
+  button, copy_count, cut_link, drag, fern_with_two_given, given_text, journal_of, open_game,
+  percent, readings, recorded_copies, spelled_out,
 }
 import ./rules/arrangement { Arrangement, seedling }
 import ./rules/placement { Placement }
@@ -15,15 +14,12 @@ const stem = Placement { x: 0, y: 150, size: 84, turn: 3 }
 const left_frond = Placement { x: -15, y: 130, size: 38, turn: -58 }
 const right_frond = Placement { x: 15, y: 90, size: 38, turn: 55 }
 
-// It's empty if the page says nothing of a head start.
-fn given_text(tab: BrowserTab) -> Text { tab.texts(css("#given")).join("") }
-
 // The page doesn't show where a foot is, and saves nothing until a change. So this makes one, and
 // undoes it.
 fn copies_on(tab: BrowserTab, key: Str) -> Arrangement? {
   tab.click("Add a copy")
   tab.click(button("Undo"))
-  saved_copies(tab, key)
+  recorded_copies(tab, key)
 }
 
 test "a head start opens with the largest copies in place, and of equal ones the sender's first" {
@@ -68,9 +64,9 @@ test "a given copy can be removed, and Start over brings it back" {
   tab.reload()
   expect copy_count(tab) == 2 and given_text(tab) == "3 given"
   tab.click(button("Start over"))
-  expect percent(tab) == "51%" and saved_copies(tab, "{code}/3") == given
+  expect percent(tab) == "51%" and recorded_copies(tab, "{code}/3") == given
   tab.click(button("Undo"))
-  expect copy_count(tab) == 2 and saved_copies(tab, "{code}/3") == given[1..]
+  expect copy_count(tab) == 2 and recorded_copies(tab, "{code}/3") == given[1..]
 }
 
 test "each head start keeps its own copies and steps, apart from the plain link's" {
@@ -86,12 +82,12 @@ test "each head start keeps its own copies and steps, apart from the plain link'
   tab.visit("/?challenge={fern_code}")
   expect copy_count(tab) == 3 and given_text(tab) == ""
   tab.click(button("Undo"))
-  expect saved_copies(tab, fern_code) == seedling
+  expect recorded_copies(tab, fern_code) == seedling
     and percent(tab) == "19%"
     and tab.is_disabled(button("Undo"))
 
   tab.visit(fern_with_two_given)
-  expect saved_copies(tab, "{fern_code}/2") == [stem, left_frond.moved(-4, 0)]
+  expect recorded_copies(tab, "{fern_code}/2") == [stem, left_frond.moved(-4, 0)]
   tab.click(button("Undo"))
   expect percent(tab) == "46%" and tab.is_disabled(button("Undo"))
 }
@@ -112,17 +108,10 @@ test "tabs that are open together share a board only if they have the same head 
 
 test "a link from before head starts opens with the copies and steps that were left" {
   tab = open_game("/?name=Fred&challenge={fern_code}")
-  copies = json.encode([stem, left_frond, right_frond])
-  tab.store(
-    :local,
-    "journal",
-    `{"entries":{"` + fern_code + `":{"best":100,"copies":` + copies + `}}}`,
-  )
-  tab.store(
-    :local,
-    "trail/{fern_code}",
-    `{"steps":[` + json.encode([stem]) + `],"copies":` + copies + `}`,
-  )
+  copies: Arrangement = [stem, left_frond, right_frond]
+  tab.store(:local, "journal", journal_of([(fern_code, copies, 100)]))
+  trail = `{"steps":[` + spelled_out([stem]) + `],"copies":` + spelled_out(copies) + `}`
+  tab.store(:local, "trail/{fern_code}", trail)
   tab.reload()
   expect percent(tab) == "100%" and given_text(tab) == ""
   tab.click(button("Undo"))

@@ -2,6 +2,7 @@
 import json
 import test_tabs { BrowserTab, TestColor, css, open_blank_tab, role, wait }
 import ./rules/arrangement { Arrangement }
+import ./rules/challenge { Challenge }
 import ./rules/progress { Record }
 import ./rules/samples { fern_code }
 
@@ -11,6 +12,12 @@ pub const fern_with_two_given = "/?given=2&challenge={fern_code}"
 pub const cut_link = "/?given=2&challenge=864d15d2e-82"
 
 pub const not_saved = "Your changes couldn't be saved on this device."
+
+// The colors of a hint, of a handle, and of the grid's missed and spilled cells.
+pub const pink = TestColor { r: 0xff, g: 0x2d, b: 0x95, a: 255 }
+pub const white = TestColor { r: 0xff, g: 0xff, b: 0xff, a: 255 }
+pub const blue = TestColor { r: 0x5a, g: 0xb8, b: 0xff, a: 255 }
+pub const orange = TestColor { r: 0xff, g: 0x8a, b: 0x4c, a: 255 }
 
 // A button that has a tooltip is found this way, since its label alone would match them both.
 pub fn button(label: Str) -> Text { role(:button, label) }
@@ -29,10 +36,11 @@ pub fn open_game(address: Str = "/", on_phone: Bool = false, browser: Str = "tab
   tab
 }
 
-// Reloads the puzzle that has this key, with these copies left on its board.
-pub fn place(tab: BrowserTab, key: Str, copies: Arrangement) {
-  tab.store(:local, "progress/{key}", json.encode(Record { copies, best: 0 }))
-  tab.reload()
+// The same, in a window of this size.
+pub fn open_sized(address: Str, width: Int, height: Int, is_touched: Bool) -> BrowserTab {
+  tab = open_game(address, on_phone: is_touched)
+  tab.resize(width, height)
+  tab
 }
 
 // Opens one of the twelve plants or the greenhouse, with these copies on its board.
@@ -42,11 +50,52 @@ pub fn open_with(plant: Str, copies: Arrangement) -> BrowserTab {
   tab
 }
 
-// The copies that a reload would bring, for the puzzle that has this key.
-pub fn saved_copies(tab: BrowserTab, key: Str) -> Arrangement? {
+// Opens a plain challenge whose target is grown from these copies.
+pub fn open_challenge(secret: Arrangement) -> BrowserTab {
+  open_game("/?challenge={Challenge { secret, coloring: :teal }.code()}")
+}
+
+// Gives the puzzle that has this key a record of these copies, with no stars, and reloads.
+pub fn place(tab: BrowserTab, key: Str, copies: Arrangement) {
+  tab.store(:local, "progress/{key}", json.encode(Record { copies, best: 0 }))
+  tab.reload()
+}
+
+// The copies in this puzzle's own record, which is none until it has been changed or placed. An
+// earlier version's journal isn't read, so a reload may bring others.
+pub fn recorded_copies(tab: BrowserTab, key: Str) -> Arrangement? {
   json.try_decode<Record>(try tab.stored(:local, "progress/{key}"))?.copies
 }
 
+// All that the page has stored, by name.
+pub fn stored_texts(tab: BrowserTab) -> Map<Text, Text> {
+  Map.of(tab.stored_keys(:local), name => (name, tab.stored(:local, name) else ""))
+}
+
+// What an earlier version stored as "journal", given each puzzle's key, copies and best score. The
+// text is spelled out, so that it can't change with the code that reads it.
+pub fn journal_of(entries: [(Text, Arrangement, Int)]) -> Text {
+  members = entries.map(((key, copies, best)) => {
+    `"` + key + `":{"copies":` + spelled_out(copies) + `,"best":` + "{best}" + `}`
+  })
+
+  `{"entries":{` + members.join(",") + `}}`
+}
+
+pub fn spelled_out(copies: Arrangement) -> Text {
+  objects = copies.map(it => {
+    `{"x":X,"y":Y,"size":S,"turn":T,"is_mirrored":M}`
+      .replace("X", "{it.x}")
+      .replace("Y", "{it.y}")
+      .replace("S", "{it.size}")
+      .replace("T", "{it.turn}")
+      .replace("M", "{it.is_mirrored}")
+  })
+
+  "[{objects.join(",")}]"
+}
+
+// Where a point of the board is, in pixels from a canvas's top left corner.
 pub fn pixels(tab: BrowserTab, canvas: Str, x: Int, y: Int) -> (F64, F64) {
   zoom = tab.bounding_box(css(canvas)).width / 1000.0
   (F64(x + 500) * zoom, F64(940 - y) * zoom)
@@ -79,18 +128,47 @@ pub fn is_painted(tab: BrowserTab, canvas: Str, x: Int, y: Int) -> Bool {
   color_at(tab, canvas, x, y).a > 0
 }
 
+pub type Ring = solid | dashed | absent | unclear
+
+// Which of a hint's rings is drawn round this point. Of a dashed one, only the part that's on the
+// board has to show.
+pub fn ring_at(tab: BrowserTab, x: Int, y: Int) -> Ring {
+  wait(50ms)
+  all_round = pink_at(tab, x, y, List.filled_by(40, i => 9.0 * F64(i)))
+  dashes = pink_at(tab, x, y, List.filled_by(8, i => 45.0 * F64(i) + 13.5))
+  pinks = all_round.count(is_pink => is_pink)
+  if pinks == 0 and not dashes.has(true) { return :absent }
+  if pinks == 40 { return :solid }
+  is_gapped = 15 * all_round.size <= 40 * pinks <= 30 * all_round.size
+  if is_gapped and not dashes.has(false) { :dashed } else { :unclear }
+}
+
+// Whether a ring round this point is pink at each of these angles that's on the board.
+fn pink_at(tab: BrowserTab, x: Int, y: Int, degrees: [F64]) -> List<Bool> {
+  (left, top) = pixels(tab, "#board", x, y)
+  side = tab.bounding_box(css("#board")).width
+  degrees
+    .map(it => (left + 18.0 * it.to_radians().cos(), top + 18.0 * it.to_radians().sin()))
+    .filter(((across, down)) => 0.0 < across < side and 0.0 < down < side)
+    .map(((across, down)) => tab.color_at(css("#board"), across, down) == pink)
+}
+
+// It's empty if nothing that matches is showing.
+pub fn text_of(tab: BrowserTab, selector: Str) -> Text { tab.texts(css(selector)).join("") }
+
 // The selected copy's size and turn, as the sliders show them.
 pub fn readings(tab: BrowserTab) -> List<Text> { tab.texts(css(".amount")) }
 
 pub fn copy_count(tab: BrowserTab) -> Int { tab.count(css("button.copy")) }
 
 // The selected copy's number, which is empty if there's none.
-pub fn selected(tab: BrowserTab) -> Text {
-  tab.texts(css("button.copy[aria-pressed=true]")).join("")
-}
+pub fn selected(tab: BrowserTab) -> Text { text_of(tab, "button.copy[aria-pressed=true]") }
 
-pub fn percent(tab: BrowserTab) -> Text { tab.texts(css("#percent")).join("") }
+pub fn percent(tab: BrowserTab) -> Text { text_of(tab, "#percent") }
+pub fn hint_text(tab: BrowserTab) -> Text { text_of(tab, ".hint") }
+pub fn given_text(tab: BrowserTab) -> Text { text_of(tab, "#given") }
 
+// What the shelf shows for one of the twelve plants.
 pub fn stars_of(tab: BrowserTab, name: Str) -> Text { tab.name_of(css("a[href$={name}] .stars")) }
 
 // Drags the first plant's two stray copies home.
@@ -104,4 +182,5 @@ pub fn scroll_to_bottom(tab: BrowserTab) {
   wait(500ms)
 }
 
+// Goes to a plant by its title on the shelf.
 pub fn choose(tab: BrowserTab, title: Str) { tab.click(css("nav .name", text: title)) }

@@ -4,6 +4,7 @@ import random
 import test_tabs { BrowserTab, css, wait }
 import ./helpers {
   button, copy_count, fern_with_two_given, open_game, percent, place, readings, selected, stars_of,
+  stored_texts,
 }
 import ./rules/arrangement { Arrangement }
 import ./rules/placement { Placement }
@@ -11,13 +12,7 @@ import ./rules/samples { fern_code }
 
 with test_tabs
 
-type Contents = Map<Text, Text>
-
-fn contents(tab: BrowserTab) -> Contents {
-  Map.of(tab.stored_keys(:local), name => (name, tab.stored(:local, name) else ""))
-}
-
-fn fill(tab: BrowserTab, wanted: Contents) {
+fn fill(tab: BrowserTab, wanted: Map<Text, Text>) {
   for name, text in wanted {
     if tab.stored(:local, name) != text { tab.store(:local, name, text) }
   }
@@ -25,11 +20,11 @@ fn fill(tab: BrowserTab, wanted: Contents) {
 
 // Neither tab hears of the other until both have played. Then the `later` one's writes land last.
 fn at_once(earlier: BrowserTab, later: BrowserTab, play: fn()) {
-  before = contents(earlier)
+  before = stored_texts(earlier)
   fill(later, before)
   play()
-  var merged = contents(earlier)
-  for name, text in contents(later) {
+  var merged = stored_texts(earlier)
+  for name, text in stored_texts(later) {
     if before.get(name) != text { merged[name] = text }
   }
 

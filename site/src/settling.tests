@@ -2,8 +2,8 @@
 import json
 import test_tabs { BrowserTab, css, role, wait }
 import ./helpers {
-  button, choose, drag, open_game, open_with, percent, place, pull, saved_copies, selected,
-  stars_of,
+  button, choose, drag, open_game, open_with, percent, place, pull, recorded_copies, selected,
+  stars_of, text_of,
 }
 import ./rules/arrangement { Arrangement }
 import ./rules/grid { cells_of }
@@ -18,7 +18,7 @@ with test_tabs
 
 const speck = Placement { x: 0, y: 0, size: 10 }
 
-fn message(tab: BrowserTab) -> Text { tab.texts(css("#settled")).join("") }
+fn message(tab: BrowserTab) -> Text { text_of(tab, "#settled") }
 
 fn press_and_wait(tab: BrowserTab) {
   tab.click("Settle")
@@ -32,7 +32,7 @@ test "Settle wins the slipped fern, as one step that outlasts a reload, and its 
   tab.click("Settle")
   expect tab.is_visible("Stop") and percent(tab) == "55%" and message(tab) == ""
   wait(50ms)
-  ends = saved_copies(tab, "fern") else panic("the fern has saved copies")
+  ends = recorded_copies(tab, "fern") else panic("the fern has saved copies")
   now = judge(cells_of(fern_copies), ends).percent()
   stars = stars_for(now).with_noun("star", "stars")
   expect now >= 80 and percent(tab) == "{now}%" and message(tab) == "Settled from 55% to {now}%."
@@ -40,7 +40,7 @@ test "Settle wins the slipped fern, as one step that outlasts a reload, and its 
 
   tab.reload()
   tab.click(button("Undo"))
-  expect saved_copies(tab, "fern") == slipped_fern and tab.is_disabled(button("Undo"))
+  expect recorded_copies(tab, "fern") == slipped_fern and tab.is_disabled(button("Undo"))
   expect stars_of(tab, "fern") == stars
 }
 
@@ -50,12 +50,12 @@ test "the slipped fern ends alike in reverse, and on a challenge that has the fe
   reversed = open_with("fern", slipped_fern.reversed())
   reversed.press("f")
   wait(50ms)
-  expect saved_copies(reversed, "fern") == ends.reversed()
+  expect recorded_copies(reversed, "fern") == ends.reversed()
 
   tab = open_game("/?challenge={reversed_fern_code}")
   place(tab, reversed_fern_code, slipped_fern)
   press_and_wait(tab)
-  expect saved_copies(tab, reversed_fern_code) == ends
+  expect recorded_copies(tab, reversed_fern_code) == ends
 }
 
 test "if nothing fits better, Settle says so, and the copies, Undo and Redo stay" {
@@ -65,9 +65,9 @@ test "if nothing fits better, Settle says so, and the copies, Undo and Redo stay
   tab.click(button("Undo"))
   press_and_wait(tab)
   expect percent(tab) == "0%" and message(tab) == "Nothing nearby fits better."
-  expect saved_copies(tab, "cauliflower") == [speck] and tab.is_disabled(button("Undo"))
+  expect recorded_copies(tab, "cauliflower") == [speck] and tab.is_disabled(button("Undo"))
   tab.click(button("Redo"))
-  expect saved_copies(tab, "cauliflower") == [speck, fresh_copy] and message(tab) == ""
+  expect recorded_copies(tab, "cauliflower") == [speck, fresh_copy] and message(tab) == ""
 }
 
 test "the message outlasts a choice of copy, goes at the next change, and doesn't come back" {
@@ -106,7 +106,7 @@ test "there's no settling at 100%, with no copies, during a drag or in the green
   tab.press("f")
   expect not tab.is_visible("Stop")
   wait(1s)
-  expect saved_copies(tab, plant) == copies and message(tab) == ""
+  expect recorded_copies(tab, plant) == copies and message(tab) == ""
 }
 
 test "a hint goes when Settle moves the copies, and stays when it moves none" {
@@ -165,9 +165,9 @@ test "whatever ends Settle, it never lands later, and the player's own change is
   expect not tab.is_visible("Stop")
   wait(10s)
   is_changed = interruption is :nudge | :other_tab
-  expect saved_copies(tab, "fern") == if is_changed { nudged_fern } else { slipped_fern }
+  expect recorded_copies(tab, "fern") == if is_changed { nudged_fern } else { slipped_fern }
   expect message(tab) == "" and tab.is_enabled(button("Undo")) == is_changed
-  expect saved_copies(tab, "kelp") is none
+  expect recorded_copies(tab, "kelp") is none
   expect stars_of(tab, "fern") == "0 stars" and stars_of(tab, "kelp") == "0 stars"
 }
 
@@ -186,9 +186,9 @@ test "a press after a change settles the changed copies" {
   tab = open_with("fern", slipped_fern)
   for key in ["f", "shift+left", "f"] { tab.press(key) }
   wait(10s)
-  expect saved_copies(tab, "fern") == settle(cells_of(fern_copies), nudged_fern)
+  expect recorded_copies(tab, "fern") == settle(cells_of(fern_copies), nudged_fern)
   tab.click(button("Undo"))
-  expect saved_copies(tab, "fern") == nudged_fern
+  expect recorded_copies(tab, "fern") == nudged_fern
 }
 
 test "Settle goes on through a held F, a hint, a choice of copy and another tab's other plant" {
@@ -210,7 +210,7 @@ test "if two tabs settle one plant at once, it's shifted once" {
   tabs = [open_with("fern", slipped_fern), open_game("/?plant=fern")]
   for tab in tabs { tab.click("Settle") }
   wait(10s)
-  expect saved_copies(tabs[0], "fern") == settle(cells_of(fern_copies), slipped_fern)
+  expect recorded_copies(tabs[0], "fern") == settle(cells_of(fern_copies), slipped_fern)
   expect percent(tabs[0]) == percent(tabs[1])
   tabs[1].click(button("Undo"))
   expect tabs.map(percent) == ["55%", "55%"] and tabs[0].is_disabled(button("Undo"))
@@ -223,7 +223,7 @@ test "Settle doesn't overwrite another tab's change that this one hasn't heard o
   theirs = Record { copies: nudged_fern, best: 0 }
   tab.store(:local, "progress/fern", json.encode(theirs), is_heard: false)
   wait(10s)
-  expect saved_copies(tab, "fern") == nudged_fern and message(tab) == ""
+  expect recorded_copies(tab, "fern") == nudged_fern and message(tab) == ""
 }
 
 test "Settle still lands when nothing can be saved" {

@@ -1,9 +1,9 @@
-import test_tabs { BrowserTab, css, wait }
-import ./helpers { button, is_painted, open_game, percent, solve_cauliflower }
+import test_tabs { BrowserTab, wait }
+import ./helpers { button, is_painted, open_game, percent, solve_cauliflower, text_of }
 
 with test_tabs
 
-fn repeats_shown(tab: BrowserTab) -> Text { tab.texts(css("#repeats")).join("") }
+fn repeats_shown(tab: BrowserTab) -> Text { text_of(tab, "#repeats") }
 
 test "the slider winds growth back without changing the score, until the next edit" {
   tab = open_game()

@@ -1,15 +1,14 @@
 // A 1280 by 800 window shows the whole page.
 import test_tabs { BrowserTab, css, role, wait }
-import ./helpers { cut_link, fern_with_two_given, not_saved, open_game, place }
+import ./helpers { cut_link, fern_with_two_given, not_saved, open_sized, place }
 import ./rules/samples { fern_code, fern_copies, slipped }
 import ./rules/species { Species }
 
 with test_tabs
 
 fn open_window(address: Str, is_touched: Bool) -> BrowserTab {
-  tab = open_game(address, on_phone: is_touched)
+  tab = open_sized(address, 1280, 800, is_touched)
   tab.set_frame_rate(4)
-  tab.resize(1280, 800)
   tab
 }
 

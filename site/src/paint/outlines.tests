@@ -1,8 +1,10 @@
 // What a player sees has to be what's scored. These read the canvases back, cell by cell.
 import test_tabs { BrowserTab, TestColor, becomes_true, css, wait }
-import ../helpers { button, color_at, copy_count, drag, is_painted, open_game, open_with }
+import ../helpers {
+  blue, button, color_at, copy_count, drag, is_painted, open_challenge, open_game, open_with,
+  orange,
+}
 import ../rules/arrangement { Arrangement }
-import ../rules/challenge { Challenge }
 import ../rules/grid { Cells, cells_of }
 import ../rules/placement { Placement }
 import ../rules/samples { Oddity, fern_copies, scattered }
@@ -82,7 +84,7 @@ fn around(column: Int, row: Int) -> List<Int> {
 
 // Opens a challenge, and takes away the copies that hide its silhouette.
 fn open_bare(secret: Arrangement) -> BrowserTab {
-  tab = open_game("/?challenge={Challenge { secret, coloring: :teal }.code()}")
+  tab = open_challenge(secret)
   for _ in 0..copy_count(tab) { tab.click(button("Remove")) }
   tab
 }
@@ -164,8 +166,8 @@ test "the grid marks just the missed and spilled cells that are counted, on any 
   var missed = 0, spilled = 0
   for cell in 0..2500 {
     color = garden.color(F64(cell % 50) + 0.5, F64(cell / 50) + 0.5)
-    is_blue = color == TestColor { r: 0x5a, g: 0xb8, b: 0xff, a: 255 }
-    is_orange = color == TestColor { r: 0xff, g: 0x8a, b: 0x4c, a: 255 }
+    is_blue = color == blue
+    is_orange = color == orange
     expect is_blue == (wanted[cell] and not grown[cell])
     expect is_orange == (grown[cell] and not wanted[cell])
     if is_blue { missed += 1 }

@@ -1,7 +1,7 @@
 // Progress that earlier versions saved, and progress that can't be saved.
-import test_tabs { BrowserTab }
+import test_tabs
 import ../helpers {
-  button, choose, copy_count, not_saved, open_game, percent, readings, saved_copies,
+  button, choose, copy_count, journal_of, not_saved, open_game, percent, readings, recorded_copies,
   solve_cauliflower, stars_of,
 }
 import ../rules/arrangement { seedling }
@@ -10,19 +10,13 @@ import ../rules/samples { fern_copies }
 
 with test_tabs
 
-// Saves as an earlier version does, with the fern won and these copies on the kelp.
-fn save_journal(tab: BrowserTab, kelp: Arrangement) {
-  entries = [("fern", fern_copies, 100), ("kelp", kelp, 91)].map(((key, copies, best)) => {
-    "\"{key}\":\{\"copies\":{json.encode(copies)},\"best\":{best}}"
-  })
-
-  tab.store(:local, "journal", `{"entries":{` + entries.join(",") + `}}`)
-}
-
 test "an earlier version's copies and stars stay as each puzzle is played on" {
   set_time_limit(120s)
   tab = open_game("/?plant=kelp")
-  save_journal(tab, seedling[..1])
+  tab.store(:local, "journal", journal_of([
+    ("fern", fern_copies, 100),
+    ("kelp", seedling[..1], 91),
+  ]))
   tab.reload()
   tab.click("Add a copy")
   tab.reload()
@@ -34,9 +28,9 @@ test "an earlier version's copies and stars stay as each puzzle is played on" {
 test "an older page that's still open changes only the puzzle that it plays" {
   set_time_limit(120s)
   tab = open_game("/?plant=fern")
-  save_journal(tab, seedling)
+  tab.store(:local, "journal", journal_of([("fern", fern_copies, 100), ("kelp", seedling, 91)]))
   tab.click("Add a copy")
-  save_journal(tab, [])
+  tab.store(:local, "journal", journal_of([("fern", fern_copies, 100), ("kelp", [], 91)]))
   expect copy_count(tab) == 4
   tab.reload()
   expect copy_count(tab) == 4
@@ -75,8 +69,8 @@ test "a win that couldn't be saved outlasts other puzzles' saves, and is warned 
 test "a damaged record falls back on an earlier version's copies and stars, which can be played on" {
   set_time_limit(120s)
   tab = open_game("/?plant=fern")
-  placed = `{"x":0,"y":100,"size":70,"turn":5,"is_mirrored":false}`
-  tab.store(:local, "journal", `{"entries":{"fern":{"copies":[` + placed + `],"best":91}}}`)
+  placed = Placement { x: 0, y: 100, size: 70, turn: 5 }
+  tab.store(:local, "journal", journal_of([("fern", [placed], 91)]))
   tab.store(:local, "progress/fern", `{`)
   tab.reload()
   expect copy_count(tab) == 1 and readings(tab) == ["70%", "5°"]
@@ -84,5 +78,5 @@ test "a damaged record falls back on an earlier version's copies and stars, whic
   tab.click(button("Enlarge"))
   tab.reload()
   expect readings(tab) == ["71%", "5°"] and stars_of(tab, "fern") == "2 stars"
-  expect saved_copies(tab, "fern") == [Placement { x: 0, y: 100, size: 71, turn: 5 }]
+  expect recorded_copies(tab, "fern") == [Placement { x: 0, y: 100, size: 71, turn: 5 }]
 }

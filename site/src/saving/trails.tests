@@ -1,10 +1,12 @@
 // The steps to undo outlast a reload or a visit, unless storage runs short.
 import random
-import test_tabs { BrowserTab, css }
+import test_tabs { BrowserTab }
 import ../helpers {
-  button, choose, copy_count, not_saved, open_game, pull, readings, saved_copies, solve_cauliflower,
+  button, choose, copy_count, journal_of, not_saved, open_game, pull, readings, recorded_copies,
+  solve_cauliflower, stars_of, stored_texts,
 }
 import ../rules/arrangement { Arrangement, seedling }
+import ../rules/placement { Placement }
 import ../rules/puzzle { greenhouse }
 import ../rules/samples { twins_code }
 
@@ -18,7 +20,7 @@ type Plot { key: Text, address: Text, copies: Arrangement, past: List<Arrangemen
 fn Plot.undo_in(edit self, tab: BrowserTab) {
   @copies = @past.pop() else return
   tab.click(button("Undo"))
-  expect saved_copies(tab, @key) == @copies and copy_count(tab) == @copies.size
+  expect recorded_copies(tab, @key) == @copies and copy_count(tab) == @copies.size
 }
 
 test "whatever two tabs do, each puzzle's Undo retraces its own steps, one at a time" {
@@ -51,7 +53,7 @@ test "whatever two tabs do, each puzzle's Undo retraces its own steps, one at a 
     }
 
     edit plot = plots[at]
-    if saved_copies(tab, plot.key) is some(copies) and copies != plot.copies {
+    if recorded_copies(tab, plot.key) is some(copies) and copies != plot.copies {
       plot.past.push(replace(edit plot.copies, copies))
     }
 
@@ -96,7 +98,7 @@ test "a reload keeps the last 30 steps, and until then Undo goes further back" {
 // Fills Chromium's 5 MB, but for about this many bytes.
 fn leave_room(tab: BrowserTab, room: Int) {
   // The tests' own browser takes a little over 100 bytes.
-  used = 150 + tab.stored_keys(:local).sum(key => key.size + (tab.stored(:local, key) else "").size)
+  used = 150 + stored_texts(tab).map((name, text) => name.size + text.size).sum()
   tab.store(:local, "filler", "x".repeat(5 * 1024 * 1024 - used - room))
 }
 
@@ -109,7 +111,7 @@ test "when storage runs short, other plants' steps give way to copies, stars and
   solve_cauliflower(tab)
   expect not tab.is_visible(not_saved)
   tab.reload()
-  expect tab.name_of(css("[aria-current] .stars")) == "3 stars" and undo_all(tab) == 2
+  expect stars_of(tab, "cauliflower") == "3 stars" and undo_all(tab) == 2
   choose(tab, "Fern")
   expect readings(tab) == ["75%", "20°"] and tab.is_disabled(button("Undo"))
 }
@@ -137,7 +139,7 @@ test "steps that gave way don't let a save of another puzzle end a drag" {
   tab.store(:local, "filler", none)
   open_game("/?plant=kelp").press("a")
   tab.pointer_up()
-  expect saved_copies(tab, "fern")?.get(2)?.y == 500
+  expect recorded_copies(tab, "fern")?.get(2)?.y == 500
 }
 
 test "with no storage at all, the page says so, and Undo still works" {
@@ -149,27 +151,27 @@ test "with no storage at all, the page says so, and Undo still works" {
 
 test "progress that was saved without any steps still opens" {
   tab = open_game("/?plant=fern")
-  placed = `{"x":0,"y":100,"size":70,"turn":5,"is_mirrored":false}`
-  tab.store(:local, "journal", `{"entries":{"fern":{"copies":[` + placed + `],"best":91}}}`)
+  placed = Placement { x: 0, y: 100, size: 70, turn: 5 }
+  tab.store(:local, "journal", journal_of([("fern", [placed], 91)]))
   tab.reload()
   expect readings(tab) == ["70%", "5°"] and tab.is_disabled(button("Undo"))
   tab.click(button("Start over"))
   tab.reload()
   tab.click(button("Undo"))
-  expect readings(tab) == ["70%", "5°"] and tab.name_of(css("[aria-current] .stars")) == "2 stars"
+  expect readings(tab) == ["70%", "5°"] and stars_of(tab, "fern") == "2 stars"
 }
 
 // A tab that wakes up hears of many changes as one.
 test "a tab takes up another's steps even if they led back to the same copies" {
   tab = open_game("/?plant=greenhouse")
   tab.click("Mirror")
-  (start, mirrored) = (greenhouse.opening, saved_copies(tab, "greenhouse") else [])
+  (start, mirrored) = (greenhouse.opening, recorded_copies(tab, "greenhouse") else [])
   theirs = Trail { steps: [start, mirrored, seedling], copies: mirrored }
   tab.store(:local, "trail/greenhouse", json.encode(theirs))
   tab.click("Add a copy")
   tab.reload()
   for _ in 0..2 { tab.click(button("Undo")) }
-  expect saved_copies(tab, "greenhouse") == seedling
+  expect recorded_copies(tab, "greenhouse") == seedling
 }
 
 test "a damaged trail costs only its steps" {
@@ -183,7 +185,7 @@ test "a damaged trail costs only its steps" {
 test "copies that an older page saved since come after the steps that were kept" {
   tab = open_game("/?plant=fern")
   tab.click("Add a copy")
-  tab.store(:local, "journal", `{"entries":{"fern":{"copies":[],"best":0}}}`)
+  tab.store(:local, "journal", journal_of([("fern", [], 0)]))
   tab.reload()
   tab.click(button("Undo"))
   expect copy_count(tab) == 3 and undo_all(tab) == 1

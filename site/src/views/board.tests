@@ -1,8 +1,8 @@
 import test_tabs { BrowserTab, TestColor, css, wait }
 import ../helpers {
-  color_at, drag, is_painted, open_game, open_with, pixels, readings, saved_copies,
+  color_at, drag, is_painted, open_challenge, open_game, open_with, pixels, readings,
+  recorded_copies, white,
 }
-import ../rules/challenge { Challenge }
 import ../rules/placement { Placement }
 
 with test_tabs
@@ -54,7 +54,7 @@ test "a mirrored copy is drawn mirrored" {
 test "a copy of a plant with large copies can be picked up wherever it's drawn" {
   // Twin copies grow a pole of 13 repeats, 1,492 high, though 8 repeats reach only 1,139.
   twin = Placement { x: 0, y: 200, size: 90 }
-  tab = open_game("/?challenge={Challenge { secret: [twin, twin], coloring: :teal }.code()}")
+  tab = open_challenge([twin, twin])
   drag(tab, (130, 240), (-450, 800))
   tab.type("Turn", "90")
   tab.click("Copy 1")
@@ -69,7 +69,7 @@ test "a copy of a plant with large copies can be picked up wherever it's drawn" 
 test "a copy that points off the board's edge has its handle toward the middle" {
   start = Placement { x: 480, y: 400, size: 40, turn: 90 }
   tab = open_with("fern", [start])
-  expect color_at(tab, "#board", 320, 400) == TestColor { r: 255, g: 255, b: 255, a: 255 }
+  expect color_at(tab, "#board", 320, 400) == white
   drag(tab, (320, 400), (400, 400))
-  expect saved_copies(tab, "fern") == [Placement { x: 480, y: 400, size: 20, turn: 90 }]
+  expect recorded_copies(tab, "fern") == [Placement { x: 480, y: 400, size: 20, turn: 90 }]
 }

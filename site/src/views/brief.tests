@@ -1,7 +1,7 @@
-import test_tabs { BrowserTab, TestColor, css, wait }
+import test_tabs { BrowserTab, TestColor, css }
 import ../helpers {
-  button, choose, color_at, drag, open_game, open_with, percent, pixels, place, point_at, pull,
-  saved_copies, selected,
+  button, choose, color_at, drag, hint_text, open_game, open_with, percent, pink, place, point_at,
+  pull, recorded_copies, ring_at, selected,
 }
 import ../rules/placement { Placement, fresh_copy }
 import ../rules/samples { fern_copies, scattered, twins_code }
@@ -10,24 +10,11 @@ import ../rules/species { Species }
 with test_tabs
 
 const stray = Placement { x: 200, y: 400, size: 45 }
-const pink = TestColor { r: 0xff, g: 0x2d, b: 0x95, a: 255 }
 
 // These span one of a hint's stripes and the gap beside it.
 fn colors_across(tab: BrowserTab, x: Int, y: Int) -> List<TestColor> {
   List.filled_by(10, i => color_at(tab, "#board", x - 9 + 2 * i, y))
 }
-
-// How many of 40 points round a ring at this place are pink.
-fn pink_round(tab: BrowserTab, x: Int, y: Int) -> Int {
-  wait(50ms)
-  (left, top) = pixels(tab, "#board", x, y)
-  List.filled_by(40, i => F64(9 * i).to_radians()).count(angle => {
-    tab.color_at(css("#board"), left + 18.0 * angle.cos(), top + 18.0 * angle.sin()) == pink
-  })
-}
-
-// It's empty if no hint is showing.
-fn hint_text(tab: BrowserTab) -> Text { tab.texts(css(".hint")).join("") }
 
 test "a hint marks a missing copy without changing the score, and goes once that's in place" {
   tab = open_game()
@@ -54,8 +41,8 @@ test "a hint can be put away, and doesn't follow the player to another plant" {
   expect tab.count(css(".hint")) == 0
 }
 
-fn marks(tab: BrowserTab) -> Int {
-  (fern_copies + [stray]).sum(placed => pink_round(tab, placed.x, placed.y))
+fn has_no_rings(tab: BrowserTab) -> Bool {
+  (fern_copies + [stray]).all(placed => ring_at(tab, placed.x, placed.y) == :absent)
 }
 
 test "a hint says to remove a spare copy, and then that the match is perfect" {
@@ -64,10 +51,12 @@ test "a hint says to remove a spare copy, and then that the match is perfect" {
   tab = open_with("fern", fern_copies + [spare])
   tab.click("Hint")
   expect percent(tab) == match_with_it and hint_text(tab) == "Remove copy 4."
-  expect marks(tab) == 0
+  expect has_no_rings(tab)
   tab.click(button("Remove"))
   tab.click("Hint")
-  expect percent(tab) == "100%" and hint_text(tab) == "This is a perfect match." and marks(tab) == 0
+  expect percent(tab) == "100%"
+    and hint_text(tab) == "This is a perfect match."
+    and has_no_rings(tab)
 }
 
 test "a hint asks for the second of two identical copies" {
@@ -81,8 +70,8 @@ test "a hint asks for the second of two identical copies" {
   tab.click("Copy 1")
 
   // The handle is 45% of 850 from the foot, at 62° left of upright.
-  expect pink_round(tab, -100, 150) == 40
-  expect 15 <= pink_round(tab, -438, 330) <= 30
+  expect ring_at(tab, -100, 150) == :solid
+  expect ring_at(tab, -438, 330) == :dashed
 }
 
 test "a hint's stripes keep their own color over a copy, which shows between them" {
@@ -212,9 +201,9 @@ test "a hint that selects another copy ends a drag, so the pointer doesn't take 
   tab = open_with("fern", [stray] + fern_copies[1..])
   pull(tab, (15, 90), (17, 90))
   tab.press_in("Hint", "enter")
-  held = saved_copies(tab, "fern")
+  held = recorded_copies(tab, "fern")
   point_at(tab, 300, 300)
   tab.pointer_up()
   expect hint_text(tab).starts_with("Move copy 1") and selected(tab) == "1"
-  expect saved_copies(tab, "fern") == held and held?.first() == stray
+  expect recorded_copies(tab, "fern") == held and held?.first() == stray
 }

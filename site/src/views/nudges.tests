@@ -1,7 +1,7 @@
 import random
 import test_tabs { BrowserTab, css, wait }
 import ../helpers {
-  button, drag, fern_with_two_given, open_game, percent, pixels, place, saved_copies,
+  button, drag, fern_with_two_given, open_game, percent, pixels, place, recorded_copies,
 }
 import ../rules/arrangement { seedling }
 import ../rules/placement { Placement }
@@ -57,7 +57,7 @@ test "taps take a copy exactly to a placement nearby, up to every limit and roun
   tap_toward(tab, wanted.size - start.size, "Shrink", "Enlarge")
   tap_toward(tab, (wanted.turn - start.turn + 180).floor_mod(360) - 180, "Turn left", "Turn right")
   if wanted.is_mirrored != start.is_mirrored { tab.tap(button("Mirror")) }
-  expect saved_copies(tab, "fern") == [wanted, seedling[0]]
+  expect recorded_copies(tab, "fern") == [wanted, seedling[0]]
 }
 
 const keys_by_label: List<(Text, Text)> = [
@@ -81,12 +81,12 @@ test "any run of taps, clicks or presses of Enter acts and undoes just as the ke
     }
 
     typed.press(key)
-    expect saved_copies(tapped, "fern") == saved_copies(typed, "kelp")
+    expect recorded_copies(tapped, "fern") == recorded_copies(typed, "kelp")
     expect tapped.stored(:local, "trail/fern") == typed.stored(:local, "trail/kelp")
   }
 }
 
-fn turn_of(tab: BrowserTab) -> Int { saved_copies(tab, "fern")?.last()?.turn else 20 }
+fn turn_of(tab: BrowserTab) -> Int { recorded_copies(tab, "fern")?.last()?.turn else 20 }
 
 type Release = lift | cancel | slide_off | deselect
 
@@ -113,11 +113,11 @@ test "a held button repeats after a pause, until it's let go, and is one step to
     :deselect => tab.press("n")
   }
 
-  held = saved_copies(tab, "fern")
+  held = recorded_copies(tab, "fern")
   wait(1s)
-  expect saved_copies(tab, "fern") == held
+  expect recorded_copies(tab, "fern") == held
   tab.press("ctrl+z")
-  expect saved_copies(tab, "fern") == seedling
+  expect recorded_copies(tab, "fern") == seedling
 }
 
 test "Enter repeats a button while it's held" {

@@ -1,8 +1,8 @@
 // Following a hint by its rings alone.
-import test_tabs { BrowserTab, TestColor, css, wait }
+import test_tabs { BrowserTab, css }
 import ../helpers {
-  button, color_at, drag, open_game, open_with, percent, pixels, place, pull, readings,
-  saved_copies, selected,
+  button, color_at, drag, hint_text, open_game, open_with, percent, place, pull, readings,
+  recorded_copies, ring_at, selected, white,
 }
 import ../rules/frame { Point }
 import ../rules/grip { dashed_ring, handle_of }
@@ -11,20 +11,7 @@ import ../rules/species { Species }
 
 with test_tabs
 
-const pink = TestColor { r: 0xff, g: 0x2d, b: 0x95, a: 255 }
 const radish = Species.radish.secret()
-
-// Whether each of a ring's eight dashes is there, unless it would be off the board.
-fn has_dashed_ring(tab: BrowserTab, x: Int, y: Int) -> Bool {
-  wait(300ms)
-  (left, top) = pixels(tab, "#board", x, y)
-  side = tab.bounding_box(css("#board")).width
-  List.filled_by(8, dash => (45.0 * F64(dash) + 13.5).to_radians()).all(angle => {
-    (across, down) = (left + 18.0 * angle.cos(), top + 18.0 * angle.sin())
-    not (0.0 < across < side and 0.0 < down < side)
-      or tab.color_at(css("#board"), across, down) == pink
-  })
-}
 
 test "the radish's dashed ring leads to its arm's size and turn" {
   set_time_limit(120s)
@@ -32,7 +19,7 @@ test "the radish's dashed ring leads to its arm's size and turn" {
   tab.click("Hint")
 
   // The handle is 58% of 850 from the foot, at 68° left of upright.
-  expect has_dashed_ring(tab, -492, 440)
+  expect ring_at(tab, -492, 440) == :dashed
   drag(tab, (-35, 595), (-492, 440))
   expect readings(tab) == ["58%", "-68°"] and percent(tab) == "100%"
 }
@@ -41,11 +28,11 @@ test "so it does from a handle that's held back at the board's edge" {
   set_time_limit(120s)
   tab = open_with("radish", [radish[0].with_size(90).with_turn(-76)] + radish[1..])
   tab.click("Hint")
-  expect percent(tab) == "46%" and has_dashed_ring(tab, -492, 440)
+  expect percent(tab) == "46%" and ring_at(tab, -492, 440) == :dashed
   pull(tab, (-470, 440), (-492, 440))
 
   // The white handle goes all the way to the ring.
-  expect color_at(tab, "#board", -498, 458) == TestColor { r: 255, g: 255, b: 255, a: 255 }
+  expect color_at(tab, "#board", -498, 458) == white
   tab.pointer_up()
   expect readings(tab) == ["58%", "-68°"] and percent(tab) == "100%"
 }
@@ -57,7 +44,7 @@ test "a copy that reaches past the edge has no dashed ring, and its hint mention
   place(tab, code, [Placement { x: 0, y: 200, size: 60 }, Placement { x: 200, y: 300, size: 30 }])
   tab.click("Hint")
   expect tab.texts(css(".hint")) == ["Move copy 2: size 70%, turn 80°. Foot in the solid ring."]
-  expect not has_dashed_ring(tab, 470, 403)
+  expect ring_at(tab, 470, 403) == :absent
 }
 
 fn drag_between(tab: BrowserTab, from: Point, to: Point) {
@@ -78,13 +65,13 @@ test "on each of the twelve plants, rings and Mirror alone end at 100%" {
     tab.click("Hint")
 
     // The size and the turn only tell the test which rings are showing.
-    words = tab.texts(css(".hint")).join("")
+    words = hint_text(tab)
     wanted = kind.secret().first_where(it => words.contains("size {it.size}%, turn {it.turn}°"))
       else panic("a hint marks one of the answer's copies")
     expect words.ends_with("Foot in the solid ring, handle in the dashed ring.")
     if words.starts_with("Add") { tab.click("Add a copy") }
     if words.contains("mirrored") { tab.click("Mirror") }
-    held = saved_copies(tab, kind.name)?.get((selected(tab).to_int() else 0) - 1)
+    held = recorded_copies(tab, kind.name)?.get((selected(tab).to_int() else 0) - 1)
       else panic("a copy is selected")
     drag_between(tab, held.foot(), wanted.foot())
     handle = handle_of(Placement { ..held, x: wanted.x, y: wanted.y })
@@ -92,7 +79,7 @@ test "on each of the twelve plants, rings and Mirror alone end at 100%" {
   }
 
   expect percent(tab) == "100%"
-  expect saved_copies(tab, kind.name)?.all(it => kind.secret().has(it)) == true
+  expect recorded_copies(tab, kind.name)?.all(it => kind.secret().has(it)) == true
 }
 
 test "Escape takes back a pull to the dashed ring, and the same hint is showing again" {

@@ -1,6 +1,7 @@
-import test_tabs { TestColor, css }
+import test_tabs { css }
 import ../helpers {
-  button, color_at, drag, open_game, open_with, percent, place, solve_cauliflower, stars_of,
+  blue, button, color_at, drag, open_game, open_with, orange, percent, place, solve_cauliflower,
+  stars_of,
 }
 import ../rules/arrangement { Arrangement }
 import ../rules/grid { cells_of }
@@ -31,8 +32,8 @@ test "the grid shows missed cells in blue, and spilled ones in orange" {
   tab = open_game()
   drag(tab, (170, 230), (-400, 0))
   tab.click("Show cells")
-  expect color_at(tab, "#plant", 390, 590) == TestColor { r: 0x5a, g: 0xb8, b: 0xff, a: 255 }
-  expect color_at(tab, "#plant", -390, 10) == TestColor { r: 0xff, g: 0x8a, b: 0x4c, a: 255 }
+  expect color_at(tab, "#plant", 390, 590) == blue
+  expect color_at(tab, "#plant", -390, 10) == orange
   tab.click("Show cells")
   expect color_at(tab, "#plant", 390, 590).a == 0
 }

@@ -1,7 +1,7 @@
 import test_tabs { BoundingBox, BrowserTab, css, wait }
 import ../helpers {
-  button, copy_count, drag, is_painted, open_game, percent, place, point_at, pull, readings,
-  saved_copies, scroll_to_bottom,
+  button, copy_count, drag, is_painted, open_game, open_sized, percent, place, point_at, pull,
+  readings, recorded_copies, scroll_to_bottom,
 }
 import ../rules/arrangement { seedling }
 import ../rules/placement { fresh_copy }
@@ -101,19 +101,18 @@ const history = css(".history button")
 test "on a phone, taps that stay in one spot go on undoing, redoing or starting over" {
   set_time_limit(120s)
   (width, added) = each((390, 2), (360, 2), (412, 6))
-  tab = open_game("/?plant=fern", on_phone: true)
+  tab = open_sized("/?plant=fern", width, 800, true)
   tab.set_frame_rate(10)
-  tab.resize(width, 800)
   scroll_to_bottom(tab)
   for _ in 0..added { tab.tap("Add a copy") }
-  grown = saved_copies(tab, "fern")
+  grown = recorded_copies(tab, "fern")
   spots = tab.bounding_boxes(history)
   tap_at(tab, spots[0], added)
-  expect saved_copies(tab, "fern") == seedling
+  expect recorded_copies(tab, "fern") == seedling
   tap_at(tab, spots[1], added)
-  expect saved_copies(tab, "fern") == grown and copy_count(tab) == 2 + added
+  expect recorded_copies(tab, "fern") == grown and copy_count(tab) == 2 + added
   tap_at(tab, spots[2], 2)
-  expect saved_copies(tab, "fern") == seedling
+  expect recorded_copies(tab, "fern") == seedling
 }
 
 // From eight copies to none, the fern is lost, won and lost again, so its score's words change too.
@@ -131,9 +130,8 @@ test "on any screen, Undo, Redo and Start over keep their places from eight copi
   )
 
   plant = each("fern", "greenhouse")
-  tab = open_game("/?plant={plant}", on_phone: is_touched)
+  tab = open_sized("/?plant={plant}", width, height, is_touched)
   tab.set_frame_rate(4)
-  tab.resize(width, height)
   place(tab, plant, fern_copies + List.filled_by(5, i => fresh_copy.moved(100 * i - 200, 0)))
   scroll_to_bottom(tab)
   spots = tab.bounding_boxes(history)

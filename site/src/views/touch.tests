@@ -1,7 +1,9 @@
 // On a phone, a swipe that starts on a control scrolls the page, and any other touch works it.
 import random
 import test_tabs { BrowserTab, css, wait }
-import ../helpers { button, fern_with_two_given, open_game, percent, readings, scroll_to_bottom }
+import ../helpers {
+  button, fern_with_two_given, open_game, percent, readings, scroll_to_bottom, stored_texts,
+}
 
 with test_tabs
 
@@ -54,9 +56,7 @@ test "a tap, a hold and a sideways pull still act, and a swipe leaves Redo" {
 }
 
 // All that the page shows or has saved.
-fn everything(tab: BrowserTab) -> List<Text> {
-  [tab.screen()] + tab.stored_keys(:local).map(name => tab.stored(:local, name) else "")
-}
+fn everything(tab: BrowserTab) -> List<Text> { [tab.screen()] + stored_texts(tab).values() }
 
 const controls = css("main button, main input")
 
