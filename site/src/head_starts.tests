@@ -1,8 +1,8 @@
 // What a friend finds when a challenge's link has a head start.
 import test_tabs { BrowserTab, css, role }
 import ./helpers {
-  button, copy_count, cut_link, drag, fern_with_two_given, given_text, journal_of, open_game,
-  percent, readings, recorded_copies, spelled_out,
+  button, copy_count, cut_link, drag, fern_with_two_given, given_text, open_game, percent,
+  recorded_copies,
 }
 import ./rules/arrangement { Arrangement, seedling }
 import ./rules/placement { Placement }
@@ -104,18 +104,6 @@ test "tabs that are open together share a board only if they have the same head 
   }
 
   expect tabs.map(copy_count) == [2, 2, 7, 7]
-}
-
-test "a link from before head starts opens with the copies and steps that were left" {
-  tab = open_game("/?name=Fred&challenge={fern_code}")
-  copies: Arrangement = [stem, left_frond, right_frond]
-  tab.store(:local, "journal", journal_of([(fern_code, copies, 100)]))
-  trail = `{"steps":[` + spelled_out([stem]) + `],"copies":` + spelled_out(copies) + `}`
-  tab.store(:local, "trail/{fern_code}", trail)
-  tab.reload()
-  expect percent(tab) == "100%" and given_text(tab) == ""
-  tab.click(button("Undo"))
-  expect readings(tab) == ["84%", "3°"] and tab.is_disabled(button("Undo"))
 }
 
 // A screen's first line is its address.

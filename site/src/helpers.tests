@@ -72,29 +72,6 @@ pub fn stored_texts(tab: BrowserTab) -> Map<Text, Text> {
   Map.of(tab.stored_keys(:local), name => (name, tab.stored(:local, name) else ""))
 }
 
-// What an earlier version stored as "journal", given each puzzle's key, copies and best score. The
-// text is spelled out, so that it can't change with the code that reads it.
-pub fn journal_of(entries: [(Text, Arrangement, Int)]) -> Text {
-  members = entries.map(((key, copies, best)) => {
-    `"` + key + `":{"copies":` + spelled_out(copies) + `,"best":` + "{best}" + `}`
-  })
-
-  `{"entries":{` + members.join(",") + `}}`
-}
-
-pub fn spelled_out(copies: Arrangement) -> Text {
-  objects = copies.map(it => {
-    `{"x":X,"y":Y,"size":S,"turn":T,"is_mirrored":M}`
-      .replace("X", "{it.x}")
-      .replace("Y", "{it.y}")
-      .replace("S", "{it.size}")
-      .replace("T", "{it.turn}")
-      .replace("M", "{it.is_mirrored}")
-  })
-
-  "[{objects.join(",")}]"
-}
-
 // Where a point of the board is, in pixels from a canvas's top left corner.
 pub fn pixels(tab: BrowserTab, canvas: Str, x: Int, y: Int) -> (F64, F64) {
   zoom = tab.bounding_box(css(canvas)).width / 1000.0
@@ -184,3 +161,22 @@ pub fn scroll_to_bottom(tab: BrowserTab) {
 
 // Goes to a plant by its title on the shelf.
 pub fn choose(tab: BrowserTab, title: Str) { tab.click(css("nav .name", text: title)) }
+
+// Each is a step to undo, which makes copy 2 of the usual opening 1% larger.
+pub fn take_steps(tab: BrowserTab, count: Int) {
+  for _ in 0..count {
+    tab.press("w")
+    tab.click("Copy 2")
+  }
+}
+
+// Returns how many steps there were.
+pub fn undo_all(tab: BrowserTab) -> Int {
+  var count = 0
+  while tab.is_enabled(button("Undo")) {
+    tab.click(button("Undo"))
+    count += 1
+  }
+
+  count
+}

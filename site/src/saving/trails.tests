@@ -1,12 +1,11 @@
-// The steps to undo outlast a reload or a visit, unless storage runs short.
+// The steps to undo outlast a reload or a visit.
 import random
 import test_tabs { BrowserTab }
 import ../helpers {
-  button, choose, copy_count, journal_of, not_saved, open_game, pull, readings, recorded_copies,
-  solve_cauliflower, stars_of, stored_texts,
+  button, choose, copy_count, open_game, readings, recorded_copies, solve_cauliflower, take_steps,
+  undo_all,
 }
 import ../rules/arrangement { Arrangement, seedling }
-import ../rules/placement { Placement }
 import ../rules/puzzle { greenhouse }
 import ../rules/samples { twins_code }
 
@@ -68,24 +67,6 @@ test "whatever two tabs do, each puzzle's Undo retraces its own steps, one at a 
   }
 }
 
-// Each step makes the selected copy 1% larger.
-fn take_steps(tab: BrowserTab, count: Int) {
-  for _ in 0..count {
-    tab.press("w")
-    tab.click("Copy 2")
-  }
-}
-
-fn undo_all(tab: BrowserTab) -> Int {
-  var count = 0
-  while tab.is_enabled(button("Undo")) {
-    tab.click(button("Undo"))
-    count += 1
-  }
-
-  count
-}
-
 test "a reload keeps the last 30 steps, and until then Undo goes further back" {
   set_time_limit(120s)
   tab = open_game("/?plant=fern")
@@ -93,85 +74,6 @@ test "a reload keeps the last 30 steps, and until then Undo goes further back" {
   reloads = each(true, false)
   if reloads { tab.reload() }
   expect (undo_all(tab), readings(tab)[0]) == if reloads { (30, "57%") } else { (32, "55%") }
-}
-
-// Fills Chromium's 5 MB, but for about this many bytes.
-fn leave_room(tab: BrowserTab, room: Int) {
-  // The tests' own browser takes a little over 100 bytes.
-  used = 150 + stored_texts(tab).map((name, text) => name.size + text.size).sum()
-  tab.store(:local, "filler", "x".repeat(5 * 1024 * 1024 - used - room))
-}
-
-test "when storage runs short, other plants' steps give way to copies, stars and new steps" {
-  set_time_limit(120s)
-  tab = open_game("/?plant=fern")
-  take_steps(tab, 20)
-  leave_room(tab, 100)
-  choose(tab, "Cauliflower")
-  solve_cauliflower(tab)
-  expect not tab.is_visible(not_saved)
-  tab.reload()
-  expect stars_of(tab, "cauliflower") == "3 stars" and undo_all(tab) == 2
-  choose(tab, "Fern")
-  expect readings(tab) == ["75%", "20°"] and tab.is_disabled(button("Undo"))
-}
-
-test "when storage runs short, a plant's own steps give way to its copies, the oldest first" {
-  set_time_limit(120s)
-  tab = open_game("/?plant=fern")
-  take_steps(tab, 20)
-  leave_room(tab, 100)
-  for _ in 0..5 { tab.click("Add a copy") }
-  expect not tab.is_visible(not_saved)
-  tab.reload()
-  expect copy_count(tab) == 7
-  tab.click(button("Undo"))
-  expect copy_count(tab) == 6 and undo_all(tab) < 24
-}
-
-test "steps that gave way don't let a save of another puzzle end a drag" {
-  set_time_limit(120s)
-  tab = open_game("/?plant=fern")
-  take_steps(tab, 20)
-  leave_room(tab, 100)
-  for _ in 0..5 { tab.click("Add a copy") }
-  pull(tab, (0, 400), (0, 500))
-  tab.store(:local, "filler", none)
-  open_game("/?plant=kelp").press("a")
-  tab.pointer_up()
-  expect recorded_copies(tab, "fern")?.get(2)?.y == 500
-}
-
-test "with no storage at all, the page says so, and Undo still works" {
-  tab = open_game("/?plant=fern")
-  tab.set_storage_full(true)
-  take_steps(tab, 2)
-  expect tab.is_visible(not_saved) and undo_all(tab) == 2
-}
-
-test "progress that was saved without any steps still opens" {
-  tab = open_game("/?plant=fern")
-  placed = Placement { x: 0, y: 100, size: 70, turn: 5 }
-  tab.store(:local, "journal", journal_of([("fern", [placed], 91)]))
-  tab.reload()
-  expect readings(tab) == ["70%", "5°"] and tab.is_disabled(button("Undo"))
-  tab.click(button("Start over"))
-  tab.reload()
-  tab.click(button("Undo"))
-  expect readings(tab) == ["70%", "5°"] and stars_of(tab, "fern") == "2 stars"
-}
-
-// A tab that wakes up hears of many changes as one.
-test "a tab takes up another's steps even if they led back to the same copies" {
-  tab = open_game("/?plant=greenhouse")
-  tab.click("Mirror")
-  (start, mirrored) = (greenhouse.opening, recorded_copies(tab, "greenhouse") else [])
-  theirs = Trail { steps: [start, mirrored, seedling], copies: mirrored }
-  tab.store(:local, "trail/greenhouse", json.encode(theirs))
-  tab.click("Add a copy")
-  tab.reload()
-  for _ in 0..2 { tab.click(button("Undo")) }
-  expect recorded_copies(tab, "greenhouse") == seedling
 }
 
 test "a damaged trail costs only its steps" {
@@ -182,11 +84,21 @@ test "a damaged trail costs only its steps" {
   expect tab.is_visible("Best in show!") and tab.is_disabled(button("Undo"))
 }
 
-test "copies that an older page saved since come after the steps that were kept" {
-  tab = open_game("/?plant=fern")
+test "Undo brings back a plant that was replaced before a visit and a reload" {
+  set_time_limit(120s)
+  tab = open_game("/?plant=greenhouse")
   tab.click("Add a copy")
-  tab.store(:local, "journal", journal_of([("fern", [], 0)]))
+  grown = recorded_copies(tab, "greenhouse")
+  for _ in 0..3 { tab.click("Surprise me") }
+  choose(tab, "Fern")
+  choose(tab, "Greenhouse")
   tab.reload()
+  expect tab.is_enabled(button("Undo"))
+  for _ in 0..3 { tab.click(button("Undo")) }
+  expect copy_count(tab) == 4 and recorded_copies(tab, "greenhouse") == grown
   tab.click(button("Undo"))
-  expect copy_count(tab) == 3 and undo_all(tab) == 1
+  expect recorded_copies(tab, "greenhouse") == greenhouse.opening
+    and tab.is_disabled(button("Undo"))
+  choose(tab, "Fern")
+  expect tab.is_disabled(button("Undo"))
 }

@@ -2,13 +2,13 @@
 // these has a browser of its own, and the test carries the writes across.
 import random
 import test_tabs { BrowserTab, css, wait }
-import ./helpers {
+import ../helpers {
   button, copy_count, fern_with_two_given, open_game, percent, place, readings, selected, stars_of,
   stored_texts,
 }
-import ./rules/arrangement { Arrangement }
-import ./rules/placement { Placement }
-import ./rules/samples { fern_code }
+import ../rules/arrangement { Arrangement }
+import ../rules/placement { Placement }
+import ../rules/samples { fern_code }
 
 with test_tabs
 

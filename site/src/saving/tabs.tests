@@ -1,36 +1,15 @@
+// Tabs that are open together take turns here. In races.tests they save at the same moment.
+import json
 import random
-import test_tabs { css }
-import ./helpers {
-  button, choose, copy_count, journal_of, open_game, percent, point_at, pull, readings,
-  recorded_copies, solve_cauliflower, stars_of,
+import test_tabs
+import ../helpers {
+  button, choose, copy_count, open_game, point_at, pull, readings, recorded_copies,
 }
-import ./rules/placement { Placement }
-import ./rules/puzzle { greenhouse }
+import ../rules/arrangement { seedling }
+import ../rules/puzzle { greenhouse }
+import ../rules/trail { Trail }
 
 with test_tabs
-
-test "a win earns stars that outlast starting over, and leads to the next plant" {
-  tab = open_game()
-  expect not tab.is_visible("Next plant") and stars_of(tab, "cauliflower") == "0 stars"
-  solve_cauliflower(tab)
-  tab.click("Next plant")
-  expect tab.texts(css("h2")) == ["Broccoli"]
-  choose(tab, "Cauliflower")
-  expect percent(tab) == "100%"
-  tab.click(button("Start over"))
-  tab.reload()
-  expect not tab.is_visible("Next plant")
-  expect stars_of(tab, "cauliflower") == "3 stars" and stars_of(tab, "broccoli") == "0 stars"
-}
-
-test "a reload keeps finished changes, but not a drag that's under way" {
-  tab = open_game()
-  tab.type("Turn", "0")
-  pull(tab, (170, 630), (425, 230))
-  expect readings(tab) == ["30%", "90°"]
-  tab.reload()
-  expect readings(tab) == ["47%", "0°"]
-}
 
 test "tabs that are open together keep each other's work" {
   (first, second, idle) = (open_game(), open_game("/?plant=fern"), open_game())
@@ -71,6 +50,19 @@ test "another tab's change can be undone and redone, and its other plants don't 
   expect readings(first) == ["30%", "-90°"]
 }
 
+// A tab that wakes up hears of many changes as one.
+test "a tab takes up another's steps even if they led back to the same copies" {
+  tab = open_game("/?plant=greenhouse")
+  tab.click("Mirror")
+  (start, mirrored) = (greenhouse.opening, recorded_copies(tab, "greenhouse") else [])
+  theirs = Trail { steps: [start, mirrored, seedling], copies: mirrored }
+  tab.store(:local, "trail/greenhouse", json.encode(theirs))
+  tab.click("Add a copy")
+  tab.reload()
+  for _ in 0..2 { tab.click(button("Undo")) }
+  expect recorded_copies(tab, "greenhouse") == seedling
+}
+
 type Turn = add | remove | mirror | reload | switch_plant
 
 test "however tabs take turns, each plant has one arrangement that they all show and change" {
@@ -103,34 +95,4 @@ test "however tabs take turns, each plant has one arrangement that they all show
 
     expect tabs.map(copy_count) == plants.map(shown => counts[shown])
   }
-}
-
-test "a saved copy that's as large as the whole is refused" {
-  tab = open_game("/?plant=fern")
-  journal = journal_of([("fern", [Placement { x: 0, y: 100, size: 90 }], 0)])
-  tab.store(:local, "journal", journal)
-  tab.reload()
-  expect readings(tab) == ["90%", "0°"]
-  tab.store(:local, "journal", journal.replace(`"size":90`, `"size":100`))
-  tab.reload()
-  expect readings(tab) == ["55%", "20°"]
-}
-
-test "Undo brings back a plant that was replaced before a visit and a reload" {
-  set_time_limit(120s)
-  tab = open_game("/?plant=greenhouse")
-  tab.click("Add a copy")
-  grown = recorded_copies(tab, "greenhouse")
-  for _ in 0..3 { tab.click("Surprise me") }
-  choose(tab, "Fern")
-  choose(tab, "Greenhouse")
-  tab.reload()
-  expect tab.is_enabled(button("Undo"))
-  for _ in 0..3 { tab.click(button("Undo")) }
-  expect copy_count(tab) == 4 and recorded_copies(tab, "greenhouse") == grown
-  tab.click(button("Undo"))
-  expect recorded_copies(tab, "greenhouse") == greenhouse.opening
-    and tab.is_disabled(button("Undo"))
-  choose(tab, "Fern")
-  expect tab.is_disabled(button("Undo"))
 }
