@@ -22,10 +22,3 @@ test "pressing things at random breaks nothing" {
   tab.set_frame_rate(2)
   tab.run_random_steps(60)
 }
-
-test "on a phone, the shelf scrolls to the plant that's open" {
-  tab = open_game()
-  tab.resize(390, 800)
-  tab.visit("/?plant=anise")
-  expect 0.0 < tab.bounding_box(css("[aria-current]")).x < 260.0
-}

@@ -1,5 +1,5 @@
 import test_tabs { BrowserTab }
-import ./helpers { open_challenge, open_game, percent, recorded_copies }
+import ./helpers { copy_count, drag, open_challenge, open_game, percent, readings, recorded_copies }
 import ./rules/placement { Placement }
 
 with test_tabs
@@ -54,4 +54,28 @@ test "the keys that the help lists take a copy exactly to any placement nearby" 
 
     expect last_copy(tab) == wanted
   }
+}
+
+test "the keys select, turn, resize and remove" {
+  tab = open_game()
+  for key in ["n", "e", "e", "e", "q", "s", "s", "w"] { tab.press(key) }
+  expect readings(tab) == ["36%", "-73°"]
+  tab.press("delete")
+  expect copy_count(tab) == 4
+}
+
+test "each arrow key nudges a copy four units its own way" {
+  tab = open_game()
+  drag(tab, (170, 230), (138, 362))
+  for key in ["left", "left", "up", "up"] { tab.press(key) }
+  drag(tab, (120, 90), (142, 268))
+  expect percent(tab) != "100%"
+  for key in ["right", "right", "down", "down"] { tab.press(key) }
+  expect percent(tab) == "100%"
+}
+
+test "a slider with the focus keeps its arrow keys" {
+  tab = open_game()
+  tab.press_in("Size", "right")
+  expect readings(tab) == ["48%", "35°"]
 }

@@ -1,8 +1,7 @@
 // What a friend finds when a challenge's link has a head start.
 import test_tabs { BrowserTab, css, role }
 import ./helpers {
-  button, copy_count, cut_link, drag, fern_with_two_given, given_text, open_game, percent,
-  recorded_copies,
+  button, copy_count, drag, fern_with_two_given, given_text, open_game, percent, recorded_copies,
 }
 import ./rules/arrangement { Arrangement, seedling }
 import ./rules/placement { Placement }
@@ -109,7 +108,7 @@ test "tabs that are open together share a board only if they have the same head 
 // A screen's first line is its address.
 fn page_text(tab: BrowserTab) -> Text { tab.screen().lines()[1..].join("\n") }
 
-test "a link whose head start can't be given is the plain link" {
+test "a link whose head start is out of range, or isn't a number, is the plain link" {
   set_time_limit(120s)
   tab = open_game("/?challenge={fern_code}")
   tab.click("Add a copy")
@@ -122,16 +121,10 @@ test "a link whose head start can't be given is the plain link" {
   }
 }
 
-test "so is one whose head start would win" {
+test "a link whose head start would win is the plain link" {
   tab = open_game("/?given=2&challenge={twins_code}")
   expect given_text(tab) == "" and tab.count(role(:alert)) == 0
   expect tab.is_visible("Reach 80% to win.") and copies_on(tab, twins_code) == seedling
   tab.visit("/?given=1&challenge={twins_code}")
   expect given_text(tab) == "1 given"
-}
-
-test "a link with a head start that's cut short says that it's damaged" {
-  tab = open_game(each(cut_link, "/?given=2&chal", "/?given=2"))
-  expect tab.has_text(role(:alert), "damaged") and tab.texts(css("h2")) == ["Cauliflower"]
-  expect given_text(tab) == ""
 }

@@ -180,3 +180,6 @@ pub fn undo_all(tab: BrowserTab) -> Int {
 
   count
 }
+
+// The part of a challenge's link that a tab can visit.
+pub fn address_in(link: Str) -> Text { "/?{link.cut('?').1 else ""}" }

@@ -44,7 +44,7 @@ test "Settle wins the slipped fern, as one step that outlasts a reload, and its 
   expect stars_of(tab, "fern") == stars
 }
 
-test "the slipped fern ends alike in reverse, and on a challenge that has the fern's silhouette" {
+test "the slipped fern settles alike in reverse, and on a challenge with the fern's silhouette" {
   set_time_limit(120s)
   ends = settle(cells_of(fern_copies), slipped_fern)
   reversed = open_with("fern", slipped_fern.reversed())
@@ -70,7 +70,7 @@ test "if nothing fits better, Settle says so, and the copies, Undo and Redo stay
   expect recorded_copies(tab, "cauliflower") == [speck, fresh_copy] and message(tab) == ""
 }
 
-test "the message outlasts a choice of copy, goes at the next change, and doesn't come back" {
+test "Settle's message outlasts a choice of copy, goes at the next change, and doesn't come back" {
   set_time_limit(120s)
   tab = open_with("fern", slipped_fern)
   press_and_wait(tab)
@@ -181,7 +181,7 @@ test "Settle doesn't follow the player to a plant that has the very same copies,
   expect tab.stored_keys(:local) == [] and message(tab) == ""
 }
 
-test "a press after a change settles the changed copies" {
+test "a press of Settle after a change settles the changed copies" {
   set_time_limit(120s)
   tab = open_with("fern", slipped_fern)
   for key in ["f", "shift+left", "f"] { tab.press(key) }

@@ -5,7 +5,7 @@ with test_tabs
 
 fn repeats_shown(tab: BrowserTab) -> Text { text_of(tab, "#repeats") }
 
-test "the slider winds growth back without changing the score, until the next edit" {
+test "the growth slider winds the plant back without changing the score, until the next edit" {
   tab = open_game()
   before = percent(tab)
   expect repeats_shown(tab) == "Fully grown" and is_painted(tab, "#plant", 0, 600)

@@ -1,7 +1,7 @@
 import test_tabs { BrowserTab, TestColor, css, wait }
 import ../helpers {
-  color_at, drag, is_painted, open_challenge, open_game, open_with, pixels, readings,
-  recorded_copies, white,
+  button, color_at, drag, is_painted, open_challenge, open_game, open_with, pixels, point_at, pull,
+  readings, recorded_copies, white,
 }
 import ../rules/placement { Placement }
 
@@ -72,4 +72,21 @@ test "a copy that points off the board's edge has its handle toward the middle" 
   expect color_at(tab, "#board", 320, 400) == white
   drag(tab, (320, 400), (400, 400))
   expect recorded_copies(tab, "fern") == [Placement { x: 480, y: 400, size: 20, turn: 90 }]
+}
+
+test "Escape or Undo in the middle of a drag puts the copy back, and lets go of it" {
+  tab = open_game()
+  tab.click("Copy 3")
+  pull(tab, (0, 828), (255, 420))
+  expect readings(tab) == ["30%", "90°"]
+  tab.press(each("escape", "ctrl+z"))
+  point_at(tab, -255, 420)
+  tab.pointer_up()
+  expect readings(tab) == ["48%", "0°"] and tab.is_disabled(button("Undo"))
+}
+
+test "a press on bare paper selects nothing" {
+  tab = open_game()
+  drag(tab, (-450, 880), (-400, 800))
+  expect tab.count(css(".copy[aria-pressed=true]")) == 0 and readings(tab) == ["–", "–"]
 }

@@ -90,7 +90,7 @@ fn turn_of(tab: BrowserTab) -> Int { recorded_copies(tab, "fern")?.last()?.turn 
 
 type Release = lift | cancel | slide_off | deselect
 
-test "a held button repeats after a pause, until it's let go, and is one step to undo" {
+test "a held nudge button repeats after a pause, until it's let go, and is one step to undo" {
   set_time_limit(120s)
   tab = open_game("/?plant=fern", on_phone: true)
   release = each(Release.all)
@@ -120,7 +120,7 @@ test "a held button repeats after a pause, until it's let go, and is one step to
   expect recorded_copies(tab, "fern") == seedling
 }
 
-test "Enter repeats a button while it's held" {
+test "Enter repeats a nudge button while it's held" {
   tab = open_game("/?plant=fern")
   tab.focus(button("Turn right"))
   tab.key_down("enter")
@@ -129,7 +129,7 @@ test "Enter repeats a button while it's held" {
   expect turn_of(tab) == 23
 }
 
-test "the buttons are disabled with no copy selected" {
+test "the nudge buttons are disabled with no copy selected" {
   tab = open_game("/?plant=fern")
   drag(tab, (-450, 880), (-450, 880))
   expect keys_by_label[..9].all(pair => tab.is_disabled(button(pair.0)))

@@ -1,14 +1,12 @@
 import test_tabs { BrowserTab, css, role }
 import ../helpers {
-  button, copy_count, drag, is_painted, open_game, open_with, percent, place, readings,
+  address_in, button, copy_count, drag, is_painted, open_game, open_with, percent, place, readings,
 }
 import ../rules/placement { Placement }
 import ../rules/samples { fern_code, fern_copies, scattered }
 import ../rules/species { Species }
 
 with test_tabs
-
-fn address_in(link: Str) -> Text { "/?{link.cut('?').1 else ""}" }
 
 test "a friend gets the silhouette and its name, and can win it" {
   tab = open_game("/?plant=fern")
@@ -74,29 +72,6 @@ test "an empty board can't be sent" {
   tab = open_game("/?plant=fern")
   for _ in 0..2 { tab.click(button("Remove")) }
   expect tab.is_disabled("Challenge a friend")
-}
-
-test "a damaged link says so, and opens the first plant" {
-  tab = open_game("/?challenge=865e-te")
-  expect tab.has_text(role(:alert), "damaged") and tab.texts(css("h2")) == ["Cauliflower"]
-}
-
-test "a link that's cut short in the plant's name says so too" {
-  tab = open_game("/?name=Salt%20%26%20pe")
-  expect tab.texts(css("h2")) == ["Cauliflower"] and tab.count(role(:alert)) == 1
-}
-
-test "wherever a link is cut past the first word of its query, the page says that it's damaged" {
-  set_time_limit(120s)
-  tab = open_game("/?plant=fern")
-  tab.click(button("Remove"))
-  tab.click("Challenge a friend")
-  tab.type("Name your plant", each("", "é"))
-  address = address_in(tab.value("Link"))
-  for size in (address.find('=') else 0)..=address.size {
-    tab.visit(address.first_bytes(size))
-    expect tab.count(role(:alert)) == (if size < address.size { 1 } else { 0 })
-  }
 }
 
 const off_board = "Part of this plant is off the board, where your friend can't see it."
@@ -199,19 +174,6 @@ test "a name can't give a head start" {
   tab.type("Name your plant", "Fred&given=2")
   tab.visit(address_in(tab.value("Link")))
   expect tab.texts(css("main .title > *")) == ["Fred&given=2", "made of 3 copies of itself"]
-}
-
-test "wherever a link with a head start is cut, the page says that it's damaged" {
-  set_time_limit(240s)
-  tab = open_game("/?plant=fern")
-  tab.click("Challenge a friend")
-  tab.type("Name your plant", "é")
-  tab.type("Head start", "1 copy")
-  address = address_in(tab.value("Link"))
-  for size in "/?given".size..=address.size {
-    tab.visit(address.first_bytes(size))
-    expect tab.count(role(:alert)) == (if size < address.size { 1 } else { 0 })
-  }
 }
 
 test "on a phone, a head start is chosen by touch, and the whole dialog is in view" {

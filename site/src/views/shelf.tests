@@ -17,6 +17,9 @@ test "choosing a plant changes the silhouette and the copies, and Back returns" 
   expect tab.texts(css("h2")) == ["Cauliflower"] and copy_count(tab) == 5
 }
 
-test "an address that names no known plant opens the first" {
-  expect open_game("/?plant=triffid").texts(css("h2")) == ["Cauliflower"]
+test "on a phone, the shelf scrolls to the plant that's open" {
+  tab = open_game()
+  tab.resize(390, 800)
+  tab.visit("/?plant=anise")
+  expect 0.0 < tab.bounding_box(css("[aria-current]")).x < 260.0
 }

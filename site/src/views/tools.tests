@@ -1,7 +1,7 @@
 import test_tabs { BoundingBox, BrowserTab, css, wait }
 import ../helpers {
-  button, copy_count, drag, is_painted, open_game, open_sized, percent, place, point_at, pull,
-  readings, recorded_copies, scroll_to_bottom,
+  button, copy_count, drag, is_painted, open_game, open_sized, place, readings, recorded_copies,
+  scroll_to_bottom,
 }
 import ../rules/arrangement { seedling }
 import ../rules/placement { fresh_copy }
@@ -43,47 +43,6 @@ test "copies can be added up to eight, removed down to none, and brought back" {
   expect copy_count(tab) == 0
   tab.click(button("Redo"))
   expect copy_count(tab) == 5 and is_painted(tab, "#plant", 0, 20)
-}
-
-test "the keys select, turn, resize and remove" {
-  tab = open_game()
-  for key in ["n", "e", "e", "e", "q", "s", "s", "w"] { tab.press(key) }
-  expect readings(tab) == ["36%", "-73°"]
-  tab.press("delete")
-  expect copy_count(tab) == 4
-}
-
-test "a slider with the focus keeps its arrow keys" {
-  tab = open_game()
-  tab.press_in("Size", "right")
-  expect readings(tab) == ["48%", "35°"]
-}
-
-test "Escape or Undo in the middle of a drag puts the copy back, and lets go of it" {
-  tab = open_game()
-  tab.click("Copy 3")
-  pull(tab, (0, 828), (255, 420))
-  expect readings(tab) == ["30%", "90°"]
-  tab.press(each("escape", "ctrl+z"))
-  point_at(tab, -255, 420)
-  tab.pointer_up()
-  expect readings(tab) == ["48%", "0°"] and tab.is_disabled(button("Undo"))
-}
-
-test "a press on bare paper selects nothing" {
-  tab = open_game()
-  drag(tab, (-450, 880), (-400, 800))
-  expect tab.count(css(".copy[aria-pressed=true]")) == 0 and readings(tab) == ["–", "–"]
-}
-
-test "each arrow key nudges a copy four units its own way" {
-  tab = open_game()
-  drag(tab, (170, 230), (138, 362))
-  for key in ["left", "left", "up", "up"] { tab.press(key) }
-  drag(tab, (120, 90), (142, 268))
-  expect percent(tab) != "100%"
-  for key in ["right", "right", "down", "down"] { tab.press(key) }
-  expect percent(tab) == "100%"
 }
 
 // Taps wherever the button was at first, as a finger that stays in one place would.

@@ -1,13 +1,13 @@
 // Following a hint by its rings alone.
 import test_tabs { BrowserTab, css }
-import ../helpers {
+import ./helpers {
   button, color_at, drag, hint_text, open_game, open_with, percent, place, pull, readings,
   recorded_copies, ring_at, selected, white,
 }
-import ../rules/frame { Point }
-import ../rules/grip { dashed_ring, handle_of }
-import ../rules/placement { Placement }
-import ../rules/species { Species }
+import ./rules/frame { Point }
+import ./rules/grip { dashed_ring, handle_of }
+import ./rules/placement { Placement }
+import ./rules/species { Species }
 
 with test_tabs
 
@@ -24,7 +24,7 @@ test "the radish's dashed ring leads to its arm's size and turn" {
   expect readings(tab) == ["58%", "-68°"] and percent(tab) == "100%"
 }
 
-test "so it does from a handle that's held back at the board's edge" {
+test "a handle that's held back at the board's edge can be pulled to the radish's dashed ring" {
   set_time_limit(120s)
   tab = open_with("radish", [radish[0].with_size(90).with_turn(-76)] + radish[1..])
   tab.click("Hint")

@@ -1,11 +1,12 @@
+// What a hint says and marks, and when it goes. hint_rings.tests follows its rings.
 import test_tabs { BrowserTab, TestColor, css }
-import ../helpers {
+import ./helpers {
   button, choose, color_at, drag, hint_text, open_game, open_with, percent, pink, place, point_at,
   pull, recorded_copies, ring_at, selected,
 }
-import ../rules/placement { Placement, fresh_copy }
-import ../rules/samples { fern_copies, scattered, twins_code }
-import ../rules/species { Species }
+import ./rules/placement { Placement, fresh_copy }
+import ./rules/samples { fern_copies, scattered, twins_code }
+import ./rules/species { Species }
 
 with test_tabs
 
