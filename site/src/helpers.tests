@@ -37,7 +37,7 @@ pub fn open_game(address: Str = "/", on_phone: Bool = false, browser: Str = "tab
 }
 
 // The same, in a window of this size.
-pub fn open_sized(address: Str, width: Int, height: Int, is_touched: Bool) -> BrowserTab {
+pub fn open_sized(address: Str, width: Int, height: Int, is_touched: Bool = false) -> BrowserTab {
   tab = open_game(address, on_phone: is_touched)
   tab.resize(width, height)
   tab
@@ -143,6 +143,7 @@ pub fn selected(tab: BrowserTab) -> Text { text_of(tab, "button.copy[aria-presse
 
 pub fn percent(tab: BrowserTab) -> Text { text_of(tab, "#percent") }
 pub fn hint_text(tab: BrowserTab) -> Text { text_of(tab, ".hint") }
+pub fn settle_text(tab: BrowserTab) -> Text { text_of(tab, "#settled") }
 pub fn given_text(tab: BrowserTab) -> Text { text_of(tab, "#given") }
 
 // What the shelf shows for one of the twelve plants.
@@ -152,6 +153,11 @@ pub fn stars_of(tab: BrowserTab, name: Str) -> Text { tab.name_of(css("a[href$={
 pub fn solve_cauliflower(tab: BrowserTab) {
   drag(tab, (170, 230), (130, 370))
   drag(tab, (120, 90), (150, 260))
+}
+
+pub fn settle_and_wait(tab: BrowserTab) {
+  tab.click("Settle")
+  wait(50ms)
 }
 
 pub fn scroll_to_bottom(tab: BrowserTab) {
@@ -183,3 +189,9 @@ pub fn undo_all(tab: BrowserTab) -> Int {
 
 // The part of a challenge's link that a tab can visit.
 pub fn address_in(link: Str) -> Text { "/?{link.cut('?').1 else ""}" }
+
+// Whether all of the target is in a window of this width that's 800 pixels high.
+pub fn is_in_view(tab: BrowserTab, target: Str, width: F64) -> Bool {
+  box = tab.bounding_box(target)
+  box.x >= 0.0 and box.y >= 0.0 and box.x + box.width <= width and box.y + box.height <= 800.0
+}

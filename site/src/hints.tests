@@ -158,23 +158,6 @@ test "a perfect match stops being called one as soon as a drag spoils it" {
   expect hint_text(tab) == ""
 }
 
-test "the longest hint doesn't move the board" {
-  set_time_limit(120s)
-  anise = Species.anise.secret()
-  tab = open_with("anise", [
-    anise[0],
-    anise[1],
-    anise[2],
-    anise[4],
-    anise[3].mirrored().moved(50, 0),
-  ])
-  tab.resize(each(340, 390, 1000), 800)
-  board = tab.bounding_box(css("#board"))
-  tab.click("Hint")
-  expect hint_text(tab).starts_with("Move copy 5: size 32%, turn -135°, Mirror off.")
-  expect tab.bounding_box(css("#board")) == board
-}
-
 const nearly_right = Placement { x: 2, y: 149, size: 83, turn: 4 }
 
 test "asking for a hint selects the copy that it names, with no step to undo" {

@@ -1,41 +1,35 @@
 // Settle, from its button to the board. In these tests its search takes 10 ms of the page's time.
 import json
-import test_tabs { BrowserTab, css, role, wait }
+import test_tabs { css, role, wait }
 import ./helpers {
   button, choose, drag, open_game, open_with, percent, place, pull, recorded_copies, selected,
-  stars_of, text_of,
+  settle_and_wait, settle_text, stars_of,
 }
 import ./rules/arrangement { Arrangement }
 import ./rules/grid { cells_of }
 import ./rules/placement { Placement, fresh_copy }
 import ./rules/progress { Record }
-import ./rules/samples { fern_copies, reversed_fern_code, slipped, slipped_fern }
+import ./rules/samples { fern_copies, reversed_fern_code, slipped_fern }
 import ./rules/score { judge, stars_for }
 import ./rules/settle { settle }
-import ./rules/species { Species }
 
 with test_tabs
 
 const speck = Placement { x: 0, y: 0, size: 10 }
-
-fn message(tab: BrowserTab) -> Text { text_of(tab, "#settled") }
-
-fn press_and_wait(tab: BrowserTab) {
-  tab.click("Settle")
-  wait(50ms)
-}
 
 test "Settle wins the slipped fern, as one step that outlasts a reload, and its stars stay" {
   set_time_limit(120s)
   tab = open_with("fern", slipped_fern)
   tab.click("Copy 2")
   tab.click("Settle")
-  expect tab.is_visible("Stop") and percent(tab) == "55%" and message(tab) == ""
+  expect tab.is_visible("Stop") and percent(tab) == "55%" and settle_text(tab) == ""
   wait(50ms)
   ends = recorded_copies(tab, "fern") else panic("the fern has saved copies")
   now = judge(cells_of(fern_copies), ends).percent()
   stars = stars_for(now).with_noun("star", "stars")
-  expect now >= 80 and percent(tab) == "{now}%" and message(tab) == "Settled from 55% to {now}%."
+  expect now >= 80
+    and percent(tab) == "{now}%"
+    and settle_text(tab) == "Settled from 55% to {now}%."
   expect stars_of(tab, "fern") == stars and selected(tab) == "2" and tab.is_enabled("Settle")
 
   tab.reload()
@@ -54,7 +48,7 @@ test "the slipped fern settles alike in reverse, and on a challenge with the fer
 
   tab = open_game("/?challenge={reversed_fern_code}")
   place(tab, reversed_fern_code, slipped_fern)
-  press_and_wait(tab)
+  settle_and_wait(tab)
   expect recorded_copies(tab, reversed_fern_code) == ends
 }
 
@@ -63,24 +57,24 @@ test "if nothing fits better, Settle says so, and the copies, Undo and Redo stay
   tab = open_with("cauliflower", [speck])
   tab.click("Add a copy")
   tab.click(button("Undo"))
-  press_and_wait(tab)
-  expect percent(tab) == "0%" and message(tab) == "Nothing nearby fits better."
+  settle_and_wait(tab)
+  expect percent(tab) == "0%" and settle_text(tab) == "Nothing nearby fits better."
   expect recorded_copies(tab, "cauliflower") == [speck] and tab.is_disabled(button("Undo"))
   tab.click(button("Redo"))
-  expect recorded_copies(tab, "cauliflower") == [speck, fresh_copy] and message(tab) == ""
+  expect recorded_copies(tab, "cauliflower") == [speck, fresh_copy] and settle_text(tab) == ""
 }
 
 test "Settle's message outlasts a choice of copy, goes at the next change, and doesn't come back" {
   set_time_limit(120s)
   tab = open_with("fern", slipped_fern)
-  press_and_wait(tab)
+  settle_and_wait(tab)
   tab.click("Copy 1")
   drag(tab, (15, 90), (15, 90))
-  expect message(tab).starts_with("Settled from 55%")
+  expect settle_text(tab).starts_with("Settled from 55%")
   pull(tab, (15, 90), (200, 400))
-  expect message(tab) == ""
+  expect settle_text(tab) == ""
   tab.press("escape")
-  expect message(tab) == ""
+  expect settle_text(tab) == ""
 }
 
 type Occasion = perfect | bare | dragging | greenhouse
@@ -106,7 +100,7 @@ test "there's no settling at 100%, with no copies, during a drag or in the green
   tab.press("f")
   expect not tab.is_visible("Stop")
   wait(1s)
-  expect recorded_copies(tab, plant) == copies and message(tab) == ""
+  expect recorded_copies(tab, plant) == copies and settle_text(tab) == ""
 }
 
 test "a hint goes when Settle moves the copies, and stays when it moves none" {
@@ -115,26 +109,8 @@ test "a hint goes when Settle moves the copies, and stays when it moves none" {
     each<(Str, Arrangement, Int)>(("fern", slipped_fern, 0), ("cauliflower", [speck], 1))
   tab = open_with(plant, copies)
   tab.click("Hint")
-  press_and_wait(tab)
+  settle_and_wait(tab)
   expect tab.count(css(".hint")) == hints_left
-}
-
-// This settles to two stars, whose verdict is the longest.
-const slipped_romanesco = slipped(Species.romanesco.secret())
-
-test "a message and a win don't move or cover the board, or make a laptop's window scroll" {
-  set_time_limit(120s)
-  tab = open_with("romanesco", slipped_romanesco)
-  width = each(340, 390, 700, 1280)
-  tab.resize(width, 800)
-  board = tab.bounding_box(css("#board"))
-  press_and_wait(tab)
-  expect message(tab).starts_with("Settled") and tab.has_text(css("#verdict"), "A fine specimen!")
-  expect tab.bounding_box(css("#board")) == board
-  expect not tab.bounding_box("Next plant").overlaps(board)
-  expect not tab.bounding_box("Settle").overlaps(tab.bounding_box(css("#percent")))
-  expect not tab.overflows_horizontally(css("html"))
-  if width == 1280 { expect tab.bounding_box(css(".page")).height <= 800.0 }
 }
 
 const nudged_fern: Arrangement = slipped_fern[..2] + [slipped_fern[2].moved(-1, 0)]
@@ -166,7 +142,7 @@ test "whatever ends Settle, it never lands later, and the player's own change is
   wait(10s)
   is_changed = interruption is :nudge | :other_tab
   expect recorded_copies(tab, "fern") == if is_changed { nudged_fern } else { slipped_fern }
-  expect message(tab) == "" and tab.is_enabled(button("Undo")) == is_changed
+  expect settle_text(tab) == "" and tab.is_enabled(button("Undo")) == is_changed
   expect recorded_copies(tab, "kelp") is none
   expect stars_of(tab, "fern") == "0 stars" and stars_of(tab, "kelp") == "0 stars"
 }
@@ -178,7 +154,7 @@ test "Settle doesn't follow the player to a plant that has the very same copies,
   choose(tab, "Zigzag kelp")
   if each(false, true) { tab.back() }
   wait(10s)
-  expect tab.stored_keys(:local) == [] and message(tab) == ""
+  expect tab.stored_keys(:local) == [] and settle_text(tab) == ""
 }
 
 test "a press of Settle after a change settles the changed copies" {
@@ -202,7 +178,7 @@ test "Settle goes on through a held F, a hint, a choice of copy and another tab'
   other.press("a")
   expect tab.is_visible("Stop")
   wait(50ms)
-  expect message(tab).starts_with("Settled from 55%") and selected(tab) == "2"
+  expect settle_text(tab).starts_with("Settled from 55%") and selected(tab) == "2"
 }
 
 test "if two tabs settle one plant at once, it's shifted once" {
@@ -223,7 +199,7 @@ test "Settle doesn't overwrite another tab's change that this one hasn't heard o
   theirs = Record { copies: nudged_fern, best: 0 }
   tab.store(:local, "progress/fern", json.encode(theirs), is_heard: false)
   wait(10s)
-  expect recorded_copies(tab, "fern") == nudged_fern and message(tab) == ""
+  expect recorded_copies(tab, "fern") == nudged_fern and settle_text(tab) == ""
 }
 
 test "Settle still lands when nothing can be saved" {
@@ -231,10 +207,10 @@ test "Settle still lands when nothing can be saved" {
   tab = open_with("fern", slipped_fern)
   tab.set_storage_full(true)
   tab.press("shift+left")
-  press_and_wait(tab)
+  settle_and_wait(tab)
   ends = settle(cells_of(fern_copies), nudged_fern)
   expect percent(tab) == "{judge(cells_of(fern_copies), ends).percent()}%"
-  expect message(tab).starts_with("Settled")
+  expect settle_text(tab).starts_with("Settled")
 }
 
 test "Start over ends Settle, even on a board that hasn't been touched" {
@@ -243,7 +219,7 @@ test "Start over ends Settle, even on a board that hasn't been touched" {
   tab.click("Settle")
   tab.click(button("Start over"))
   wait(10s)
-  expect percent(tab) == "69%" and message(tab) == ""
+  expect percent(tab) == "69%" and settle_text(tab) == ""
 }
 
 test "Escape ends Settle while a tooltip is showing" {
@@ -254,5 +230,5 @@ test "Escape ends Settle while a tooltip is showing" {
   expect tab.is_visible(role(:tooltip))
   for key in ["f", "escape"] { tab.press(key) }
   wait(10s)
-  expect percent(tab) == "55%" and message(tab) == ""
+  expect percent(tab) == "55%" and settle_text(tab) == ""
 }

@@ -2,10 +2,7 @@
 // these has a browser of its own, and the test carries the writes across.
 import random
 import test_tabs { BrowserTab, css, wait }
-import ../helpers {
-  button, copy_count, fern_with_two_given, open_game, percent, place, readings, selected, stars_of,
-  stored_texts,
-}
+import ../helpers { button, copy_count, fern_with_two_given, open_game, percent, place, readings, selected, settle_and_wait, stars_of, stored_texts }
 import ../rules/arrangement { Arrangement }
 import ../rules/placement { Placement }
 import ../rules/samples { fern_code }
@@ -44,8 +41,7 @@ test "Settle's win stays while a slider is moved in another tab's greenhouse" {
   (tab, other) = (open_game(), open_game("/?plant=greenhouse", browser: "other"))
   place(tab, "cauliflower", near_miss)
   at_once(tab, other, () => {
-    tab.click("Settle")
-    wait(50ms)
+    settle_and_wait(tab)
     other.type("Turn", "12")
   })
 

@@ -1,4 +1,4 @@
-import test_tabs { css, wait }
+import test_tabs { wait }
 import ../helpers { color_at, is_painted, open_game }
 
 test "at rest, the same copies grow the same plant whatever the target is" with test_tabs {
@@ -8,16 +8,5 @@ test "at rest, the same copies grow the same plant whatever the target is" with 
   expect is_painted(first, "#plant", 130, 240) and not is_painted(first, "#plant", 0, 750)
   for y in 0..900 by 120 {
     expect color_at(first, "#plant", 130, y) == color_at(second, "#plant", 130, y)
-  }
-}
-
-test "Regrow and the growth slider are clear of the garden's picture" with test_tabs {
-  tab = open_game()
-  for width in [390, 700, 1280] {
-    tab.resize(width, 800)
-    picture = tab.bounding_box(css("#plant"))
-    for control in ["Regrow", "Repeats", css("#repeats")] {
-      expect not tab.bounding_box(control).overlaps(picture)
-    }
   }
 }

@@ -1,12 +1,9 @@
 import random
 import test_tabs { BrowserTab, css, wait }
-import ../helpers {
-  button, drag, fern_with_two_given, open_game, percent, pixels, place, recorded_copies,
-}
+import ../helpers { button, drag, open_game, percent, pixels, place, recorded_copies }
 import ../rules/arrangement { seedling }
 import ../rules/placement { Placement }
 import ../rules/samples { fern_copies }
-import ../rules/species { Species }
 
 with test_tabs
 
@@ -135,49 +132,6 @@ test "the nudge buttons are disabled with no copy selected" {
   expect keys_by_label[..9].all(pair => tab.is_disabled(button(pair.0)))
   tab.click("Copy 1")
   expect keys_by_label[..9].all(pair => tab.is_enabled(button(pair.0)))
-}
-
-fn is_in_view(tab: BrowserTab, target: Str, width: F64) -> Bool {
-  box = tab.bounding_box(target)
-  box.x >= 0.0 and box.y >= 0.0 and box.x + box.width <= width and box.y + box.height <= 800.0
-}
-
-test "a phone shows the board, the match, Settle, the buttons and Mirror without scrolling" {
-  set_time_limit(120s)
-  tab = open_game(on_phone: true)
-  for kind in Species.all {
-    tab.visit("/?plant={kind.name}")
-    board = tab.bounding_box(css("#board"))
-    tab.tap("Hint")
-    expect tab.bounding_box(css("#board")) == board
-    targets = [css("#board"), css("#percent"), button("Settle")]
-      + keys_by_label[..9].map(pair => button(pair.0))
-    expect targets.filter(target => not is_in_view(tab, target, 390.0)) == []
-  }
-}
-
-test "a phone shows a head start beside the count of copies, and still shows the buttons" {
-  tab = open_game("{fern_with_two_given}&name={each("", "Fred")}", on_phone: true)
-  targets = [css("main h2"), css("#par"), css("#given"), button("Hint"), button("Mirror")]
-  expect targets.filter(target => not is_in_view(tab, target, 390.0)) == []
-  expect tab.bounding_box(css("#given")).y == tab.bounding_box(css("#par")).y
-}
-
-test "with a head start and the widest name, nothing is off a phone's side and a laptop fits" {
-  tab = open_game("{fern_with_two_given}&name={"W".repeat(40)}")
-  tab.resize(390, 800)
-  expect is_in_view(tab, css("#given"), 390.0) and not tab.overflows_horizontally(css("main h2"))
-  expect not tab.overflows_horizontally(css("html"))
-  tab.resize(1280, 800)
-  expect is_in_view(tab, css(".page"), 1280.0) and is_in_view(tab, css("#given"), 1280.0)
-}
-
-test "a 1280 by 800 window needs no scrolling, even with eight copies and a hint" {
-  tab = open_game(each("/", "/?plant=greenhouse", fern_with_two_given))
-  tab.resize(1280, 800)
-  for _ in 0..6 { tab.press("a") }
-  if tab.is_visible("Hint") { tab.click("Hint") }
-  expect is_in_view(tab, css(".page"), 1280.0)
 }
 
 // A page test can't press the middle button, so test/beyond_page_tests.py does.

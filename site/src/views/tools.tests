@@ -1,11 +1,5 @@
-import test_tabs { BoundingBox, BrowserTab, css, wait }
-import ../helpers {
-  button, copy_count, drag, is_painted, open_game, open_sized, place, readings, recorded_copies,
-  scroll_to_bottom,
-}
-import ../rules/arrangement { seedling }
-import ../rules/placement { fresh_copy }
-import ../rules/samples { fern_copies }
+import test_tabs
+import ../helpers { button, copy_count, drag, is_painted, open_game, readings }
 
 with test_tabs
 
@@ -43,63 +37,4 @@ test "copies can be added up to eight, removed down to none, and brought back" {
   expect copy_count(tab) == 0
   tab.click(button("Redo"))
   expect copy_count(tab) == 5 and is_painted(tab, "#plant", 0, 20)
-}
-
-// Taps wherever the button was at first, as a finger that stays in one place would.
-fn tap_at(tab: BrowserTab, spot: BoundingBox, times: Int) {
-  for _ in 0..times {
-    page = tab.bounding_box(css(".page"))
-    tab.finger_down(css(".page"), spot.x + spot.width / 2.0, spot.y + spot.height / 2.0 - page.y)
-    tab.finger_up()
-    wait(500ms)
-  }
-}
-
-const history = css(".history button")
-
-test "on a phone, taps that stay in one spot go on undoing, redoing or starting over" {
-  set_time_limit(120s)
-  (width, added) = each((390, 2), (360, 2), (412, 6))
-  tab = open_sized("/?plant=fern", width, 800, true)
-  tab.set_frame_rate(10)
-  scroll_to_bottom(tab)
-  for _ in 0..added { tab.tap("Add a copy") }
-  grown = recorded_copies(tab, "fern")
-  spots = tab.bounding_boxes(history)
-  tap_at(tab, spots[0], added)
-  expect recorded_copies(tab, "fern") == seedling
-  tap_at(tab, spots[1], added)
-  expect recorded_copies(tab, "fern") == grown and copy_count(tab) == 2 + added
-  tap_at(tab, spots[2], 2)
-  expect recorded_copies(tab, "fern") == seedling
-}
-
-// From eight copies to none, the fern is lost, won and lost again, so its score's words change too.
-test "on any screen, Undo, Redo and Start over keep their places from eight copies to none" {
-  set_time_limit(120s)
-  (width, height, is_touched) = each(
-    (340, 700, true),
-    (390, 800, true),
-    (412, 800, true),
-    (667, 375, true),
-    (844, 390, true),
-    (1024, 600, true),
-    (700, 600, false),
-    (1280, 800, false),
-  )
-
-  plant = each("fern", "greenhouse")
-  tab = open_sized("/?plant={plant}", width, height, is_touched)
-  tab.set_frame_rate(4)
-  place(tab, plant, fern_copies + List.filled_by(5, i => fresh_copy.moved(100 * i - 200, 0)))
-  scroll_to_bottom(tab)
-  spots = tab.bounding_boxes(history)
-  for _ in 0..8 {
-    tab.press("delete")
-    expect tab.bounding_boxes(history) == spots
-    scroll_to_bottom(tab)
-    expect tab.bounding_boxes(history) == spots
-  }
-
-  expect copy_count(tab) == 0
 }

@@ -1,12 +1,15 @@
 // A 1280 by 800 window shows the whole page.
 import test_tabs { BrowserTab, css, role, wait }
-import ./helpers { cut_link, fern_with_two_given, not_saved, open_sized, place }
-import ./rules/samples { fern_code, fern_copies, slipped }
-import ./rules/species { Species }
+import ../helpers {
+  cut_link, fern_with_two_given, is_in_view, not_saved, open_sized, place, settle_and_wait,
+  settle_text,
+}
+import ../rules/samples { fern_code, fern_copies, slipped }
+import ../rules/species { Species }
 
 with test_tabs
 
-fn open_window(address: Str, is_touched: Bool) -> BrowserTab {
+fn open_window(address: Str, is_touched: Bool = false) -> BrowserTab {
   tab = open_sized(address, 1280, 800, is_touched)
   tab.set_frame_rate(4)
   tab
@@ -15,12 +18,11 @@ fn open_window(address: Str, is_touched: Bool) -> BrowserTab {
 fn expect_no_scrolling(tab: BrowserTab) {
   tab.scroll_by(css("#board"), 0.0, 500.0)
   wait(500ms)
-  page = tab.bounding_box(css(".page"))
-  expect page.y == 0.0 and page.height <= 800.0
+  expect tab.bounding_box(css(".page")).y == 0.0 and is_in_view(tab, css(".page"), 1280.0)
   expect not tab.overflows_horizontally(css("html"))
 }
 
-test "the first plant, a won fern, eight copies, a head start, a warning and a wide name all fit" {
+test "the window doesn't scroll with a win, eight copies, a head start, a warning or a wide name" {
   set_time_limit(120s)
   tab = open_window("/", is_touched: each(false, true))
   for address in [
@@ -46,6 +48,32 @@ test "the first plant, a won fern, eight copies, a head start, a warning and a w
   }
 }
 
+test "the window doesn't scroll with eight copies and a hint" {
+  set_time_limit(120s)
+  tab = open_window(each("/", "/?plant=greenhouse", fern_with_two_given))
+  for _ in 0..6 { tab.press("a") }
+  if tab.is_visible("Hint") { tab.click("Hint") }
+  expect_no_scrolling(tab)
+}
+
+test "the window doesn't scroll with Settle's message and the longest verdict" {
+  set_time_limit(120s)
+  tab = open_window("/?plant=romanesco")
+  place(tab, "romanesco", slipped(Species.romanesco.secret()))
+  settle_and_wait(tab)
+  expect settle_text(tab).starts_with("Settled")
+    and tab.has_text(css("#verdict"), "A fine specimen!")
+  expect_no_scrolling(tab)
+}
+
+test "a window that's widened from a phone's size shows a head start beside the widest name" {
+  set_time_limit(120s)
+  tab = open_sized("{fern_with_two_given}&name={"W".repeat(40)}", 390, 800)
+  tab.resize(1280, 800)
+  expect is_in_view(tab, css("#given"), 1280.0)
+  expect_no_scrolling(tab)
+}
+
 // The longest that a link can carry, in wide, tall and unbroken letters.
 const names: List<Text> = [
   "W".repeat(120),
@@ -53,7 +81,7 @@ const names: List<Text> = [
   "花🥦".repeat(20),
 ]
 
-test "it fits with every message at once, under any name, with from no copies to eight" {
+test "the window doesn't scroll with every message at once, any name, and no copies to eight" {
   set_time_limit(120s)
   (address, key, secret) = each(
     (cut_link, "cauliflower", Species.cauliflower.secret()),
@@ -67,7 +95,7 @@ test "it fits with every message at once, under any name, with from no copies to
   tab.set_storage_full(true)
   tab.press("f")
   wait(50ms)
-  expect tab.has_text(css("#settled"), "Settled") and tab.is_visible(not_saved)
+  expect settle_text(tab).starts_with("Settled") and tab.is_visible(not_saved)
   tab.click("Hint")
   expect_no_scrolling(tab)
   for pressed in ["a", "delete"] {
