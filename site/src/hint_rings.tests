@@ -5,7 +5,7 @@ import ./helpers {
   recorded_copies, ring_at, selected, white,
 }
 import ./rules/frame { Point }
-import ./rules/grip { dashed_ring, handle_of }
+import ./rules/handle { dashed_ring, handle_of }
 import ./rules/placement { Placement }
 import ./rules/species { Species }
 

@@ -3,7 +3,7 @@ import browser
 import math { tau }
 import ../rules/bench { Bench }
 import ../rules/frame { Frame, Point }
-import ../rules/grip { aimed_handle_of, dashed_ring, handle_of }
+import ../rules/handle { dashed_ring }
 import ../rules/placement { Placement, board_size }
 import ../rules/stalks { stalks_of }
 import ./foliage { outline_of }
@@ -26,7 +26,8 @@ pub const copy_colors: List<Literal> = [
 
 pub data Stamps { silhouette: Stamp, copies: Stamp }
 
-pub fn paint_collage(pen: Pen, stamps: Stamps, bench: Bench, hint: Placement?, is_aiming: Bool) {
+// `hint` is the place that a hint marks, and `handle` is where the selected copy's handle is.
+pub fn paint_collage(pen: Pen, stamps: Stamps, bench: Bench, hint: Placement?, handle: Point?) {
   pen.image_smoothing_quality = :medium
   stamps.silhouette.press(pen, Frame {}, ink)
   paint_copies(pen, stamps.copies, bench)
@@ -35,7 +36,11 @@ pub fn paint_collage(pen: Pen, stamps: Stamps, bench: Bench, hint: Placement?, i
     paint_ring(pen, wanted.foot(), 1, 1.0)
   }
 
-  paint_handles(pen, bench, is_aiming)
+  if bench.selection() is some(placed) and handle is some(end) {
+    paint_lever(pen, placed.foot(), end)
+  }
+
+  for index, placed in bench.copies { paint_foot(pen, placed.foot(), index) }
 
   // This goes on top, or a handle that's held back at the edge would hide it.
   if hint is some(wanted) and dashed_ring(wanted) is some(middle) {
@@ -104,15 +109,6 @@ fn paint_ring(pen: Pen, center: Point, dashes: Int, share: F64) {
       stroke_with(pen, hint_color, 4.0)
     }
   })
-}
-
-fn paint_handles(pen: Pen, bench: Bench, is_aiming: Bool) {
-  if bench.selection() is some(placed) {
-    handle = if is_aiming { aimed_handle_of(placed) } else { handle_of(placed) }
-    paint_lever(pen, placed.foot(), handle)
-  }
-
-  for index, placed in bench.copies { paint_foot(pen, placed.foot(), index) }
 }
 
 fn paint_foot(pen: Pen, foot: Point, index: Int) {

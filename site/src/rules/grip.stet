@@ -1,46 +1,33 @@
 // What a pointer takes hold of on the board, and what dragging that does to a copy.
 import ./bench { Bench, Tweak }
 import ./frame { Point }
-import ./placement { Placement, board_bottom, board_left, board_right, board_top }
+import ./handle { Rings, aim_of, handle_of, tip_height, tip_of }
+import ./placement { Placement }
 import ./silhouette { Silhouette }
-
-// The handle is about as far up a copy as the top of a plant is up the board.
-const handle_height = 850.0
-const handle_margin = 30.0
-const shortest_lever = 80.0
 
 // Within this distance, a press that could mean either of two copies means the selected one.
 const loyalty = 8.0
 
-pub type Part = body | handle
+// A handle has an `aim` if it may be pulled to a hint's dashed ring.
+pub type Part = body | handle(aim: Rings?)
 
 // The copy at `index` was placed as `start` when the pointer took hold of it at `from`.
-// `aim` is the place that a hint marks, if this is a handle that may be pulled to its dashed ring.
-pub data Grip { index: Int, part: Part, start: Placement, from: Point, aim: Placement? = none }
-
-// The handle that turns and resizes a copy. It stays on the board even if the copy hangs off it.
-pub fn handle_of(placement: Placement) -> Point {
-  foot = placement.foot()
-  tip = on_board(tip_of(placement))
-  if (tip - foot).length() >= shortest_lever { return tip }
-  on_board(foot - Point { x: (2.0 * shortest_lever).copysign(foot.x) })
-}
-
-// A handle that's on its way to a dashed ring goes right to the edge, since the ring may be there.
-pub fn aimed_handle_of(placement: Placement) -> Point { on_board(tip_of(placement), margin: 0.0) }
-
-// Where a hint's dashed ring goes. One that was held back on the board would stand for many sizes
-// and turns, so there's none.
-pub fn dashed_ring(wanted: Placement) -> Point? {
-  tip = tip_of(wanted)
-  if on_board(tip, margin: 0.0) == tip { tip } else { none }
-}
+pub data Grip { index: Int, part: Part, start: Placement, from: Point }
 
 // `reach` is how far the pointer may be from a handle or a foot. Those come before any copy's body,
-// so that a copy that's buried can still be picked up.
-pub fn grip_at(bench: Bench, shape: Silhouette, point: Point, reach: F64) -> Grip? {
+// so that a copy that's buried can still be picked up. `hint` is the place that a hint marks.
+pub fn grip_at(
+  bench: Bench,
+  shape: Silhouette,
+  point: Point,
+  reach: F64,
+  hint: Placement? = none,
+  ring_radius: F64 = 0.0,
+) -> Grip? {
   if bench.selected is some(index) and (handle_of(bench.copies[index]) - point).length() <= reach {
-    return Grip { index, part: :handle, start: bench.copies[index], from: point }
+    start = bench.copies[index]
+    aim = if hint is some(wanted) { aim_of(start, wanted, ring_radius) } else { none }
+    return Grip { index, part: :handle(aim), start, from: point }
   }
 
   by_foot = nearest(bench, reach, placed => (placed.foot() - point).length())
@@ -49,15 +36,8 @@ pub fn grip_at(bench: Bench, shape: Silhouette, point: Point, reach: F64) -> Gri
   Grip { index, part: :body, start: bench.copies[index], from: point }
 }
 
-// Takes account of a hint, whose rings have this radius.
-pub fn Grip.aimed(self, hint: Placement?, radius: F64) -> Grip {
-  wanted = hint else return self
-  is_in_ring = (@start.foot() - wanted.foot()).length() <= radius
-  if @part == :handle and is_in_ring and dashed_ring(wanted) is not none {
-    Grip { ..self, aim: wanted }
-  } else {
-    self
-  }
+pub fn Grip.aim(self) -> Rings? {
+  if @part is :handle(aim) { aim } else { none }
 }
 
 // The tweaks that take the held copy from where it is `now` to where the pointer has pulled it.
@@ -67,26 +47,32 @@ pub fn Grip.pull(self, now: Placement, to: Point) -> List<Tweak> {
       step = @start.foot() + (to - @from) - now.foot()
       [:move(rounded(step.x), rounded(step.y))]
     }
-    :handle if @aim is some(wanted) => {
-      lever = @aimed_lever(wanted, to)
-      [:resize(rounded(100.0 * lever.length() / handle_height)), :turn(rounded(lever.bearing()))]
-    }
-    :handle => {
-      (before, after) = (@from - @start.foot(), to - @start.foot())
-      size = F64(@start.size) * after.length() / max(before.length(), 1.0)
-      [:resize(rounded(size)), :turn(@start.turn + rounded(after.bearing() - before.bearing()))]
+    :handle(aim) => {
+      (size, turn) = if aim is some(rings) { @by_rings(rings, to) } else { @in_proportion(to) }
+      [:resize(size), :turn(turn)]
     }
   }
 }
 
-// The step from the copy's foot to its tip, which is the step from the solid ring to the pointer.
-// They differ at first if the handle was held back, and that's made up by halfway to the dashed
-// ring, so that the copy doesn't jump.
-fn Grip.aimed_lever(self, wanted: Placement, to: Point) -> Point {
-  (travel, halfway) = ((to - @from).length(), (tip_of(wanted) - @from).length() / 2.0)
-  if travel >= halfway { return to - wanted.foot() }
-  slack = (tip_of(@start) - @start.foot()) - (@from - wanted.foot())
-  to - wanted.foot() + slack * (1.0 - travel / halfway)
+// The copy's size and turn, if it grows and swings about its foot just as the pointer has. That
+// works wherever the handle was drawn.
+fn Grip.in_proportion(self, to: Point) -> (Int, Int) {
+  (before, after) = (@from - @start.foot(), to - @start.foot())
+  size = F64(@start.size) * after.length() / max(before.length(), 1.0)
+  (rounded(size), @start.turn + rounded(after.bearing() - before.bearing()))
+}
+
+// The copy's size and turn, if its lever, from foot to tip, matches the step from the solid ring to
+// the pointer. So with the pointer in the middle of the dashed ring, they're exactly the hint's.
+fn Grip.by_rings(self, rings: Rings, to: Point) -> (Int, Int) {
+  // The two don't match at the press if the handle was held back, or the foot or the pointer was a
+  // little off. Matching them at once would make the copy jump, so the mismatch fades out instead,
+  // and is gone once the pointer has traveled half as far as the dashed ring was.
+  mismatch = (tip_of(@start) - @start.foot()) - (@from - rings.solid)
+  (travel, halfway) = ((to - @from).length(), (rings.dashed - @from).length() / 2.0)
+  var lever = to - rings.solid
+  if travel < halfway { lever += mismatch * (1.0 - travel / halfway) }
+  (rounded(100.0 * lever.length() / tip_height), rounded(lever.bearing()))
 }
 
 // Of copies that are equally near, the last wins, since it's drawn on top.
@@ -98,16 +84,6 @@ fn nearest(bench: Bench, reach: F64, distance_to: fn(Placement) -> F64) -> Int? 
   }
 
   found
-}
-
-// Where a copy's handle would be if the board had no edges.
-fn tip_of(placement: Placement) -> Point { placement.frame().place(Point { y: handle_height }) }
-
-fn on_board(point: Point, margin: F64 = handle_margin) -> Point {
-  Point {
-    x: point.x.clamp(F64(board_left) + margin, F64(board_right) - margin),
-    y: point.y.clamp(F64(board_bottom) + margin, F64(board_top) - margin),
-  }
 }
 
 fn rounded(number: F64) -> Int { number.round().to_int_clamped(-1_000_000, 1_000_000) }

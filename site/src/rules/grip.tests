@@ -1,3 +1,4 @@
+import ./handle { dashed_ring }
 import ./placement { CopySize, Turn }
 import ./species { Species }
 
@@ -21,7 +22,7 @@ expect held_at(0, 0.0, 300.0) == some((0, :body))
 expect held_at(1, 0.0, 300.0) == some((1, :body))
 
 // Only the selected copy has a handle.
-expect held_at(0, 0.0, 515.0) == some((0, :handle))
+expect held_at(0, 0.0, 515.0) == some((0, :handle(none)))
 expect held_at(1, 0.0, 515.0) == some((0, :body))
 
 test "a body follows the pointer from where it was picked up" {
@@ -30,22 +31,17 @@ test "a body follows the pointer from where it was picked up" {
 }
 
 test "a handle turns and resizes a copy about its foot" {
-  grip = Grip { index: 0, part: :handle, start: upright, from: handle_of(upright) }
+  grip = Grip { index: 0, part: :handle(none), start: upright, from: handle_of(upright) }
   expect grip.pull(upright, Point { x: 255.0, y: 100.0 }) == [:resize(30), :turn(90)]
-}
-
-test "a handle is always on the board, and clear of its foot" (placement: Placement) {
-  handle = handle_of(placement)
-  expect -470.0 <= handle.x <= 470.0 and -30.0 <= handle.y <= 910.0
-  expect (handle - placement.foot()).length() >= 80.0
 }
 
 // What a copy becomes when its handle is pulled by its middle to this point, with this hint
 // showing.
 fn pulled(start: Placement, to: Point, hint: Placement?) -> Placement {
   var bench = Bench([start])
-  grip = grip_at(bench, Silhouette(pole), handle_of(start), 25.0) else panic("it has a handle")
-  for tweak in grip.aimed(hint, 35.0).pull(start, to) { bench.tweak(tweak) }
+  grip = grip_at(bench, Silhouette(pole), handle_of(start), 25.0, hint, 35.0)
+    else panic("it has a handle")
+  for tweak in grip.pull(start, to) { bench.tweak(tweak) }
   bench.copies[0]
 }
 
@@ -86,9 +82,3 @@ test "a handle that's taken hold of doesn't jump" (wanted: Placement, size: Copy
 // With no hint for this spot, a handle that's held back resizes its copy in proportion.
 expect pulled(overhanging, Point { x: -252.5, y: 347.5 }, each(none, some(arm.moved(40, 0))))
   == overhanging.with_size(45)
-
-// A copy of size 60 has its handle 510 from its foot.
-expect dashed_ring(Placement { x: 0, y: 429, size: 60 }) == some(Point { y: 939.0 })
-expect dashed_ring(Placement { x: 0, y: 431, size: 60 }) is none
-expect dashed_ring(Placement { x: -11, y: 0, size: 60, turn: 90 }) is not none
-expect dashed_ring(Placement { x: -9, y: 0, size: 60, turn: 90 }) is none

@@ -1,13 +1,10 @@
 // A hint is one step toward the arrangement that a target was grown from. It plays no part in the
 // score.
 import ./arrangement { Arrangement }
-import ./frame { Point }
 import ./grid { cells_of }
-import ./grip { dashed_ring }
+import ./handle { dashed_ring, tip_of }
 import ./placement { Placement }
 import ./score { judge }
-
-const crown = Point { y: 850.0 }
 
 // Mirroring a copy counts as moving it this far.
 const mirror_gap = 30
@@ -198,11 +195,11 @@ fn least_travel(fewer: [Placement], more: [Placement]) -> Int {
   totals.values().min() else panic("there are enough to go round")
 }
 
-// How far apart the feet and the crowns are, in total.
+// How far apart the feet and the tips are, in total.
 fn gap(first: Placement, second: Placement) -> Int {
   feet = (first.foot() - second.foot()).length()
-  crowns = (first.frame().place(crown) - second.frame().place(crown)).length()
-  (feet + crowns).to_int_clamped()
+  tips = (tip_of(first) - tip_of(second)).length()
+  (feet + tips).to_int_clamped()
     + (if first.is_mirrored == second.is_mirrored { 0 } else { mirror_gap })
 }
 

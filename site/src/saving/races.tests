@@ -2,7 +2,10 @@
 // these has a browser of its own, and the test carries the writes across.
 import random
 import test_tabs { BrowserTab, css, wait }
-import ../helpers { button, copy_count, fern_with_two_given, open_game, percent, place, readings, selected, settle_and_wait, stars_of, stored_texts }
+import ../helpers {
+  button, copy_count, fern_with_two_given, open_game, percent, place, readings, selected,
+  settle_and_wait, stars_of, stored_texts,
+}
 import ../rules/arrangement { Arrangement }
 import ../rules/placement { Placement }
 import ../rules/samples { fern_code }

@@ -9,6 +9,7 @@ import ../rules/frame { Point }
 import ../rules/grid { scored_plant }
 import ../rules/grip { Grip, grip_at }
 import ../rules/growth { Plant, grow }
+import ../rules/handle { handle_of }
 import ../rules/placement { board_left, board_size, board_top }
 import ../rules/silhouette { Silhouette }
 import ./viewport
@@ -28,7 +29,7 @@ var shape = Silhouette([])
 
 // The bench can end a drag by itself, as it does for Undo.
 live hold = if game.bench.is_dragging() { @latest_hold } else { none }
-live is_aiming = @hold?.grip.aim is not none
+live handle = game.bench.selection().map(placed => handle_of(placed, @hold?.grip.aim()))
 
 // With no target, the copies are of the player's own plant, and change as it does.
 live whole = if game.puzzle.has_target() { game.puzzle.secret } else { game.copies }
@@ -44,7 +45,7 @@ pub view Board() {
   }
 
   task keep_painted {
-    restart on game.copies, game.bench.selected, game.hint, @is_aiming
+    restart on game.copies, game.bench.selected, game.hint, @handle
 
     await next_draw()
     paint()
@@ -91,7 +92,7 @@ fn board_pixels() -> Int { screen_pixels(document.element("canvas#board")) }
 
 fn paint() {
   pen = fresh_pen(document.element("canvas#board"))
-  paint_collage(pen, @stamps else return, game.bench, game.hint?.wanted(), @is_aiming)
+  paint_collage(pen, @stamps else return, game.bench, game.hint?.wanted(), @handle)
 }
 
 fn is_holding(event: PointerEvent) -> Bool { @hold?.pointer == event.id }
@@ -125,8 +126,8 @@ fn move(event: PointerEvent) {
 fn grip_under(event: PointerEvent) -> Grip? {
   reach = if event.touch { finger_reach } else { mouse_reach }
   pixel = F64(board_size) / event.width
-  held = try grip_at(game.bench, @shape, point_under(event), reach * pixel)
-  held.aimed(game.hint?.wanted(), ring_radius * pixel)
+  hint = game.hint?.wanted()
+  grip_at(game.bench, @shape, point_under(event), reach * pixel, hint, ring_radius * pixel)
 }
 
 fn point_under(event: PointerEvent) -> Point {
