@@ -18,9 +18,10 @@ import ./viewport
 const mouse_reach = 15.0
 const finger_reach = 22.0
 
-data Hold { pointer: Int, grip: Grip }
+// The pointer that's dragging a copy, and what it has hold of.
+data Drag { pointer: Int, grip: Grip }
 
-var latest_hold: Hold? = none
+var latest_drag: Drag? = none
 var is_over_copy = false
 var silhouette_canvas = document.create_element("canvas")
 var copies_canvas = document.create_element("canvas")
@@ -28,8 +29,8 @@ var stamps: Stamps? = none
 var shape = Silhouette([])
 
 // The bench can end a drag by itself, as it does for Undo.
-live hold = if game.bench.is_dragging() { @latest_hold } else { none }
-live handle = game.bench.selection().map(placed => handle_of(placed, @hold?.grip.aim()))
+live drag = if game.bench.is_dragging() { @latest_drag } else { none }
+live handle = game.bench.selection().map(placed => handle_of(placed, @drag?.grip.aim()))
 
 // With no target, the copies are of the player's own plant, and change as it does.
 live whole = if game.puzzle.has_target() { game.puzzle.secret } else { game.copies }
@@ -57,11 +58,11 @@ pub view Board() {
     tabindex="0"
     aria-label="The silhouette, with {game.copies.size.with_noun("copy", "copies")} on it"
     class.can-grab={@is_over_copy}
-    class.grabbing={@hold is not none}
-    on.pointerdown={press(event)}
+    class.grabbing={@drag is not none}
+    on.pointerdown={begin_drag(event)}
     on.pointermove={move(event)}
-    on.pointerup={if is_holding(event) { game.change(it => it.let_go()) }}
-    on.pointercancel={if is_holding(event) { game.change(it => it.cancel_drag()) }}
+    on.pointerup={if is_from_drag(event) { game.change(it => it.let_go()) }}
+    on.pointercancel={if is_from_drag(event) { game.change(it => it.cancel_drag()) }}
   ></canvas>
 }
 
@@ -95,30 +96,30 @@ fn paint() {
   paint_collage(pen, @stamps else return, game.bench, game.hint?.wanted(), @handle)
 }
 
-fn is_holding(event: PointerEvent) -> Bool { @hold?.pointer == event.id }
+fn is_from_drag(event: PointerEvent) -> Bool { @drag?.pointer == event.id }
 
-fn press(event: PointerEvent) {
-  is_second_finger = @hold is not none and not is_holding(event)
+fn begin_drag(event: PointerEvent) {
+  is_second_finger = @drag is not none and not is_from_drag(event)
   if event.button != 0 or is_second_finger { return }
-  held = grip_under(event) else {
+  grip = grip_under(event) else {
     game.change(it => it.deselect())
     return
   }
 
-  @latest_hold = Hold { pointer: event.id, grip: held }
+  @latest_drag = Drag { pointer: event.id, grip }
   game.change(it => {
-    it.select(held.index)
+    it.select(grip.index)
     it.begin_drag()
   })
 }
 
 fn move(event: PointerEvent) {
-  current = @hold else {
+  current = @drag else {
     @is_over_copy = grip_under(event) is not none
     return
   }
 
-  if not is_holding(event) { return }
+  if not is_from_drag(event) { return }
   placed = game.bench.selection() else return
   for tweak in current.grip.pull(placed, point_under(event)) { game.change(it => it.tweak(tweak)) }
 }

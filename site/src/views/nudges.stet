@@ -3,14 +3,14 @@ import browser
 import icons { Drawing, Icon }
 import ../commands { Action, perform }
 import ../game
-import ./touch { Gesture, touch_guard }
+import ./press { Press, press_watcher }
 
 const repeat_delay = 400ms
 const repeat_interval = 60ms
 
-// Like a key, it acts as it goes down, and repeats while it's held. A finger may have to wait.
+// Like a key, it takes one step as a press acts, and repeats until that press ends.
 pub view NudgeButton(label: Str, icon: Drawing, step: Action) {
-  live guard = touch_guard(hold_after: repeat_delay, on.act: touch(value))
+  live presses = press_watcher(hold_after: repeat_delay, on.act: act(value), on.end: repeat.stop())
 
   action repeat(delay: Duration) {
     restart if running
@@ -27,18 +27,14 @@ pub view NudgeButton(label: Str, icon: Drawing, step: Action) {
     }
   }
 
-  fn press(event: PointerEvent) {
-    if event.button != 0 or event.touch or event.pen { return }
+  fn act(press: Press) {
     perform(step)
-    repeat(repeat_delay)
-  }
+    match press {
+      :click | :pull => repeat(repeat_delay)
 
-  fn touch(gesture: Gesture) {
-    perform(step)
-    match gesture {
-      :tap => {}
-      :pull => repeat(repeat_delay)
+      // A hold has waited out the delay already, and a tap is over.
       :hold => repeat(repeat_interval)
+      :tap => {}
     }
   }
 
@@ -47,13 +43,9 @@ pub view NudgeButton(label: Str, icon: Drawing, step: Action) {
     aria-label={label}
     data-tip={label}
     disabled={game.bench.selected is none}
-    on.mount={@guard.watch(element)}
-    on.pointerdown={press(event)}
-    on.pointerup={repeat.stop()}
-    on.pointercancel={repeat.stop()}
-    on.pointerleave={repeat.stop()}
+    on.mount={@presses.watch(element)}
     on.blur={repeat.stop()}
-    on.contextmenu={if repeat.running or @guard.is_in_doubt { event.prevent_default() }}
+    on.contextmenu={if repeat.running or @presses.may_be_scrolling { event.prevent_default() }}
     // A click with no count comes from the keyboard, and had no pointer to go down.
     on.click={if event.click_count == 0 { perform(step) }}
     on.keydown={if event.repeat and event.key is "Enter" | " " { perform(step) }}

@@ -3,6 +3,7 @@ import random
 import test_tabs { BrowserTab, css, wait }
 import ../helpers {
   button, fern_with_two_given, open_game, percent, readings, scroll_to_bottom, stored_texts,
+  undo_all,
 }
 
 with test_tabs
@@ -140,4 +141,36 @@ test "a pointer that has slipped off a button isn't holding it" {
   tab.fire_event(button("Enlarge"), "pointerleave")
   wait(1s)
   expect readings(tab) == ["38%", "-58°"]
+}
+
+test "where a swipe left a slider's thumb isn't taken up by the next tap or click" {
+  set_time_limit(120s)
+  tab = open_game(fern_with_two_given, on_phone: true)
+  scroll_to_bottom(tab)
+  swipe_down(tab, "Size")
+  scroll_to_bottom(tab)
+
+  // The thumb is 16 pixels wide, and 35% of the way along. A press on its middle moves nothing.
+  x = 8.0 + 0.35 * (tab.bounding_box("Size").width - 16.0)
+  if each(true, false) {
+    tab.finger_down("Size", x, 8.0)
+    tab.finger_up()
+  } else {
+    tab.point_at("Size", x, 8.0)
+    tab.pointer_down()
+    tab.pointer_up()
+  }
+
+  expect readings(tab) == ["38%", "-58°"] and tab.is_disabled(button("Undo"))
+}
+
+test "each press of a mouse on a slider is a step of its own to undo" {
+  tab = open_game("/?plant=fern")
+  for x in [1.0, tab.bounding_box("Size").width - 1.0] {
+    tab.point_at("Size", x, 8.0)
+    tab.pointer_down()
+    tab.pointer_up()
+  }
+
+  expect readings(tab) == ["90%", "20°"] and undo_all(tab) == 2
 }

@@ -1,4 +1,5 @@
-// A finger that lands on a control may only be there to scroll, so the control has to wait and see.
+// Decides what a pointer's press on a slider or a nudge button is, and when it acts. A mouse acts
+// at once. A finger or a pen may only be there to scroll, so it waits until it plainly isn't.
 import browser
 import ../rules/frame { Point }
 
@@ -8,45 +9,62 @@ const telling_distance = 16.0
 // A finger that strays no further than this is at rest.
 const tremor = 3.0
 
-// What a touch has turned out to be, if it isn't a scroll.
-pub type Gesture = tap | pull | hold
+pub type Press =
+  | click  // A mouse's left button has gone down.
+  | tap    // A finger has lifted, without having gone far.
+  | pull   // A finger has gone sideways.
+  | hold   // A finger has rested, and can no longer scroll.
+
+// A press is `abandoned` if it became a swipe, was canceled or slid off the control.
+pub type Ending = lifted | abandoned
 
 data Finger { id: Int, start: Point, rest: Point }
 
 type Stage = idle | waiting(Finger) | holding | swiping
 
-// Calls `on.act` once a touch is plainly not a scroll. A finger that rests for `hold_after` is
-// holding, and can no longer scroll. Without that, it may rest for as long as it likes.
-pub helper touch_guard(hold_after: Duration? = none, on.act: Gesture) {
+// A press calls `on.begin`, then `on.act` at most once, and then `on.end`. A swipe never acts.
+// `on.end` also hears a pointer that lifts or leaves with no press under way. A finger that rests
+// for `hold_after` is a hold, and without that it may rest for as long as it likes.
+pub helper press_watcher(hold_after: Duration? = none, on.begin, on.act: Press, on.end: Ending) {
   var stage = Stage.idle
 
-  pub live is_in_doubt = @stage is :waiting(_) | :swiping
+  pub live may_be_scrolling = @stage is :waiting(_) | :swiping
 
   // These aren't handlers in the markup, since those would capture the mouse as well.
   pub fn watch(control: HTMLElement) {
-    control.on_pointerdown(event => {
-      finger = Finger { id: event.pointer_id, start: place_of(event), rest: place_of(event) }
-      can_scroll = event.pointer_type != "mouse" and event.button == 0
-      @stage = if can_scroll { :waiting(finger) } else { :idle }
-    })
-
+    control.on_pointerdown(event => begin(event))
     control.on_pointermove(event => follow(event.pointer_id, place_of(event)))
+    control.on_pointerup(_ => lift())
     control.on_touchmove(event => if @stage == :holding and event.cancelable {
       event.prevent_default()
     })
 
-    control.on_pointerup(_ => {
-      if @stage is :waiting(_) { on.act(:tap) }
-      @stage = :idle
+    // A pen may slip off the control, which then never hears it lift.
+    control.on_pointerleave(_ => {
+      if @stage is :waiting(_) { @stage = :idle }
+      on.end(:abandoned)
     })
 
-    // A pen may slip off the control, which then never hears it lift.
-    control.on_pointerleave(_ => if @stage is :waiting(_) { @stage = :idle })
-
     // A slider goes on hearing a finger after the browser has taken it to scroll.
-    control.on_pointercancel(_ => if @is_in_doubt { @stage = :swiping })
+    control.on_pointercancel(_ => {
+      if @may_be_scrolling { @stage = :swiping }
+      on.end(:abandoned)
+    })
+
     control.on_touchend(_ => @stage = :idle)
     control.on_touchcancel(_ => @stage = :idle)
+  }
+
+  fn begin(event: browser.PointerEvent) {
+    @stage = :idle
+    on.begin()
+    if event.button != 0 { return }
+    if event.pointer_type == "mouse" {
+      on.act(:click)
+    } else {
+      start = place_of(event)
+      @stage = :waiting(Finger { id: event.pointer_id, start, rest: start })
+    }
   }
 
   fn follow(id: Int, place: Point) {
@@ -63,6 +81,12 @@ pub helper touch_guard(hold_after: Duration? = none, on.act: Gesture) {
     } else {
       @stage = :swiping
     }
+  }
+
+  fn lift() {
+    if @stage is :waiting(_) { on.act(:tap) }
+    on.end(if @stage == :swiping { :abandoned } else { :lifted })
+    @stage = :idle
   }
 
   task await_hold {
