@@ -2,9 +2,10 @@
 import test_tabs { BoundingBox, BrowserTab, css, wait }
 import ../helpers {
   copy_count, hint_text, open_game, open_sized, open_with, percent, place, recorded_copies,
-  scroll_to_bottom, settle_and_wait, settle_text, solve_cauliflower,
+  scroll_to_bottom, settle_and_wait, settle_text, solve_cauliflower, text_of,
 }
 import ../rules/arrangement { seedling }
+import ../rules/challenge { Challenge }
 import ../rules/placement { fresh_copy }
 import ../rules/samples { fern_copies, slipped }
 import ../rules/species { Species }
@@ -38,6 +39,33 @@ test "Settle's message and a win don't move or cover the board" {
   expect not tab.bounding_box("Next plant").overlaps(board)
   expect not tab.bounding_box("Settle").overlaps(tab.bounding_box(css("#percent")))
   expect not tab.overflows_horizontally(css("html"))
+}
+
+// These are the narrowest screens of the rows in views/scoreboard.css.
+test "on any screen, the score has room for Settle's message, the longest verdict and its link" {
+  set_time_limit(120s)
+  (width, height, is_touched) = each(
+    (1100, 800, false),
+    (992, 600, false),
+    (1196, 800, true),
+    (992, 600, true),
+    (640, 600, false),
+    (640, 600, true),
+    (368, 800, true),
+    (320, 800, true),
+  )
+
+  // A challenge's link onward is the wider one.
+  sent = Challenge { secret: Species.romanesco.secret(), coloring: :teal }
+  tab = open_sized("/?challenge={sent.code()}", width, height, is_touched)
+  place(tab, sent.code(), slipped(sent.secret))
+  room = tab.bounding_box(css(".scoreboard")).height
+  tab.press("f")
+  wait(50ms)
+  expect settle_text(tab).starts_with("Settled") and text_of(tab, ".verdict a") == "Grow your own"
+  expect tab.has_text(css("#verdict"), "A fine specimen!")
+  (score, messages) = (tab.bounding_box(css(".scoreboard")), tab.bounding_box(css(".verdict")))
+  expect score.height == room and messages.y + messages.height <= score.y + room
 }
 
 test "the longest hint doesn't move the board" {

@@ -1,8 +1,22 @@
+/* The score keeps room for its longest messages, which are a line from Settle, the verdict and the
+   link onward. If its height changed with them, the board or Undo would move from under a finger.
+   Just one row of this table applies to a screen, and its `--room` is set in that layout below.
+
+   Layout  Window       Pointer  <main>       Room      Lines that fit: tally, messages
+   wide    from 62rem   mouse    from 54rem   none      1, 2
+   wide    from 62rem   mouse    under 54rem  8.25rem   2, 3
+   wide    from 62rem   touch    from 60rem   none      1, 2
+   wide    from 62rem   touch    under 60rem  10rem     2, 3
+   middle  40 to 62rem  mouse    any          11.5rem   2, 4
+   middle  40 to 62rem  touch    any          15.75rem  3, 5
+   phone   under 40rem  any      any          11rem     2, 3
+
+   The messages wrap beside the link, or above it on a phone. A touch screen has larger text and
+   buttons, so they wrap sooner. Where no room is kept, the link's own height covers two lines. A
+   test in layout/places.tests tries each row where it's tightest, so run it if a message changes. */
+
 .scoreboard {
   grid-area: score;
-  display: grid;
-  grid-template:
-    "match settle meter" "match tally tally" "verdict verdict verdict" / 6rem 4rem minmax(0, 1fr);
   align-content: start;
   gap: 0.15rem 0.75rem;
   font-variant-numeric: tabular-nums lining-nums;
@@ -55,40 +69,50 @@ p { margin: 0 }
   color: var(--muted-foreground);
 }
 
+/* The verdict is as high as its link, even while there's none. */
+@media (pointer: coarse) {
+  .verdict { min-height: 2.75rem }
+}
+
 #settled { color: var(--leaf) }
 .won #verdict { color: var(--cream); font-weight: 600 }
 
-/* The score has room for its longest words. If it shrank, a page that's scrolled to its end would
-   move, and Undo with it. */
-@container (width < 54rem) {
-  .scoreboard { min-height: 8.25rem }
-}
+/* Wide. <main> is narrow here if the window is either narrow or short. */
+@media (width >= 62rem) {
+  .scoreboard {
+    display: grid;
+    grid-template:
+      "match settle meter" "match tally tally" "verdict verdict verdict" / 6rem 4rem minmax(0, 1fr);
+    min-height: var(--room, auto);
+  }
 
-@media (pointer: coarse) {
-  .verdict { min-height: 2.75rem }
+  @media not (pointer: coarse) {
+    @container (width < 54rem) { .scoreboard { --room: 8.25rem } }
+  }
 
-  @container (width < 60rem) {
-    .scoreboard { min-height: 10rem }
+  @media (pointer: coarse) {
+    @container (width < 60rem) { .scoreboard { --room: 10rem } }
   }
 }
 
+/* Middle. Settle goes under the match, since the meter needs its whole row. */
 @media (40rem <= width < 62rem) {
-  .scoreboard { min-height: 11.5rem }
-}
+  .scoreboard {
+    display: grid;
+    grid-template: "match meter" "settle tally" "verdict verdict" / 6rem minmax(0, 1fr);
+    min-height: var(--room);
+  }
 
-@media (40rem <= width < 62rem) and (pointer: coarse) {
-  .scoreboard { min-height: 15.75rem }
-}
+  @media not (pointer: coarse) { .scoreboard { --room: 11.5rem } }
+  @media (pointer: coarse) { .scoreboard { --room: 15.75rem } }
 
-/* In a narrow column the meter needs its whole row. */
-@media (width < 62rem) {
-  .scoreboard { grid-template: "match meter" "settle tally" "verdict verdict" / 6rem minmax(0, 1fr) }
   #settle { align-self: start }
 }
 
-/* Here the score is above the board, so its height is fixed, or it would move the board mid-drag. */
+/* Phone. The score is above the board, so it may not even grow, or it would move the board mid-drag.
+   A fourth line of messages spills out of it. */
 @media (width < 40rem) {
-  .scoreboard { display: block; position: relative; height: 11rem; font-size: 0.8rem }
+  .scoreboard { --room: 11rem; position: relative; height: var(--room); font-size: 0.8rem }
   .match strong { display: inline; font-size: 1.75rem }
   #settle { position: absolute; inset-block-start: 0; inset-inline-end: 0; width: 3.4rem; padding: 0 }
   .mark { font-size: 0.6rem; margin-bottom: 0.1rem }
@@ -97,9 +121,10 @@ p { margin: 0 }
   .tally button { grid-area: 1 / 2 / 3 }
   .verdict { display: grid; justify-content: stretch; gap: 0.25rem; margin-top: 0.2rem; line-height: 1.15 }
   .verdict a { min-height: 1.75rem; padding-block: 0 }
-}
 
-@media (width < 23rem) {
-  .match strong { font-size: 1.35rem; line-height: 1.75rem }
-  #settled { font-size: 0.72rem }
+  /* On the narrowest phones, smaller text keeps the match and "Settled from…" to one line each. */
+  @media (width < 23rem) {
+    .match strong { font-size: 1.35rem; line-height: 1.75rem }
+    #settled { font-size: 0.72rem }
+  }
 }
