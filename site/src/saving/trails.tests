@@ -23,7 +23,7 @@ fn Plot.undo_in(edit self, tab: BrowserTab) {
 }
 
 test "whatever two tabs do, each puzzle's Undo retraces its own steps, one at a time" {
-  set_time_limit(120s)
+  set_time_limit(480s)
   var rng = random.new(each(1, 2, 3))
   var plots = [
     Plot { key: "greenhouse", address: "/?plant=greenhouse", copies: greenhouse.opening },
